@@ -1,0 +1,3 @@
+view Page() {
+  <h1>"Horses by Torchlight"</h1>
+}
