@@ -1,0 +1,95 @@
+// Finds where the rock best fits an animal's back and shoulder.
+import math { tau }
+import ./bestiary { Sketch }
+import ./geometry { Point, heading_at, point }
+import ./surface { Surface }
+
+// One way to lay a sketch on the wall. The size is in cells for each of the sketch's units, and the
+// tilt is an angle's cosine and sine.
+pub data Pose { center: Point, size: F64, tilt: Point = point(1, 0), faces_right: Bool = false }
+
+pub fn Pose.place(self, at: Point) -> Point {
+  @center + point(if @faces_right { -at.x } else { at.x }, at.y).rotate(@tilt) * @size
+}
+
+// A part of the wall where animals gather. Their centers lie on a grid, which reaches this many
+// steps to each side of the middle, and this many up and down.
+pub data Panel { middle: Point, steps_across: Int, steps_down: Int }
+
+const grid_step = 15.0
+const sizes = [4.2, 4.6, 5.0]
+const tilts = [-0.12, 0.0, 0.12].map(angle => point(angle.cos(), angle.sin()))
+
+// Without some room of its own, each animal would go to the same bulge, and its back would wipe out
+// the one before.
+const elbow_room = point(170, 70)
+
+// Every way to put an animal on a panel, apart from those on top of an older one.
+pub fn free_poses(panel: Panel, older: [Pose]) -> List<Pose> {
+  var poses = List<Pose>()
+  for row in -panel.steps_down..=panel.steps_down {
+    for column in -panel.steps_across..=panel.steps_across {
+      center = panel.middle + point(F64(column), F64(row)) * grid_step
+      if not older.any(pose => crowds(pose.center, center)) { poses.append(poses_at(center)) }
+    }
+  }
+
+  poses
+}
+
+fn crowds(a: Point, b: Point) -> Bool { ((a - b) / elbow_room).length() < 1.0 }
+
+fn poses_at(center: Point) -> List<Pose> {
+  var poses = List<Pose>()
+  for size in sizes {
+    for tilt in tilts {
+      for faces_right in [false, true] { poses.push(Pose { center, size, tilt, faces_right }) }
+    }
+  }
+
+  poses
+}
+
+// Two points of a sketch. On a living animal, the first would stand out further than the second.
+pub data Probe { high: Point, low: Point }
+
+const probes_per_part = 12
+
+// The body stands out from the air above the back, and the shoulder from all that's round it.
+pub fn probes_of(sketch: Sketch) -> List<Probe> {
+  var probes = List<Probe>()
+  for i in 0..probes_per_part {
+    index = (2 * i + 1) * sketch.back.size / (2 * probes_per_part)
+    heading = heading_at(sketch.back, index)
+    inward = point(-heading.y, heading.x) * 6.0
+    probes.push(Probe { high: sketch.back[index] + inward, low: sketch.back[index] - inward })
+
+    angle = tau * F64(i) / F64(probes_per_part)
+    outward = point(angle.cos(), angle.sin()) * 15.0
+    probes.push(Probe { high: sketch.shoulder, low: sketch.shoulder + outward })
+  }
+
+  probes
+}
+
+// How far the rock stands out where the animal would. More is better.
+pub fn fit(rock: Surface, probes: [Probe], pose: Pose) -> Int {
+  probes.sum(probe => {
+    Int(rock.height_at(pose.place(probe.high))) - rock.height_at(pose.place(probe.low))
+  })
+}
+
+// The position in `poses` of the one that fits best. Of several that tie, it's the first.
+pub fn best_fit(rock: Surface, probes: [Probe], poses: [Pose]) -> Int {
+  require poses.size > 0
+  claim 0 <= result < poses.size
+  claim every pose in poses { fit(rock, probes, pose) <= fit(rock, probes, poses[result]) }
+
+  fits = poses.map(pose => fit(rock, probes, pose))
+  var best = 0
+  for i in 0..fits.size {
+    if fits[i] > fits[best] { best = i }
+  }
+
+  best
+}

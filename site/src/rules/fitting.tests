@@ -1,0 +1,43 @@
+import ./bestiary { Kind, sketch_of }
+import ./geometry { distance, ease }
+import ./helpers { slab }
+
+const panel = Panel { middle: point(400, 300), steps_across: 6, steps_down: 4 }
+
+fn best_pose(rock: Surface, sketch: Sketch, older: [Pose] = []) -> Pose {
+  poses = free_poses(panel, older)
+  poses[best_fit(rock, probes_of(sketch), poses)]
+}
+
+test "a shoulder goes on the only boss in a flat wall" {
+  sketch = sketch_of(Kind.all[each(0..Kind.all.size)])
+  boss = point(370, 280)
+  rock = slab(800, 600, at => 10.0 * ease(35, 0, distance(at, boss)))
+  expect distance(best_pose(rock, sketch).place(sketch.shoulder), boss) < 8.0
+}
+
+test "a back goes along a ledge of its own shape, whichever way that faces" {
+  sketch = sketch_of(each(:horse, :bison))
+  hidden = Pose { center: point(445, 270), size: 4.6, faces_right: each(false, true) }
+  ledge = sketch.back.map(at => hidden.place(at))
+  edge = List.filled_by(800, x => ledge.min_by(at => (at.x - F64(x)).abs())?.y else 0.0)
+  rock = slab(800, 600, at => 10.0 * ease(-30, 30, at.y - edge[at.x.to_int_clamped()]))
+
+  found = best_pose(rock, sketch)
+  expect found.faces_right == hidden.faces_right and distance(found.center, hidden.center) < 25.0
+}
+
+test "a newer animal doesn't take an older one's very place" {
+  sketch = sketch_of(:horse)
+  rock = slab(800, 600, at => 10.0 * ease(90, 0, distance(at, point(300, 260))))
+  older = best_pose(rock, sketch)
+  expect distance(best_pose(rock, sketch, [older]).center, older.center) >= 70.0
+}
+
+test "an empty panel offers each place in three sizes, three tilts and both directions" {
+  expect free_poses(panel, []).size == 13 * 9 * 3 * 3 * 2
+}
+
+test "on a flat wall, where every pose ties, the first is taken" {
+  expect best_pose(slab(800, 600, _ => 0.0), sketch_of(:stag)) == free_poses(panel, [])[0]
+}
