@@ -1,0 +1,48 @@
+import ./carving { carve, layer }
+import ./chisel { Chisel }
+import ./geometry { curve_through, point }
+import ./helpers { slab }
+
+// A flat wall with one upright groove, down the middle.
+fn grooved_wall() -> Surface {
+  line = curve_through([point(50, 0), point(50, 100)], 5.0)
+  grooves = Chisel { half_width: 3.0, depth: 0.6 }.follow([line], 101, 101)
+  carve(slab(101, 101, _ => 0.0), layer([grooves]))
+}
+
+// How bright the groove's right side is, compared with its left.
+fn contrast(at: Point, lift: F64) -> F64 {
+  (wall, light) = (grooved_wall(), Light { at, lift, reach: 600.0 })
+  brightness(wall, light, point(52, 50)) / brightness(wall, light, point(48, 50))
+}
+
+test "low light from one side lights a groove's far side, and leaves its near side dark" {
+  expect contrast(point(-150, 50), lift: 60.0) > 4.0
+  expect contrast(point(250, 50), lift: 60.0) < 0.25
+}
+
+test "a groove doesn't show head on, or under the flame, or in light that runs along it" {
+  expect contrast(point(-150, 50), lift: 3000.0).is_near(1.0, 0.02)
+  expect contrast(point(50, 50), lift: 60.0) == 1.0
+  expect contrast(point(50, -150), lift: 60.0) == 1.0
+}
+
+test "nothing is lit beyond the flame's reach, or off the wall" {
+  light = Light { at: point(10, 50), lift: 60.0, reach: 30.0 }
+  expect brightness(grooved_wall(), light, point(10, 50)) == 1.0
+  expect brightness(grooved_wall(), light, each(point(40, 50), point(-5, 50))) == 0.0
+}
+
+test "a picture shows the columns that were asked for" {
+  var pixels = List.filled(30 * 101 * 4, u8(9))
+  paint(grooved_wall(), Light { at: point(-150, 50), lift: 60, reach: 600 }, 40, 30, edit pixels)
+  reds = List.filled_by(30, x => pixels[(50 * 30 + x) * 4])
+  expect reds[8] == reds.min() and reds[12] == reds.max()
+}
+
+test "a picture can be wider than the wall, wherever the flame is" (x: i16, y: i16) {
+  var pixels = List.filled(20 * 8 * 4, u8(9))
+  light = Light { at: point(F64(x), F64(y)), lift: 60, reach: 600 }
+  paint(slab(8, 8, _ => 0.0), light, 0, 20, edit pixels)
+  expect pixels[(20 + 8) * 4..40 * 4].all(byte => byte == 0)
+}
