@@ -1,6 +1,6 @@
 // Finds where the rock best fits an animal's back and shoulder.
 import math { tau }
-import ./bestiary { Sketch }
+import ./bestiary { Kind, Sketch, sketch_of }
 import ./geometry { Point, heading_at, point }
 import ./surface { Surface }
 
@@ -92,4 +92,26 @@ pub fn best_fit(rock: Surface, probes: [Probe], poses: [Pose]) -> Int {
   }
 
   best
+}
+
+// Places a panel's animals one after another, oldest first.
+pub fn arrange(rock: Surface, panel: Panel, kinds: [Kind]) -> List<Pose> {
+  claim result.size == kinds.size
+  claim every i in 0..kinds.size {
+    is_best(rock, kinds[i], free_poses(panel, result[..i]), result[i])
+  }
+
+  var placed = List<Pose>()
+  for kind in kinds {
+    poses = free_poses(panel, placed)
+    placed.push(poses[best_fit(rock, probes_of(sketch_of(kind)), poses)])
+  }
+
+  placed
+}
+
+spec fn is_best(rock: Surface, kind: Kind, choices: [Pose], chosen: Pose) -> Bool {
+  probes = probes_of(sketch_of(kind))
+  (any pose in choices { identical(pose, chosen) })
+    and every pose in choices { fit(rock, probes, pose) <= fit(rock, probes, chosen) }
 }

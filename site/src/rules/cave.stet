@@ -1,0 +1,71 @@
+// Makes a whole cave from its number: first the rock, then the animals that fit it, then their
+// grooves.
+import random { Rng }
+import ./bestiary { Kind, sketch_of }
+import ./carving { Carving, carve, layer }
+import ./chisel { Chisel }
+import ./fitting { Panel, Pose, arrange }
+import ./geometry { Line, Point, heading_at, point }
+import ./rock { bare_rock }
+import ./surface { Surface }
+
+pub const wall_width = 4160
+pub const wall_height = 720
+
+// The first has one animal, and each has one more than the last. An animal's elbow room covers at
+// most one corner of the two largest, so there's always a place left for the next.
+pub const panels = [
+  Panel { middle: point(700, 360), steps_across: 7, steps_down: 5 },
+  Panel { middle: point(1600, 360), steps_across: 7, steps_down: 5 },
+  Panel { middle: point(2500, 360), steps_across: 10, steps_down: 5 },
+  Panel { middle: point(3460, 360), steps_across: 10, steps_down: 5 },
+]
+
+pub const flint = Chisel { half_width: 3.2, depth: 0.7 }
+
+// Its lines are where they lie on the wall.
+pub data Animal { kind: Kind, panel: Int, pose: Pose, lines: List<Line> }
+
+// A point of an animal's line that no later groove has cut away. It's `lines[line][index]`.
+pub data Spot { animal: Int, line: Int, index: Int, at: Point, heading: Point }
+
+// The animals go from oldest to newest.
+pub data Cave { number: Int, wall: Surface, animals: List<Animal>, spots: List<Spot> }
+
+pub fn Cave.new(number: Int) -> Cave {
+  var rng = random.new(number)
+  rock = bare_rock(wall_width, wall_height, edit rng)
+  var animals = List<Animal>()
+  for panel, kinds in choose_kinds(edit rng) {
+    for i, pose in arrange(rock, panels[panel], kinds) {
+      lines = sketch_of(kinds[i]).lines.map(line => line.map(at => pose.place(at)))
+      animals.push(Animal { kind: kinds[i], panel, pose, lines })
+    }
+  }
+
+  carving = layer(animals.map(animal => flint.follow(animal.lines, wall_width, wall_height)))
+  spots = surviving_spots(animals, rock, carving)
+  Cave { number, wall: carve(rock, carving), animals, spots }
+}
+
+// A horse comes first, the next two panels have the other five kinds, and the last has any four.
+fn choose_kinds(edit rng: Rng) -> List<List<Kind>> {
+  first = [Kind.horse, :galloping_horse, :grazing_horse][rng.below(3)]
+  others = rng.sample(Kind.all.filter(kind => kind != first), 5)
+  [[first], others[..2], others[2..], rng.sample(Kind.all, 4)]
+}
+
+fn surviving_spots(animals: [Animal], rock: Surface, carving: Carving) -> List<Spot> {
+  claim every spot in result { carving.get(rock.cell_at(spot.at))?.animal == spot.animal }
+
+  var spots = List<Spot>()
+  for animal in 0..animals.size {
+    for line, points in animals[animal].lines {
+      for index, at in points {
+        spots.push(Spot { animal, line, index, at, heading: heading_at(points, index) })
+      }
+    }
+  }
+
+  spots.filter(spot => carving.get(rock.cell_at(spot.at))?.animal == spot.animal)
+}
