@@ -34,15 +34,22 @@ test "nothing is lit beyond the flame's reach, or off the wall" {
 }
 
 test "a picture shows the columns that were asked for" {
-  var pixels = List.filled(30 * 101 * 4, u8(9))
-  paint(grooved_wall(), Light { at: point(-150, 50), lift: 60, reach: 600 }, 40, 30, edit pixels)
+  pixels = picture(grooved_wall(), Light { at: point(-150, 50), lift: 60, reach: 600 }, 40, 30)
   reds = List.filled_by(30, x => pixels[(50 * 30 + x) * 4])
   expect reds[8] == reds.min() and reds[12] == reds.max()
 }
 
-test "a picture can be wider than the wall, wherever the flame is" (x: i16, y: i16) {
-  var pixels = List.filled(20 * 8 * 4, u8(9))
-  light = Light { at: point(F64(x), F64(y)), lift: 60, reach: 600 }
-  paint(slab(8, 8, _ => 0.0), light, 0, 20, edit pixels)
-  expect pixels[(20 + 8) * 4..40 * 4].all(byte => byte == 0)
+test "each pixel has its own cell's brightness, wherever the flame is" (x: i8, y: i8) {
+  wall = slab(12, 9, at => (at.x * at.y).sin())
+  light = Light { at: point(F64(x), F64(y)), lift: 60, reach: 100 }
+
+  // The picture runs past the end of the wall.
+  pixels = picture(wall, light, 3, 20)
+  for row in 1..8 {
+    for column in 3..23 {
+      lit = F32(brightness(wall, light, point(F64(column), F64(row))))
+      expected = if column < 11 { firelit_color(lit * 160.0, 0.0) } else { 0 }
+      expect pixels.le32((row * 20 + column - 3) * 4) == expected
+    }
+  }
 }

@@ -12,8 +12,8 @@ pub fn bare_rock(width: Side, height: Side, edit rng: Rng) -> Surface {
   require width % coarseness == 0, height % coarseness == 0
 
   shape = bulges(width, height, edit rng)
-  heights = refined(shape, [0.10, 0.05, 0.03, 0.016], edit rng)
-  tones = refined(paleness(shape, edit rng), [11.0, 11.0, 11.0, 8.0], edit rng)
+  heights = refined(shape, [0.22, 0.13, 0.08, 0.04], edit rng)
+  tones = refined(paleness(shape, edit rng), [10.0, 12.0, 14.0, 11.0], edit rng)
   stains = iron(width, height, edit rng).roughened(30.0, edit rng).doubled().doubled().doubled()
   Surface {
     width,
@@ -27,14 +27,14 @@ pub fn bare_rock(width: Side, height: Side, edit rng: Rng) -> Surface {
 // Swells about as large as an animal's body, with the ledges and scallops that water has left.
 fn bulges(width: Side, height: Side, edit rng: Rng) -> Field {
   swells = Noise { grid_spacing: 430.0, seed: rng.next(), octaves: 4, gain: 0.36 }
-  beds = Noise { grid_spacing: 520.0, seed: rng.next(), octaves: 4, gain: 0.45 }
+  beds = Noise { grid_spacing: 520.0, seed: rng.next(), octaves: 4, gain: 0.55 }
   scallops = CellularNoise { grid_spacing: 64.0, seed: rng.next() }
   coarse(width, height, (x, y) => {
     swell = swells.sample(x * 0.7, y)
     bed = beds.sample(x * 0.6, y)
-    ledges = ease(-0.35, -0.2, bed) + ease(0.15, 0.3, bed)
+    ledges = ease(-0.3, -0.25, bed) + ease(0.22, 0.27, bed)
     dish = scallops.sample(x * 0.75, y + 40.0 * bed).distance / scallops.grid_spacing
-    17.0 * swell + 2.2 * ledges + 2.4 * dish * dish * ease(0.3, -0.4, swell)
+    19.0 * swell + 1.8 * ledges + 3.6 * dish * dish * ease(0.6, -0.4, swell)
   })
 }
 

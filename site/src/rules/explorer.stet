@@ -1,0 +1,85 @@
+// Where the explorer stands, and how she holds her torch.
+import ./cave { panels, wall_height, wall_width }
+import ./geometry { Point, point }
+import ./light { Light }
+
+// `place` is the column of the wall that she faces, and `hand` is where the flame is, counting
+// across from there. `slant` goes from 0, with the torch by her eyes, to 1, with it by the rock.
+pub data Stance { place: F64, hand: Point, slant: F64 }
+
+const first_stance = Stance { place: panels[0].middle.x, hand: point(0, 250), slant: 0.0 }
+
+const head_on_lift = 6000.0
+const slanting_lift = 80.0
+const torch_reach = 840.0
+
+// These are in cells, and the speed is for each second.
+const hand_margin = 30.0
+const walking_speed = 1100.0
+
+pub type ViewWidth = Int where 100 <= it <= wall_width
+
+// Controls set the goal, and she moves toward it as time passes.
+pub type Explorer {
+  pub readonly now: Stance = first_stance,
+  pub readonly goal: Stance = first_stance,
+  pub readonly view_width: ViewWidth = 1400,
+}
+
+pub fn Explorer.new() -> Explorer { Explorer {} }
+
+// She always sees the wall's whole height, and as much of its width as the screen's shape allows.
+pub fn Explorer.fit_view(edit self, aspect: F64) {
+  @view_width = (aspect * F64(wall_height)).round().to_int_clamped(100, wall_width)
+  @now = @within_bounds(@now)
+  @goal = @within_bounds(@goal)
+}
+
+pub fn Explorer.walk_to(edit self, place: F64) { @goal = @within_bounds(Stance { ..@goal, place }) }
+
+pub fn Explorer.set_slant(edit self, slant: F64) {
+  @goal = @within_bounds(Stance { ..@goal, slant })
+}
+
+// Holds the flame out toward a point of the wall.
+pub fn Explorer.reach_to(edit self, at: Point) {
+  @goal = @within_bounds(Stance { ..@goal, hand: at - point(@now.place, 0) })
+}
+
+fn Explorer.within_bounds(self, stance: Stance) -> Stance {
+  half = F64(@view_width) / 2.0
+  Stance {
+    place: stance.place.clamp(half, F64(wall_width) - half),
+    hand: point(
+      stance.hand.x.clamp(hand_margin - half, half - hand_margin),
+      stance.hand.y.clamp(hand_margin, F64(wall_height) - hand_margin),
+    ),
+    slant: stance.slant.clamp(0.0, 1.0),
+  }
+}
+
+pub fn Explorer.advance(edit self, seconds: F64) {
+  stride = walking_speed * seconds
+  @now.place += step_toward(@now.place, @goal.place, 6.0 * seconds).clamp(-stride, stride)
+  @now.hand.x += step_toward(@now.hand.x, @goal.hand.x, 12.0 * seconds)
+  @now.hand.y += step_toward(@now.hand.y, @goal.hand.y, 12.0 * seconds)
+  @now.slant += step_toward(@now.slant, @goal.slant, 2.5 * seconds)
+}
+
+// A move slows as it nears its goal, and then finishes.
+fn step_toward(from: F64, to: F64, haste: F64) -> F64 {
+  if from.is_near(to, 0.002) { to - from } else { (to - from) * (1.0 - (-haste).exp()) }
+}
+
+// The first column of the wall that's in view.
+pub fn Explorer.left(self) -> Int {
+  (@now.place - F64(@view_width) / 2.0).round().to_int_clamped(0, wall_width - @view_width)
+}
+
+pub fn Explorer.light(self) -> Light {
+  Light {
+    at: @now.hand + point(@now.place, 0),
+    lift: head_on_lift * (slanting_lift / head_on_lift).pow(@now.slant),
+    reach: torch_reach,
+  }
+}

@@ -1,0 +1,70 @@
+// The wall as the explorer sees it. One canvas has nothing but the lit rock, and a sharper one lies
+// over it, for the things that she has brought with her.
+import browser
+import ./drawing/lit_rock { LitRock }
+import ./drawing/torch { draw_torch, flickering }
+import ./rules/cave { wall_height }
+import ./rules/geometry { Point, point }
+import ./visit
+
+pub view Wall() {
+  <div class="wall" on.pointerdown={visit.reach_to(on_wall(event))}>
+    <canvas id="rock" aria-hidden="true" on.mount={await animate_rock(element)}></canvas>
+    <canvas id="overlay" aria-hidden="true" on.mount={await animate_overlay(element)}></canvas>
+  </div>
+}
+
+fn on_wall(event: PointerEvent) -> Point {
+  point(event.x, event.y) * (F64(wall_height) / event.height) + point(F64(visit.explorer.left()), 0)
+}
+
+fn animate_rock(canvas: HTMLCanvasElement) {
+  pen = canvas.get_context("2d") else return
+  await until visit.cave is not none
+  var rock = LitRock(pen, visit.cave?.wall else return)
+  loop {
+    now = await Window.next_frame()
+    light = flickering(visit.explorer.light(), flame_time(now))
+    rock.show(light, visit.explorer.left(), visit.explorer.view_width)
+  }
+}
+
+fn animate_overlay(canvas: HTMLCanvasElement) {
+  pen = canvas.get_context("2d") else return
+  var last_frame = await Window.next_frame()
+  loop {
+    now = await Window.next_frame()
+
+    // A hidden tab gets no frames, so a long gap counts as a short one.
+    seconds = min(now - last_frame, 500.0) / 1000.0
+    last_frame = now
+    visit.advance(seconds, aspect: F64(canvas.client_width) / F64(canvas.client_height))
+    begin_overlay(canvas, pen)
+    explorer = visit.explorer
+
+    // The flame trails behind her hand, and looks larger when it's near her eyes.
+    lag = explorer.now.hand.x + explorer.now.place - explorer.goal.hand.x - explorer.goal.place
+    size = 1.7 - 0.8 * explorer.now.slant
+    draw_torch(pen, explorer.light().at, size, (lag / 200.0).clamp(-0.5, 0.5), flame_time(now))
+  }
+}
+
+// Wipes the canvas, and sets its pen to draw in the wall's own cells.
+fn begin_overlay(canvas: HTMLCanvasElement, pen: CanvasRenderingContext2D) {
+  sharpness = min(window.device_pixel_ratio, 2.0)
+  width = (F64(canvas.client_width) * sharpness).to_int_clamped()
+  height = (F64(canvas.client_height) * sharpness).to_int_clamped()
+  if canvas.width != width { canvas.width = width }
+  if canvas.height != height { canvas.height = height }
+  pen.reset_transform()
+  pen.clear_rect(0, 0, width, height)
+  scale = F64(height) / F64(wall_height)
+  pen.scale(scale, scale)
+  pen.translate(-visit.explorer.left(), 0)
+}
+
+// The flame moves 30 times a second, or stands still for someone who has asked for less motion.
+fn flame_time(milliseconds: F64) -> F64 {
+  if Window.matches_media("(prefers-reduced-motion: reduce)") { return 0.0 }
+  (milliseconds * 0.03).floor() / 30.0
+}

@@ -1,0 +1,22 @@
+// The cave that's being explored, and the explorer in it.
+import ./rules/cave { Cave }
+import ./rules/explorer { Explorer }
+import ./rules/geometry { Point }
+
+// It's none while the cave is being made.
+pub var cave: Cave? = none
+pub var explorer = Explorer()
+
+task make_cave {
+  await next_draw()
+  @cave = Cave(1)
+}
+
+pub fn advance(seconds: F64, aspect: F64) {
+  @explorer.fit_view(aspect)
+  @explorer.advance(seconds)
+}
+
+pub fn reach_to(at: Point) { @explorer.reach_to(at) }
+
+pub fn set_slant(slant: F64) { @explorer.set_slant(slant) }
