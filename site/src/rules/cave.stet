@@ -21,7 +21,7 @@ pub const panels = [
   Panel { middle: point(3460, 360), steps_across: 10, steps_down: 5 },
 ]
 
-pub const flint = Chisel { half_width: 3.2, depth: 0.7 }
+pub const flint = Chisel { half_width: 3.2, depth: 0.85 }
 
 // Its lines are where they lie on the wall.
 pub data Animal { kind: Kind, panel: Int, pose: Pose, lines: List<Line> }
@@ -43,7 +43,11 @@ pub fn Cave.new(number: Int) -> Cave {
     }
   }
 
-  carving = layer(animals.map(animal => flint.follow(animal.lines, wall_width, wall_height)))
+  engrave(number, rock, animals)
+}
+
+pub fn engrave(number: Int, take rock: Surface, take animals: List<Animal>) -> Cave {
+  carving = layer(animals.map(animal => flint.follow(animal.lines, rock.width, rock.height)))
   spots = surviving_spots(animals, rock, carving)
   Cave { number, wall: carve(rock, carving), animals, spots }
 }
