@@ -35,10 +35,22 @@ h1, h2 { font-weight: 400; letter-spacing: 0.01em }
 
 /* The wall */
 
-.stage { position: relative; overflow: hidden }
+.stage { position: relative; overflow: hidden; container-type: size }
 
 .wall, .wall canvas { position: absolute; inset: 0; width: 100%; height: 100% }
-.wall { background: black; cursor: crosshair; touch-action: none; user-select: none; -webkit-user-select: none }
+
+.wall {
+  max-width: 300cqh;
+  margin: auto;
+  background: black;
+  cursor: crosshair;
+  touch-action: none;
+  user-select: none;
+  -webkit-user-select: none;
+}
+
+.wall.can-grab { cursor: grab }
+.wall.carrying { cursor: grabbing }
 
 /* The rock curves away into the dark at the roof and the floor. */
 .wall::before {
@@ -50,3 +62,23 @@ h1, h2 { font-weight: 400; letter-spacing: 0.01em }
 }
 
 #overlay { z-index: 2 }
+
+.walk {
+  position: absolute;
+  top: calc(50% - 1.4rem);
+  z-index: 3;
+  display: grid;
+  place-items: center;
+  width: 2.8rem;
+  height: 2.8rem;
+  border: 1px solid #f0b56c50;
+  border-radius: 50%;
+  background: #0b0705a0;
+  color: var(--ember);
+  font-size: 1.3rem;
+}
+
+.walk:hover { background: #3a2410 }
+.walk:disabled { opacity: 0; pointer-events: none }
+.walk.back { left: 0.6rem }
+.walk.on { right: 0.6rem }

@@ -3,12 +3,44 @@
 import browser
 import ./drawing/lit_rock { LitRock }
 import ./drawing/torch { draw_torch, flickering }
+import ./hands
 import ./rules/cave { wall_height }
 import ./rules/geometry { Point, point }
 import ./visit
 
 pub view Wall() {
-  <div class="wall" on.pointerdown={visit.reach_to(on_wall(event))}>
+  // Only the first pointer counts, so a palm on the screen doesn't spoil a stroke.
+  var pointer: Int? = none
+
+  fn press(event: PointerEvent) {
+    if event.button != 0 or is_other(event) { return }
+    @pointer = event.id
+    hands.press(on_wall(event))
+  }
+
+  fn lift(event: PointerEvent, is_canceled: Bool) {
+    if @pointer != event.id { return }
+    @pointer = none
+    if is_canceled { hands.let_go() } else { hands.release() }
+  }
+
+  fn is_other(event: PointerEvent) -> Bool { @pointer is some(id) and id != event.id }
+
+  <div
+    class="wall"
+    class.can-grab={hands.can_grab}
+    class.carrying={hands.is_carrying}
+    on.pointerdown={press(event)}
+    on.pointermove={if not is_other(event) { hands.move_to(on_wall(event)) }}
+    on.pointerup={lift(event, is_canceled: false)}
+    on.pointercancel={lift(event, is_canceled: true)}
+    on.wheel={
+      // With Ctrl, the wheel is the browser's, for zooming.
+      if event.ctrl { return }
+      event.prevent_default()
+      if @pointer is none { visit.walk_by(event.dx + event.dy) }
+    }
+  >
     <canvas id="rock" aria-hidden="true" on.mount={await animate_rock(element)}></canvas>
     <canvas id="overlay" aria-hidden="true" on.mount={await animate_overlay(element)}></canvas>
   </div>
@@ -38,13 +70,14 @@ fn animate_overlay(canvas: HTMLCanvasElement) {
     // A hidden tab gets no frames, so a long gap counts as a short one.
     seconds = min(now - last_frame, 500.0) / 1000.0
     last_frame = now
-    visit.advance(seconds, aspect: F64(canvas.client_width) / F64(canvas.client_height))
+    aspect = F64(canvas.client_width) / F64(canvas.client_height)
+    visit.advance(seconds, aspect, hands.is_carrying)
     begin_overlay(canvas, pen)
     explorer = visit.explorer
 
-    // The flame trails behind her hand, and looks larger when it's near her eyes.
+    // The flame trails behind her hand.
     lag = explorer.now.hand.x + explorer.now.place - explorer.goal.hand.x - explorer.goal.place
-    size = 1.7 - 0.8 * explorer.now.slant
+    size = explorer.torch_size()
     draw_torch(pen, explorer.light().at, size, (lag / 200.0).clamp(-0.5, 0.5), flame_time(now))
   }
 }

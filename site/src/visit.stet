@@ -1,5 +1,5 @@
 // The cave that's being explored, and the explorer in it.
-import ./rules/cave { Cave }
+import ./rules/cave { Cave, panels }
 import ./rules/explorer { Explorer }
 import ./rules/geometry { Point }
 
@@ -12,11 +12,16 @@ task make_cave {
   @cave = Cave(1)
 }
 
-pub fn advance(seconds: F64, aspect: F64) {
+pub fn advance(seconds: F64, aspect: F64, is_carrying: Bool) {
   @explorer.fit_view(aspect)
+  if is_carrying { @explorer.follow_flame() }
   @explorer.advance(seconds)
 }
 
 pub fn reach_to(at: Point) { @explorer.reach_to(at) }
 
 pub fn set_slant(slant: F64) { @explorer.set_slant(slant) }
+
+pub fn walk_by(cells: F64) { @explorer.walk_to(@explorer.goal.place + cells) }
+
+pub fn walk_to_panel(panel: Int) { @explorer.walk_to(panels[panel].middle.x) }

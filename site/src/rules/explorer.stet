@@ -17,7 +17,10 @@ const torch_reach = 840.0
 const hand_margin = 30.0
 const walking_speed = 1100.0
 
-pub type ViewWidth = Int where 100 <= it <= wall_width
+// The style sheet keeps the wall's shape within this.
+const widest_view = wall_height * 3
+
+pub type ViewWidth = Int where 100 <= it <= widest_view
 
 // Controls set the goal, and she moves toward it as time passes.
 pub type Explorer {
@@ -30,12 +33,19 @@ pub fn Explorer.new() -> Explorer { Explorer {} }
 
 // She always sees the wall's whole height, and as much of its width as the screen's shape allows.
 pub fn Explorer.fit_view(edit self, aspect: F64) {
-  @view_width = (aspect * F64(wall_height)).round().to_int_clamped(100, wall_width)
+  @view_width = (aspect * F64(wall_height)).round().to_int_clamped(100, widest_view)
   @now = @within_bounds(@now)
   @goal = @within_bounds(@goal)
 }
 
 pub fn Explorer.walk_to(edit self, place: F64) { @goal = @within_bounds(Stance { ..@goal, place }) }
+
+// Carrying the flame to the very edge of the view leads her that way.
+pub fn Explorer.follow_flame(edit self) {
+  if @goal.hand.x.abs() >= F64(@view_width) / 2.0 - hand_margin {
+    @walk_to(@now.place + 90.0 * @goal.hand.x.sign())
+  }
+}
 
 pub fn Explorer.set_slant(edit self, slant: F64) {
   @goal = @within_bounds(Stance { ..@goal, slant })
@@ -82,4 +92,13 @@ pub fn Explorer.light(self) -> Light {
     lift: head_on_lift * (slanting_lift / head_on_lift).pow(@now.slant),
     reach: torch_reach,
   }
+}
+
+// The torch looks larger when it's near her eyes.
+pub fn Explorer.torch_size(self) -> F64 { 1.7 - 0.75 * @now.slant }
+
+// The panel that she's at, or is walking to.
+pub fn Explorer.panel(self) -> Int {
+  gaps = panels.map(panel => (panel.middle.x - @goal.place).abs())
+  gaps.find_where(gap => gap == gaps.min()) else panic("one of the panels is nearest")
 }

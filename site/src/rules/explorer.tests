@@ -38,3 +38,12 @@ test "the view stays on the wall, and the flame stays in view" (moves: List<Move
     expect 0.0 < light.at.y < F64(wall_height) and light.lift > 0.0
   }
 }
+
+test "she can get to every panel, whatever the screen's shape" (width: u8, height: u8) {
+  var explorer = Explorer()
+  explorer.fit_view(F64(width) / F64(height))
+  for i, panel in panels {
+    explorer.walk_to(panel.middle.x)
+    expect explorer.panel() == i
+  }
+}

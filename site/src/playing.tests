@@ -1,0 +1,50 @@
+// Steps that the page tests share. Their points are in the wall's own cells.
+import test_tabs { BrowserTab, css, open_blank_tab, wait }
+import ./rules/cave { panels, wall_height }
+import ./rules/geometry { Point, point }
+
+// A tab, and the column of the wall that should be in the middle of it.
+pub data Player { tab: BrowserTab, place: F64 = panels[0].middle.x }
+
+// Lighting a frame is slow in a test, so the window is small and has few of them.
+pub fn arrive() -> Player {
+  tab = open_blank_tab()
+  tab.resize(900, 700)
+  tab.visit("/")
+  tab.set_frame_rate(2)
+  wait(1s)
+  Player { tab }
+}
+
+pub fn Player.on_screen(self, at: Point) -> Point {
+  box = @tab.bounding_box(css(".wall"))
+  (at - point(@place, 0)) * (box.height / F64(wall_height)) + point(box.width / 2.0, 0)
+}
+
+pub fn Player.point_at(self, at: Point) {
+  spot = @on_screen(at)
+  @tab.point_at(css(".wall"), spot.x, spot.y)
+}
+
+pub fn Player.drag(self, path: [Point]) {
+  @point_at(path[0])
+  @tab.pointer_down()
+  for at in path[1..] { @point_at(at) }
+  @tab.pointer_up()
+}
+
+pub fn Player.hold_torch_at(self, at: Point) {
+  @drag([at])
+  wait(1500ms)
+}
+
+pub fn Player.red_of_rock(self, at: Point) -> Int {
+  spot = @on_screen(at)
+  @tab.color_at(css("#rock"), spot.x, spot.y).r
+}
+
+pub fn Player.is_flame_at(self, at: Point) -> Bool {
+  spot = @on_screen(at)
+  color = @tab.color_at(css("#overlay"), spot.x, spot.y)
+  color.a == 255 and color.r == 255 and color.g > 190
+}

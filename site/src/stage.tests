@@ -1,0 +1,77 @@
+import test_tabs { css, wait }
+import ./playing { Player, arrive }
+import ./rules/cave { Cave, panels }
+
+with test_tabs
+
+// How much brighter the lower side of an animal's back is than the upper, on average.
+fn contrast_of_back(player: Player, cave: Cave, animal: Int) -> Int {
+  back = cave.animals[animal].lines[0][40..60]
+  step = point(0, 1.8)
+  back.sum(at => player.red_of_rock(at + 0.5 + step) - player.red_of_rock(at + 0.5 - step)) / 20
+}
+
+test "a groove is blank head on, and its bright side is the one that faces a low flame" {
+  set_time_limit(120s)
+  (player, cave) = (arrive(), Cave(1))
+  expect contrast_of_back(player, cave, 0).abs() <= 3
+
+  player.tab.type("Slant of the light", "100")
+  player.hold_torch_at(point(700, 60))
+  expect contrast_of_back(player, cave, 0) > 25
+  player.hold_torch_at(point(700, 640))
+  expect contrast_of_back(player, cave, 0) < -25
+
+  player.tab.type("Slant of the light", "0")
+  wait(2s)
+  expect contrast_of_back(player, cave, 0).abs() <= 3
+}
+
+test "the flame can be dragged, and doesn't jump as it's picked up" {
+  set_time_limit(120s)
+  player = arrive()
+  expect player.is_flame_at(point(700, 250))
+  player.drag([point(730, 250), point(530, 400)])
+  wait(1s)
+  expect player.is_flame_at(point(500, 400)) and not player.is_flame_at(point(700, 250))
+}
+
+test "walking on brings the next panel's animals under the torch" {
+  set_time_limit(120s)
+  var player = arrive()
+  expect player.tab.is_disabled("Walk back")
+  player.tab.type("Slant of the light", "100")
+  player.hold_torch_at(point(700, 40))
+  player.tab.click("Walk on")
+  wait(3s)
+  player.place = panels[1].middle.x
+  expect contrast_of_back(player, Cave(1), 2) > 15
+  for _ in 0..2 { player.tab.click("Walk on") }
+  expect player.tab.is_disabled("Walk on")
+}
+
+test "she walks when the flame is held at the edge, or when the wheel turns" {
+  set_time_limit(120s)
+  player = arrive()
+  player.point_at(point(700, 250))
+  player.tab.pointer_down()
+  player.point_at(point(1220, 250))
+  wait(4s)
+  player.tab.pointer_up()
+  expect player.tab.is_enabled("Walk back")
+  player.tab.scroll_by(css(".wall"), 0, -900)
+  expect player.tab.is_disabled("Walk back")
+}
+
+test "a touch that's interrupted moves nothing, and nor does a second finger" {
+  set_time_limit(120s)
+  player = arrive()
+  player.tab.finger_down(css(".wall"), 200, 100)
+  player.tab.finger_down(css(".wall"), 300, 100, finger: 2)
+  player.tab.finger_up(finger: 2)
+  player.tab.cancel_touch()
+  wait(1s)
+  expect player.is_flame_at(point(700, 250))
+  player.hold_torch_at(point(500, 100))
+  expect player.is_flame_at(point(500, 100))
+}
