@@ -21,7 +21,7 @@ h1, h2 { font-weight: 400; letter-spacing: 0.01em }
   background: var(--night);
 }
 
-.cave > header, .cave > footer {
+.cave > header {
   display: flex;
   align-items: center;
   gap: 0.5rem 1.25rem;
@@ -82,3 +82,28 @@ h1, h2 { font-weight: 400; letter-spacing: 0.01em }
 .walk:disabled { opacity: 0; pointer-events: none }
 .walk.back { left: 0.6rem }
 .walk.on { right: 0.6rem }
+
+/* The sheets */
+
+.panels { display: flex; justify-content: center; gap: 1rem; padding: 0.25rem 1rem 0.7rem }
+
+.panel {
+  display: flex;
+  gap: 0;
+  min-width: 0;
+  height: 5.6rem;
+  padding: 0.2rem 0.3rem;
+  border: 1px solid #2e2117;
+  border-radius: 0.6rem;
+}
+
+.panel:hover { background: #1a110a }
+.panel[aria-current="location"] { border-color: #b97d3c; background: #21150b }
+
+.thumbnail { display: grid; grid-template: minmax(0, 1fr) auto / minmax(0, 1fr); width: min(6.4rem, 8.6vw); height: 100% }
+.thumbnail .drawing { height: 100%; stroke-width: 9 }
+.thumbnail small { overflow: hidden; color: #a08d78; font-size: 0.72rem; text-align: center; text-overflow: ellipsis; white-space: nowrap }
+.thumbnail.finished small { color: var(--ember) }
+
+.drawing { width: 100%; fill: none; stroke-linecap: round; stroke-linejoin: round }
+.drawing text { fill: #8a735a70; font: 220px var(--font-heading); text-anchor: middle }

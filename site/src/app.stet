@@ -1,4 +1,5 @@
 import site
+import ./sheets { SheetRow }
 import ./stage { Wall }
 import ./controls { SlantSlider, WalkButtons }
 
@@ -6,8 +7,11 @@ const config = site.Config { base: "./", wasm: ["site/src/rules/camera"] }
 
 view Page() {
   <main class="cave dark">
-    <header><h1>"Horses by Torchlight"</h1></header>
+    <header>
+      <h1>"Horses by Torchlight"</h1>
+      <SlantSlider/>
+    </header>
     <div class="stage"><Wall/><WalkButtons/></div>
-    <footer><SlantSlider/></footer>
+    <SheetRow/>
   </main>
 }

@@ -1,35 +1,62 @@
 // What the pointer does on the wall. Its points are all in the wall's own cells.
 import ./rules/geometry { Point, distance, point }
+import ./rules/tracing { Stroke }
 import ./visit
 
 // `grip` goes from the pointer to the flame, so that the torch doesn't jump as it's picked up.
-type Gesture = idle | pressing(from: Point) | carrying(grip: Point)
+type Gesture = idle | pressing(Stroke) | drawing(Stroke) | carrying(grip: Point)
 
 // How near to the flame a press has to be to pick it up.
 const grip_radius = 46.0
 
+// A press becomes a stroke once it has moved this far.
+const click_slack = 7.0
+
+const trail_length = 12
+
 var gesture = Gesture.idle
 var is_over_flame = false
+pub var trail: List<Point> = []
 
 pub live is_carrying = @gesture is :carrying(_)
 pub live can_grab = @is_over_flame and @gesture is :idle
 
-pub fn press(at: Point) {
-  @gesture = if is_on_flame(at) { :carrying(visit.explorer.light().at - at) } else { :pressing(at) }
+pub fn press(at: Point, reach: F64) {
+  @gesture = if is_on_flame(at) {
+    :carrying(visit.explorer.light().at - at)
+  } else {
+    :pressing(Stroke { at, reach })
+  }
 }
 
 pub fn move_to(at: Point) {
   @is_over_flame = is_on_flame(at)
-  if @gesture is :carrying(grip) { visit.reach_to(at + grip) }
+  match @gesture {
+    :carrying(grip) => visit.reach_to(at + grip)
+    :pressing(stroke) if distance(stroke.at, at) > click_slack => draw(stroke, at)
+    :drawing(stroke) => draw(stroke, at)
+    else => {}
+  }
+}
+
+fn draw(take stroke: Stroke, to: Point) {
+  if @trail.is_empty() { @trail.push(stroke.at) }
+  @trail.push(to)
+  if @trail.size > trail_length { _ = @trail.remove(0) }
+  _ = visit.draw(edit stroke, to)
+  @gesture = :drawing(stroke)
 }
 
 // A press that went nowhere calls the torch to that place.
 pub fn release() {
-  if @gesture is :pressing(from) { visit.reach_to(from) }
+  if @gesture is :pressing(stroke) { visit.reach_to(stroke.at) }
   let_go()
 }
 
-pub fn let_go() { @gesture = :idle }
+pub fn let_go() {
+  @gesture = :idle
+  @trail.clear()
+}
 
 fn is_on_flame(at: Point) -> Bool {
   distance(at, visit.explorer.light().at - point(0, 8)) < grip_radius * visit.explorer.torch_size()

@@ -48,3 +48,16 @@ pub fn Player.is_flame_at(self, at: Point) -> Bool {
   color = @tab.color_at(css("#overlay"), spot.x, spot.y)
   color.a == 255 and color.r == 255 and color.g > 190
 }
+
+pub fn Player.is_marked_at(self, at: Point) -> Bool {
+  spot = @on_screen(at + 0.5)
+  @tab.color_at(css("#overlay"), spot.x, spot.y).a > 60
+}
+
+// Follows a line in one stroke, as roughly as a hand would.
+pub fn Player.trace(self, line: [Point]) {
+  @drag(line.chunks(9).list().map(part => part[0]) + [line[line.size - 1]])
+}
+
+// The words under each of a panel's sheets. Panels are numbered from 1.
+pub fn Player.captions(self, panel: Int) -> List<Text> { @tab.texts(css("#panel-{panel} small")) }

@@ -2,6 +2,7 @@
 // over it, for the things that she has brought with her.
 import browser
 import ./drawing/lit_rock { LitRock }
+import ./drawing/marks { draw_sheet, draw_trail }
 import ./drawing/torch { draw_torch, flickering }
 import ./hands
 import ./rules/cave { wall_height }
@@ -15,7 +16,10 @@ pub view Wall() {
   fn press(event: PointerEvent) {
     if event.button != 0 or is_other(event) { return }
     @pointer = event.id
-    hands.press(on_wall(event))
+
+    // A finger is less exact than a mouse, and hides what's under it.
+    reach_in_pixels = if event.touch { 18.0 } else { 13.0 }
+    hands.press(on_wall(event), reach_in_pixels * cells_per_pixel(event))
   }
 
   fn lift(event: PointerEvent, is_canceled: Bool) {
@@ -46,8 +50,10 @@ pub view Wall() {
   </div>
 }
 
+fn cells_per_pixel(event: PointerEvent) -> F64 { F64(wall_height) / event.height }
+
 fn on_wall(event: PointerEvent) -> Point {
-  point(event.x, event.y) * (F64(wall_height) / event.height) + point(F64(visit.explorer.left()), 0)
+  point(event.x, event.y) * cells_per_pixel(event) + point(F64(visit.explorer.left()), 0)
 }
 
 fn animate_rock(canvas: HTMLCanvasElement) {
@@ -73,6 +79,8 @@ fn animate_overlay(canvas: HTMLCanvasElement) {
     aspect = F64(canvas.client_width) / F64(canvas.client_height)
     visit.advance(seconds, aspect, hands.is_carrying)
     begin_overlay(canvas, pen)
+    for sheet in visit.sheets { draw_sheet(pen, sheet) }
+    draw_trail(pen, hands.trail)
     explorer = visit.explorer
 
     // The flame trails behind her hand.
@@ -93,7 +101,9 @@ fn begin_overlay(canvas: HTMLCanvasElement, pen: CanvasRenderingContext2D) {
   pen.clear_rect(0, 0, width, height)
   scale = F64(height) / F64(wall_height)
   pen.scale(scale, scale)
-  pen.translate(-visit.explorer.left(), 0)
+
+  // A cell's own point is in the middle of its pixel.
+  pen.translate(0.5 - F64(visit.explorer.left()), 0.5)
 }
 
 // The flame moves 30 times a second, or stands still for someone who has asked for less motion.

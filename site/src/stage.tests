@@ -55,7 +55,7 @@ test "she walks when the flame is held at the edge, or when the wheel turns" {
   player = arrive()
   player.point_at(point(700, 250))
   player.tab.pointer_down()
-  player.point_at(point(1220, 250))
+  player.tab.point_at(css(".wall"), 895, 100)
   wait(4s)
   player.tab.pointer_up()
   expect player.tab.is_enabled("Walk back")

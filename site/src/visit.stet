@@ -2,10 +2,14 @@
 import ./rules/cave { Cave, panels }
 import ./rules/explorer { Explorer }
 import ./rules/geometry { Point }
+import ./rules/tracing { Contact, Sheet, Stroke, Tracing }
 
 // It's none while the cave is being made.
 pub var cave: Cave? = none
 pub var explorer = Explorer()
+var tracing = Tracing {}
+
+pub live sheets: List<Sheet> = if @cave is some(cave) { @tracing.sheets(cave) } else { [] }
 
 task make_cave {
   await next_draw()
@@ -25,3 +29,13 @@ pub fn set_slant(slant: F64) { @explorer.set_slant(slant) }
 pub fn walk_by(cells: F64) { @explorer.walk_to(@explorer.goal.place + cells) }
 
 pub fn walk_to_panel(panel: Int) { @explorer.walk_to(panels[panel].middle.x) }
+
+pub fn sheets_of(panel: Int) -> List<Sheet> { @sheets.filter(sheet => sheet.panel == panel) }
+
+pub fn draw(edit stroke: Stroke, to: Point) -> Contact {
+  if @cave is some(cave) {
+    @tracing.draw(cave, @explorer.light(), edit stroke, to)
+  } else {
+    :nothing
+  }
+}

@@ -1,4 +1,5 @@
 // The explorer's tracing. She can only trace what she can see, and one animal with each stroke.
+import ./bestiary { Kind }
 import ./cave { Cave }
 import ./geometry { Line, Point, distance, distance_to_segment }
 import ./light { Light }
@@ -88,14 +89,27 @@ pub fn Tracing.percent(self, cave: Cave, animal: Int) -> Int {
 }
 
 // One animal's own sheet, which has what has been traced of it, or all of it once that's enough.
-pub data Sheet { key animal: Int, percent: Int, lines: List<Line> }
+pub data Sheet { key animal: Int, kind: Kind, panel: Int, percent: Int, lines: List<Line> }
 
 pub fn Sheet.is_finished(self) -> Bool { @percent == 100 }
 
 pub fn Tracing.sheet(self, cave: Cave, animal: Int) -> Sheet {
   percent = @percent(cave, animal)
   lines = if percent == 100 { cave.animals[animal].lines } else { @fragments(cave, animal) }
-  Sheet { animal, percent, lines }
+  Sheet {
+    animal,
+    kind: cave.animals[animal].kind,
+    panel: cave.animals[animal].panel,
+    percent,
+    lines,
+  }
+}
+
+// They go from left to right, which gives nothing away about their ages.
+pub fn Tracing.sheets(self, cave: Cave) -> List<Sheet> {
+  List
+    .filled_by(cave.animals.size, animal => @sheet(cave, animal))
+    .sorted_by(sheet => cave.animals[sheet.animal].pose.center.x)
 }
 
 // Joins up the traced spots that follow one another along a line.

@@ -53,7 +53,8 @@ test "a sheet has a gap where a newer groove cut through, until the animal is fi
   expect tracing.sheet(cave, 0).lines.map(line => line[line.size - 1].x.round()) == [95.0, 125.0]
 
   _ = tracing.along(cave, from_corner, [point(125, 100), point(130, 100)])
-  expect tracing.sheet(cave, 0) == Sheet { animal: 0, percent: 100, lines: cave.animals[0].lines }
+  expect tracing.sheet(cave, 0)
+    == Sheet { animal: 0, kind: :horse, panel: 0, percent: 100, lines: cave.animals[0].lines }
 }
 
 test "a stroke that starts between two grooves takes the nearer, unless that one is finished" {

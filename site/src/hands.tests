@@ -1,0 +1,43 @@
+import test_tabs { css, wait }
+import ./playing { Player, arrive }
+import ./rules/cave { Cave }
+
+with test_tabs
+
+test "a groove can be traced once the light picks it out, and not before" {
+  set_time_limit(120s)
+  player = arrive()
+  back = Cave(1).animals[0].lines[0]
+  player.hold_torch_at(point(700, 60))
+  player.tab.type("Slant of the light", "0")
+  wait(2s)
+  player.trace(back[35..55])
+  expect player.captions(1) == ["Not found"] and not player.is_marked_at(back[45])
+
+  // These 20 points, and 3 more at each end, are 26 of about 430 that are needed.
+  player.tab.type("Slant of the light", "100")
+  wait(2s)
+  player.trace(back[35..55])
+  expect player.captions(1) == ["6%"] and player.captions(2) == ["Not found", "Not found"]
+  expect player.is_marked_at(back[45]) and not player.is_marked_at(back[20])
+
+  // Drawing leaves the torch where it was, and moving with no button down draws nothing.
+  player.point_at(back[20])
+  wait(1s)
+  expect player.is_flame_at(point(700, 60)) and player.captions(1) == ["6%"]
+}
+
+test "a stroke that's interrupted keeps what it had traced, and doesn't go on" {
+  set_time_limit(120s)
+  player = arrive()
+  back = Cave(1).animals[0].lines[0]
+  player.tab.type("Slant of the light", "100")
+  player.hold_torch_at(point(700, 60))
+  (from, to) = (player.on_screen(back[40]), player.on_screen(back[50]))
+  player.tab.finger_down(css(".wall"), from.x, from.y)
+  player.tab.finger_move(css(".wall"), to.x, to.y)
+  player.tab.cancel_touch()
+  player.point_at(back[62])
+  wait(1s)
+  expect player.is_marked_at(back[45]) and not player.is_marked_at(back[60])
+}
