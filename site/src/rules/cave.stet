@@ -4,7 +4,7 @@ import random { Rng }
 import ./bestiary { Kind, sketch_of }
 import ./carving { Carving, carve, layer }
 import ./chisel { Chisel }
-import ./fitting { Panel, Pose, arrange }
+import ./fitting { Figure, Panel, Pose, arrange }
 import ./geometry { Line, Point, heading_at, point }
 import ./rock { bare_rock }
 import ./surface { Surface }
@@ -20,6 +20,9 @@ pub const panels = [
   Panel { middle: point(2500, 360), steps_across: 10, steps_down: 5 },
   Panel { middle: point(3460, 360), steps_across: 10, steps_down: 5 },
 ]
+
+const smallest_size = point(4.4, 4.3)
+const largest_size = point(5.2, 5.2)
 
 pub const flint = Chisel { half_width: 3.2, depth: 0.85 }
 
@@ -37,7 +40,8 @@ pub fn Cave.new(number: Int) -> Cave {
   rock = bare_rock(wall_width, wall_height, edit rng)
   var animals = List<Animal>()
   for panel, kinds in choose_kinds(edit rng) {
-    for i, pose in arrange(rock, panels[panel], kinds) {
+    figures = kinds.map(kind => Figure { kind, size: choose_size(edit rng) })
+    for i, pose in arrange(rock, panels[panel], figures) {
       lines = sketch_of(kinds[i]).lines.map(line => line.map(at => pose.place(at)))
       animals.push(Animal { kind: kinds[i], panel, pose, lines })
     }
@@ -57,6 +61,10 @@ fn choose_kinds(edit rng: Rng) -> List<List<Kind>> {
   first = [Kind.horse, :galloping_horse, :grazing_horse][rng.below(3)]
   others = rng.sample(Kind.all.filter(kind => kind != first), 5)
   [[first], others[..2], others[2..], rng.sample(Kind.all, 4)]
+}
+
+fn choose_size(edit rng: Rng) -> Point {
+  smallest_size + (largest_size - smallest_size) * point(rng.float(), rng.float())
 }
 
 fn surviving_spots(animals: [Animal], rock: Surface, carving: Carving) -> List<Spot> {

@@ -4,12 +4,15 @@ import ./bestiary { Kind, Sketch, sketch_of }
 import ./geometry { Point, heading_at, point }
 import ./surface { Surface }
 
-// One way to lay a sketch on the wall. The size is in cells for each of the sketch's units, and the
-// tilt is an angle's cosine and sine.
-pub data Pose { center: Point, size: F64, tilt: Point = point(1, 0), faces_right: Bool = false }
+// An animal that's yet to be placed. Its size is in cells for each of the sketch's units, across
+// and down, so that one horse can be stockier than another.
+pub data Figure { kind: Kind, size: Point }
+
+// One way to lay a figure on the wall. The tilt is an angle's cosine and sine.
+pub data Pose { center: Point, size: Point, tilt: Point = point(1, 0), faces_right: Bool = false }
 
 pub fn Pose.place(self, at: Point) -> Point {
-  @center + point(if @faces_right { -at.x } else { at.x }, at.y).rotate(@tilt) * @size
+  @center + (point(if @faces_right { -at.x } else { at.x }, at.y) * @size).rotate(@tilt)
 }
 
 // A part of the wall where animals gather. Their centers lie on a grid, which reaches this many
@@ -17,20 +20,19 @@ pub fn Pose.place(self, at: Point) -> Point {
 pub data Panel { middle: Point, steps_across: Int, steps_down: Int }
 
 const grid_step = 15.0
-const sizes = [4.2, 4.6, 5.0]
-const tilts = [-0.12, 0.0, 0.12].map(angle => point(angle.cos(), angle.sin()))
+const tilts = [-0.14, -0.07, 0.0, 0.07, 0.14].map(angle => point(angle.cos(), angle.sin()))
 
 // Without some room of its own, each animal would go to the same bulge, and its back would wipe out
 // the one before.
 const elbow_room = point(170, 70)
 
 // Every way to put an animal on a panel, apart from those on top of an older one.
-pub fn free_poses(panel: Panel, older: [Pose]) -> List<Pose> {
+pub fn free_poses(panel: Panel, size: Point, older: [Pose]) -> List<Pose> {
   var poses = List<Pose>()
   for row in -panel.steps_down..=panel.steps_down {
     for column in -panel.steps_across..=panel.steps_across {
       center = panel.middle + point(F64(column), F64(row)) * grid_step
-      if not older.any(pose => crowds(pose.center, center)) { poses.append(poses_at(center)) }
+      if not older.any(pose => crowds(pose.center, center)) { poses.append(poses_at(center, size)) }
     }
   }
 
@@ -39,12 +41,10 @@ pub fn free_poses(panel: Panel, older: [Pose]) -> List<Pose> {
 
 fn crowds(a: Point, b: Point) -> Bool { ((a - b) / elbow_room).length() < 1.0 }
 
-fn poses_at(center: Point) -> List<Pose> {
+fn poses_at(center: Point, size: Point) -> List<Pose> {
   var poses = List<Pose>()
-  for size in sizes {
-    for tilt in tilts {
-      for faces_right in [false, true] { poses.push(Pose { center, size, tilt, faces_right }) }
-    }
+  for tilt in tilts {
+    for faces_right in [false, true] { poses.push(Pose { center, size, tilt, faces_right }) }
   }
 
   poses
@@ -95,16 +95,16 @@ pub fn best_fit(rock: Surface, probes: [Probe], poses: [Pose]) -> Int {
 }
 
 // Places a panel's animals one after another, oldest first.
-pub fn arrange(rock: Surface, panel: Panel, kinds: [Kind]) -> List<Pose> {
-  claim result.size == kinds.size
-  claim every i in 0..kinds.size {
-    is_best(rock, kinds[i], free_poses(panel, result[..i]), result[i])
+pub fn arrange(rock: Surface, panel: Panel, figures: [Figure]) -> List<Pose> {
+  claim result.size == figures.size
+  claim every i, figure in figures {
+    is_best(rock, figure.kind, free_poses(panel, figure.size, result[..i]), result[i])
   }
 
   var placed = List<Pose>()
-  for kind in kinds {
-    poses = free_poses(panel, placed)
-    placed.push(poses[best_fit(rock, probes_of(sketch_of(kind)), poses)])
+  for figure in figures {
+    poses = free_poses(panel, figure.size, placed)
+    placed.push(poses[best_fit(rock, probes_of(sketch_of(figure.kind)), poses)])
   }
 
   placed

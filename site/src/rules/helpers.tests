@@ -18,7 +18,7 @@ pub fn slab(width: Side, height: Side, height_at: fn(Point) -> F64) -> Surface {
 // A flat wall, 200 cells each way, on which each animal is one straight line. The first is oldest.
 pub fn cave_of_lines(lines: [(Point, Point)]) -> Cave {
   animals = lines.map(((from, to)) => {
-    pose = Pose { center: from, size: 1.0 }
+    pose = Pose { center: from, size: point(1, 1) }
     Animal { kind: :horse, panel: 0, pose, lines: [curve_through([from, to], 5.0)] }
   })
 
