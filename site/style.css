@@ -107,3 +107,30 @@ h1, h2 { font-weight: 400; letter-spacing: 0.01em }
 
 .drawing { width: 100%; fill: none; stroke-linecap: round; stroke-linejoin: round }
 .drawing text { fill: #8a735a70; font: 220px var(--font-heading); text-anchor: middle }
+
+/* The guide */
+
+.welcome, .hint { position: absolute; inset: auto 1rem 0.4rem; z-index: 3; width: fit-content; margin: 0 auto; text-align: center }
+
+.welcome {
+  bottom: 6%;
+  max-width: 34rem;
+  padding: 1.3rem 1.8rem 1.5rem;
+  border-radius: 0.8rem;
+  background: #0b0705d8;
+  box-shadow: 0 0 3rem #0b0705;
+}
+
+.welcome h2 { color: var(--ember); font-size: 1.7rem; line-height: 1.15 }
+.welcome p { margin: 0.6rem 0 1.1rem; color: #e3d3bd; font-size: 1rem }
+
+.hint {
+  padding: 0.3rem 1rem;
+  border-radius: 1rem;
+  background: #0b0705b8;
+  color: #f3dfc1;
+  font: italic 1.1rem/1.3 var(--font-heading);
+  pointer-events: none;
+}
+
+.toasts { --toasts-inset: 4rem 1rem auto auto }

@@ -1,6 +1,9 @@
 import site
+import widgets/toasts
+import ./guide { Hint, Welcome }
 import ./sheets { SheetRow }
 import ./stage { Wall }
+import ./visit
 import ./controls { SlantSlider, WalkButtons }
 
 const config = site.Config { base: "./", wasm: ["site/src/rules/camera"] }
@@ -11,7 +14,12 @@ view Page() {
       <h1>"Horses by Torchlight"</h1>
       <SlantSlider/>
     </header>
-    <div class="stage"><Wall/><WalkButtons/></div>
+    <div class="stage">
+      <Wall/>
+      <WalkButtons/>
+      if visit.has_begun { <Hint/> } else { <Welcome/> }
+    </div>
     <SheetRow/>
+    <toasts.ToastList/>
   </main>
 }

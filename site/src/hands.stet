@@ -1,6 +1,6 @@
 // What the pointer does on the wall. Its points are all in the wall's own cells.
 import ./rules/geometry { Point, distance, point }
-import ./rules/tracing { Stroke }
+import ./rules/tracing { Contact, Stroke }
 import ./visit
 
 // `grip` goes from the pointer to the flame, so that the torch doesn't jump as it's picked up.
@@ -18,10 +18,14 @@ var gesture = Gesture.idle
 var is_over_flame = false
 pub var trail: List<Point> = []
 
+// What went wrong with the latest stroke, if anything did.
+pub var mishap: Contact? = none
+
 pub live is_carrying = @gesture is :carrying(_)
 pub live can_grab = @is_over_flame and @gesture is :idle
 
 pub fn press(at: Point, reach: F64) {
+  @mishap = none
   @gesture = if is_on_flame(at) {
     :carrying(visit.explorer.light().at - at)
   } else {
@@ -43,13 +47,19 @@ fn draw(take stroke: Stroke, to: Point) {
   if @trail.is_empty() { @trail.push(stroke.at) }
   @trail.push(to)
   if @trail.size > trail_length { _ = @trail.remove(0) }
-  _ = visit.draw(edit stroke, to)
+  match visit.draw(edit stroke, to) {
+    :own_groove => @mishap = none
+    :other_groove => @mishap = :other_groove
+    :nothing => {}
+  }
+
   @gesture = :drawing(stroke)
 }
 
 // A press that went nowhere calls the torch to that place.
 pub fn release() {
   if @gesture is :pressing(stroke) { visit.reach_to(stroke.at) }
+  if @gesture is :drawing(stroke) and stroke.animal is none { @mishap = :nothing }
   let_go()
 }
 
@@ -60,4 +70,11 @@ pub fn let_go() {
 
 fn is_on_flame(at: Point) -> Bool {
   distance(at, visit.explorer.light().at - point(0, 8)) < grip_radius * visit.explorer.torch_size()
+}
+
+task forget_mishap {
+  run while @mishap is not none and @gesture is :idle
+
+  await sleep(5s)
+  @mishap = none
 }

@@ -61,3 +61,5 @@ pub fn Player.trace(self, line: [Point]) {
 
 // The words under each of a panel's sheets. Panels are numbered from 1.
 pub fn Player.captions(self, panel: Int) -> List<Text> { @tab.texts(css("#panel-{panel} small")) }
+
+pub fn Player.hint(self) -> Text { @tab.texts(css(".hint")).join("") }

@@ -1,12 +1,14 @@
 // The cave that's being explored, and the explorer in it.
+import widgets/toasts
 import ./rules/cave { Cave, panels }
 import ./rules/explorer { Explorer }
-import ./rules/geometry { Point }
+import ./rules/geometry { Point, point }
 import ./rules/tracing { Contact, Sheet, Stroke, Tracing }
 
 // It's none while the cave is being made.
 pub var cave: Cave? = none
 pub var explorer = Explorer()
+pub var has_begun = false
 var tracing = Tracing {}
 
 pub live sheets: List<Sheet> = if @cave is some(cave) { @tracing.sheets(cave) } else { [] }
@@ -22,9 +24,18 @@ pub fn advance(seconds: F64, aspect: F64, is_carrying: Bool) {
   @explorer.advance(seconds)
 }
 
-pub fn reach_to(at: Point) { @explorer.reach_to(at) }
+pub fn begin() { reach_to(point(@explorer.now.place - 260.0, 130)) }
 
-pub fn set_slant(slant: F64) { @explorer.set_slant(slant) }
+// However she first moves the torch, she also lowers it, so that there's something to see.
+pub fn reach_to(at: Point) {
+  if not @has_begun { set_slant(1.0) }
+  @explorer.reach_to(at)
+}
+
+pub fn set_slant(slant: F64) {
+  @has_begun = true
+  @explorer.set_slant(slant)
+}
 
 pub fn walk_by(cells: F64) { @explorer.walk_to(@explorer.goal.place + cells) }
 
@@ -33,9 +44,13 @@ pub fn walk_to_panel(panel: Int) { @explorer.walk_to(panels[panel].middle.x) }
 pub fn sheets_of(panel: Int) -> List<Sheet> { @sheets.filter(sheet => sheet.panel == panel) }
 
 pub fn draw(edit stroke: Stroke, to: Point) -> Contact {
-  if @cave is some(cave) {
-    @tracing.draw(cave, @explorer.light(), edit stroke, to)
-  } else {
-    :nothing
+  unfinished = @sheets.filter(sheet => not sheet.is_finished()).map(sheet => sheet.animal)
+  contact = @tracing.draw(@cave else return :nothing, @explorer.light(), edit stroke, to)
+  for sheet in @sheets {
+    if sheet.is_finished() and unfinished.has(sheet.animal) {
+      toasts.show("{sheet.kind.title}: you have a clean drawing.", kind: :success)
+    }
   }
+
+  contact
 }

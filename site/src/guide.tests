@@ -1,0 +1,34 @@
+import test_tabs { wait }
+import ./playing { arrive }
+import ./rules/cave { Cave }
+import ./rules/geometry { point }
+
+with test_tabs
+
+test "the first button lowers the torch to one side, and the hints follow what she does" {
+  set_time_limit(120s)
+  player = arrive()
+  player.tab.click("Hold the torch to one side")
+  wait(2s)
+  expect player.tab.value("Slant of the light") == "100" and player.is_flame_at(point(440, 130))
+  expect player.hint().starts_with("Drag the flame")
+
+  player.drag([point(250, 500), point(250, 600)])
+  expect player.hint().starts_with("No groove shows there")
+  wait(5s)
+  expect player.hint().starts_with("Drag the flame")
+
+  player.trace(Cave(1).animals[0].lines[0])
+  expect player.hint().starts_with("A line hides")
+  player.tab.type("Slant of the light", "20")
+  expect player.hint().starts_with("The light is too straight")
+}
+
+test "moving the flame without pressing the button lowers it too" {
+  set_time_limit(120s)
+  player = arrive()
+  expect player.tab.is_visible("Hold the torch to one side")
+  player.drag([point(700, 250), point(500, 100)])
+  expect player.tab.value("Slant of the light") == "100"
+  expect not player.tab.is_visible("Hold the torch to one side")
+}
