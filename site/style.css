@@ -4,13 +4,13 @@
 
 :root {
   --font-heading: "Iowan Old Style", "Palatino Linotype", Palatino, Georgia, "Liberation Serif", serif;
-  --night: #0b0705;
+  --night: #000000;
   --ember: #f0b56c;
 }
 
 body { background: var(--night) }
 
-h1, h2 { font-weight: 400; letter-spacing: 0.01em }
+h1, h2, h3 { font-family: var(--font-heading); font-weight: 400; letter-spacing: 0.01em }
 
 /* The frame */
 
@@ -58,7 +58,7 @@ h1, h2 { font-weight: 400; letter-spacing: 0.01em }
   position: absolute;
   inset: 0;
   z-index: 1;
-  background: linear-gradient(var(--night), #0b070580 3%, transparent 11% 89%, #0b070580 97%, var(--night));
+  background: linear-gradient(#000000e0, #00000060 6%, transparent 15% 85%, #00000060 94%, #000000e0);
 }
 
 #overlay { z-index: 2 }
@@ -73,7 +73,7 @@ h1, h2 { font-weight: 400; letter-spacing: 0.01em }
   height: 2.8rem;
   border: 1px solid #f0b56c50;
   border-radius: 50%;
-  background: #0b0705a0;
+  background: #000000a0;
   color: var(--ember);
   font-size: 1.3rem;
 }
@@ -117,8 +117,8 @@ h1, h2 { font-weight: 400; letter-spacing: 0.01em }
   max-width: 34rem;
   padding: 1.3rem 1.8rem 1.5rem;
   border-radius: 0.8rem;
-  background: #0b0705d8;
-  box-shadow: 0 0 3rem #0b0705;
+  background: #000000d8;
+  box-shadow: 0 0 3rem #000000;
 }
 
 .welcome h2 { color: var(--ember); font-size: 1.7rem; line-height: 1.15 }
@@ -127,7 +127,7 @@ h1, h2 { font-weight: 400; letter-spacing: 0.01em }
 .hint {
   padding: 0.3rem 1rem;
   border-radius: 1rem;
-  background: #0b0705b8;
+  background: #000000b8;
   color: #f3dfc1;
   font: italic 1.1rem/1.3 var(--font-heading);
   pointer-events: none;

@@ -1,6 +1,7 @@
 // The wall as the explorer sees it. One canvas has nothing but the lit rock, and a sharper one lies
 // over it, for the things that she has brought with her.
 import browser
+import ./drawing/dripstones { Dripstones }
 import ./drawing/lit_rock { LitRock }
 import ./drawing/marks { draw_sheet, draw_trail }
 import ./drawing/torch { draw_torch, flickering }
@@ -69,6 +70,7 @@ fn animate_rock(canvas: HTMLCanvasElement) {
 
 fn animate_overlay(canvas: HTMLCanvasElement) {
   pen = canvas.get_context("2d") else return
+  dripstones = Dripstones()
   var last_frame = await Window.next_frame()
   loop {
     now = await Window.next_frame()
@@ -82,6 +84,7 @@ fn animate_overlay(canvas: HTMLCanvasElement) {
     for sheet in visit.sheets { draw_sheet(pen, sheet) }
     draw_trail(pen, hands.trail)
     explorer = visit.explorer
+    dripstones.draw(pen, explorer.now.place)
 
     // The flame trails behind her hand.
     lag = explorer.now.hand.x + explorer.now.place - explorer.goal.hand.x - explorer.goal.place

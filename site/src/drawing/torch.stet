@@ -32,14 +32,14 @@ pub fn draw_torch(pen: CanvasRenderingContext2D, at: Point, size: F64, lean: F64
 }
 
 fn draw_stick(pen: CanvasRenderingContext2D) {
-  wood = pen.create_linear_gradient(0, 10, 0, 170)
+  wood = pen.create_linear_gradient(0, 10, 0, 125)
   wood.add_color_stop(0, "#ff8a2a")
   wood.add_color_stop(0.12, "#3a1508")
   wood.add_color_stop(0.7, "#150b06")
   wood.add_color_stop(1, "#150b0600")
   pen.fill_style = wood
   pen.begin_path()
-  for (x, y) in [(-12, 10), (-8, 42), (-3, 52), (17, 170), (28, 168), (11, 50), (14, 38), (12, 8)] {
+  for (x, y) in [(-12, 10), (-8, 42), (-3, 52), (10, 125), (22, 123), (11, 50), (14, 38), (12, 8)] {
     pen.line_to(x, y)
   }
 
