@@ -1,7 +1,7 @@
 // The explorer's tracing. She can only trace what she can see, and one animal with each stroke.
 import ./bestiary { Kind }
-import ./cave { Cave }
-import ./geometry { Line, Point, distance, distance_to_segment }
+import ./cave { Cave, Spot }
+import ./geometry { Line, Point, distance_to_segment }
 import ./light { Light }
 import ./sight { shows }
 
@@ -40,7 +40,7 @@ pub fn Tracing.draw(
   claim (old stroke.animal) is none or stroke.animal == old stroke.animal
 
   touched = touched_spots(cave, light, stroke, to)
-  if stroke.animal is none { stroke.animal = @animal_to_follow(cave, touched, stroke.at) }
+  if stroke.animal is none { stroke.animal = @animal_to_follow(cave, touched, stroke, to) }
   stroke.at = to
   own = touched.filter(i => stroke.animal == cave.spots[i].animal)
   for i in own { @spots.add(i) }
@@ -63,13 +63,25 @@ fn is_touched(cave: Cave, light: Light, stroke: Stroke, to: Point, i: Int) -> Bo
   distance_to_segment(spot.at, stroke.at, to) <= stroke.reach and shows(cave.wall, light, spot)
 }
 
-// It's the nearest one, though any that's unfinished comes before those that she has done.
-fn Tracing.animal_to_follow(self, cave: Cave, touched: [Int], from: Point) -> Int? {
+// In a tangle, the nearest groove is often one that the hand is only crossing. So this takes the
+// animal whose grooves the move follows best, and leans toward those that are unfinished.
+fn Tracing.animal_to_follow(self, cave: Cave, touched: [Int], stroke: Stroke, to: Point) -> Int? {
   claim (result is none) == touched.is_empty()
 
-  finished = List.filled_by(cave.animals.size, animal => @percent(cave, animal) == 100)
+  var scores = List.filled(cave.animals.size, 0.0)
   spots = touched.map(i => cave.spots[i])
-  spots.min_by(spot => (finished[spot.animal], distance(spot.at, from)))?.animal
+  for spot in spots { scores[spot.animal] += stroke.agreement(to, spot) }
+  for animal in 0..scores.size {
+    if @percent(cave, animal) == 100 { scores[animal] /= 4.0 }
+  }
+
+  spots.max_by(spot => scores[spot.animal])?.animal
+}
+
+// It's 1 for a groove that's right under the move and runs its way, and 0 for one at right angles.
+fn Stroke.agreement(self, to: Point, spot: Spot) -> F64 {
+  nearness = 1.0 - distance_to_segment(spot.at, @at, to) / @reach
+  (nearness * spot.heading.dot((to - @at).normalize_or_zero())).powi(2)
 }
 
 // How near an animal's drawing is to being finished. It's 0 only if none of it has been traced.

@@ -58,14 +58,21 @@ test "a sheet has a gap where a newer groove cut through, until the animal is fi
 }
 
 test "a stroke that starts between two grooves takes the nearer, unless that one is finished" {
-  cave = cross()
+  cave = cave_of_lines([(point(50, 100), point(150, 100)), (point(50, 110), point(150, 110))])
   var tracing = Tracing {}
   is_finished = each(false, true)
   if is_finished {
     _ = tracing.along(cave, from_corner, [point(50, 100), point(150, 100)])
   }
 
-  var stroke = Stroke { at: point(90, 103), reach: 14.0 }
-  _ = tracing.draw(cave, from_corner, edit stroke, point(90, 104))
+  var stroke = Stroke { at: point(90, 104), reach: 14.0 }
+  _ = tracing.draw(cave, from_corner, edit stroke, point(98, 104))
   expect stroke.animal == if is_finished { 1 } else { 0 }
+}
+
+test "a stroke that starts on a crossing takes the groove that runs its way" {
+  (to, animal) = each((point(108, 103), 0), (point(103, 108), 1))
+  var tracing = Tracing {}, stroke = Stroke { at: point(100, 102), reach: 14.0 }
+  _ = tracing.draw(cross(), from_corner, edit stroke, to)
+  expect stroke.animal == animal
 }
