@@ -24,6 +24,19 @@ pub fn bare_rock(width: Side, height: Side, edit rng: Rng) -> Surface {
   }
 }
 
+// A patch of rock under a lens, which is too small to have bulges, and shows only its grain.
+pub fn magnified_rock(size: Side, stain: u8, edit rng: Rng) -> Surface {
+  heights = refined(coarse(size, size, (_, _) => 0.0), [0.35, 0.15, 0.06, 0.03], edit rng)
+  tones = refined(coarse(size, size, (_, _) => 165.0), [14.0, 12.0, 10.0, 8.0], edit rng)
+  Surface {
+    width: size,
+    height: size,
+    heights: heights.values.map(cells => to_steps(F64(cells))),
+    tones: tones.values.map(to_byte),
+    stains: List.filled(size * size, stain),
+  }
+}
+
 // Swells about as large as an animal's body, with the ledges and scallops that water has left.
 fn bulges(width: Side, height: Side, edit rng: Rng) -> Field {
   swells = Noise { grid_spacing: 430.0, seed: rng.next(), octaves: 4, gain: 0.36 }

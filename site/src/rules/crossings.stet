@@ -1,0 +1,109 @@
+// The places where one animal's groove cuts through another's. They're the only evidence of which
+// came first.
+import random
+import ./carving { carve, layer }
+import ./cave { Cave, Spot, flint }
+import ./chisel { Chisel }
+import ./geometry { Line, Point, distance, heading_at }
+import ./rock { magnified_rock }
+import ./surface { Surface }
+
+// One animal's groove, and the way that it runs through a crossing.
+pub data Strand { animal: Int, heading: Point }
+
+pub data Crossing { at: Point, older: Strand, newer: Strand }
+
+// Lines have a point every five cells or so, so two that cross have points as near as this.
+const meeting_distance = 4.5
+
+// The clearest crossing of each animal that has one, with the latest animal that it crosses.
+pub fn crossings_in(cave: Cave) -> List<Crossing> {
+  var crossings = List<Crossing>()
+  for newer in 0..cave.animals.size {
+    for older in reverse 0..newer {
+      if cave.animals[older].panel != cave.animals[newer].panel { break }
+      clearest = crossings_of(cave, older, newer).max_by(it => clarity(cave, it)) else continue
+      crossings.push(clearest)
+      break
+    }
+  }
+
+  crossings
+}
+
+fn crossings_of(cave: Cave, older: Int, newer: Int) -> List<Crossing> {
+  var found = List<Crossing>()
+  spots = cave.spots.filter(
+    spot => spot.animal == newer and runs_on(cave.animals[newer].lines[spot.line], spot.index)
+  )
+  for line in cave.animals[older].lines {
+    for i, at in line {
+      if not runs_on(line, i) { continue }
+      spot = spots.first_where(it => distance(it.at, at) < meeting_distance) else continue
+      heading = heading_at(line, i)
+      sine = heading.cross(spot.heading)
+
+      // Grooves that meet at a narrow angle run together, and are too hard to read.
+      if sine.abs() < 0.7 { continue }
+      found.push(Crossing {
+        at: at + heading * ((spot.at - at).cross(spot.heading) / sine),
+        older: Strand { animal: older, heading },
+        newer: Strand { animal: newer, heading: spot.heading },
+      })
+    }
+  }
+
+  found.filter(crossing => not is_disturbed(cave, crossing))
+}
+
+// A groove that ends or turns at a crossing can't be told from one that's been cut off there.
+fn runs_on(line: [Point], index: Int) -> Bool {
+  3 <= index < line.size - 3 and heading_at(line, index - 2).dot(heading_at(line, index + 2)) > 0.8
+}
+
+// A third groove could cut through both, and make the newer one look broken too.
+fn is_disturbed(cave: Cave, crossing: Crossing) -> Bool {
+  cave.spots.any(
+    spot => distance(spot.at, crossing.at) < 3.0 * flint.half_width and not crossing.has(spot)
+  )
+}
+
+// A clear crossing has two straight grooves that go right across the lens, and nothing else.
+fn clarity(cave: Cave, crossing: Crossing) -> Int {
+  cave.spots.sum(spot => {
+    if distance(spot.at, crossing.at) > lens_radius { return 0 }
+    if crossing.has(spot) { 1 } else { -1 }
+  })
+}
+
+fn Crossing.has(self, spot: Spot) -> Bool {
+  [@older, @newer].any(strand => {
+    spot.animal == strand.animal and (spot.at - @at).cross(strand.heading).abs() < flint.half_width
+  })
+}
+
+pub const close_up_size = 400
+const magnification = 8.0
+const lens_radius = F64(close_up_size) / magnification / 2.0
+
+// The rock round a crossing, carved again by the same rules on a finer grid.
+pub fn close_up(cave: Cave, at: Point) -> Surface {
+  chisel = Chisel {
+    half_width: flint.half_width * magnification,
+    depth: flint.depth * magnification,
+  }
+
+  grooves = cave.animals.map(animal => {
+    chisel.follow(animal.lines.map(line => magnified(line, at)), close_up_size, close_up_size)
+  })
+
+  var rng = random.new(cave.wall.cell_at(at))
+  carve(
+    magnified_rock(close_up_size, cave.wall.stains[cave.wall.cell_at(at)], edit rng),
+    layer(grooves),
+  )
+}
+
+fn magnified(line: [Point], middle: Point) -> Line {
+  line.map(at => (at - middle + lens_radius) * magnification)
+}

@@ -1,0 +1,38 @@
+import ./geometry { point }
+import ./helpers { cave_of_lines }
+import ./surface { steps_per_cell }
+
+// The highest step, in cells, that's met in going along a groove's floor through a close-up's
+// middle.
+fn highest_step(surface: Surface, strand: Strand) -> F64 {
+  floor =
+    List.filled_by(100, i => surface.height_at(point(200, 200) + strand.heading * F64(i - 50)))
+  List.filled_by(99, i => F64(floor[i + 1] - floor[i]).abs() / steps_per_cell).max() else 0.0
+}
+
+test "a crossing is found where two lines meet" {
+  cave = cave_of_lines([(point(50, 101), point(150, 101)), (point(82, 50), point(82, 150))])
+  [crossing] = crossings_in(cave) else panic("there should be just one")
+  expect distance(crossing.at, point(82, 101)) < 0.01
+  expect (crossing.older.animal, crossing.newer.animal) == (0, 1)
+}
+
+test "lines that miss each other, or barely lean across, have no crossing to read" {
+  other = each((point(50, 150), point(150, 150)), (point(50, 90), point(150, 110)))
+  expect crossings_in(cave_of_lines([(point(50, 100), point(150, 100)), other])) == []
+}
+
+test "close up, the newer groove's floor is unbroken, and the older's is blocked" {
+  set_time_limit(120s)
+  cave = Cave(each(1..=20))
+  crossings = crossings_in(cave)
+
+  // Each animal but a panel's first has one, apart from one in cave 19 that has none that's clear.
+  newer: List<Int> = if cave.number == 19 { [2, 4, 5, 8, 9] } else { [2, 4, 5, 7, 8, 9] }
+  expect crossings.map(crossing => crossing.newer.animal) == newer
+  for crossing in crossings {
+    surface = close_up(cave, crossing.at)
+    expect highest_step(surface, crossing.newer) < 1.5
+    expect highest_step(surface, crossing.older) > 3.0
+  }
+}
