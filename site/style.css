@@ -134,3 +134,39 @@ h1, h2, h3 { font-family: var(--font-heading); font-weight: 400; letter-spacing:
 }
 
 .toasts { --toasts-inset: 4rem 1rem auto auto }
+
+/* The lens */
+
+.rings { position: absolute; inset: 0; z-index: 3; max-width: 300cqh; margin: auto; pointer-events: none }
+.rings > * { pointer-events: auto }
+
+.ring {
+  position: absolute;
+  display: grid;
+  place-items: center;
+  width: 2.3rem;
+  height: 2.3rem;
+  border: 2px solid var(--ember);
+  border-radius: 50%;
+  background: #000000a0;
+  box-shadow: 0 0 1rem #ffb050;
+  color: #fff3dc;
+  translate: -50% -50%;
+}
+
+.ring:not(.read) { z-index: 1 }
+.ring.read { box-shadow: none; opacity: 0.7; scale: 0.7 }
+
+dialog.lens { width: min(28rem, 100vw - 1rem); text-align: center }
+dialog.lens[open] { display: grid; justify-items: center; gap: 0.8rem }
+.lens > * { margin: 0 }
+.lens h2 { color: var(--ember); font-size: 1.5rem }
+.lens p { min-height: 2.6em; color: #f3dfc1; font: italic 1.1rem/1.3 var(--font-heading) }
+
+.glass { position: relative; width: clamp(11rem, 42dvh, 76vw); max-width: 22rem; aspect-ratio: 1; touch-action: none }
+.glass canvas { display: block; width: 100%; height: 100%; border-radius: 50%; box-shadow: 0 0 0 4px #6b4a26 }
+.tag { position: absolute; width: 1.1rem; height: 1.1rem; border: 2px solid black; border-radius: 50%; translate: -50% -50% }
+
+.answers { display: grid; grid-template-columns: 1fr 1fr; gap: 0.6rem; width: 100% }
+.answers button { height: auto; padding: 0.3rem 0.5rem; white-space: normal }
+.answers .drawing { flex: none; width: 3.8rem; height: 3.2rem; stroke-width: 12 }

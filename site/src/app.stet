@@ -1,6 +1,7 @@
 import site
 import widgets/toasts
 import ./guide { Hint, Welcome }
+import ./lens { Rings }
 import ./sheets { SheetRow }
 import ./stage { Wall }
 import ./visit
@@ -16,6 +17,7 @@ view Page() {
     </header>
     <div class="stage">
       <Wall/>
+      <div class="rings"><Rings/></div>
       <WalkButtons/>
       if visit.has_begun { <Hint/> } else { <Welcome/> }
     </div>

@@ -18,7 +18,8 @@ pub view Hint() {
 }
 
 fn advice() -> Str {
-  here = visit.sheets_of(visit.explorer.panel())
+  panel = visit.explorer.panel()
+  here = visit.sheets_of(panel)
   if visit.explorer.goal.slant < 0.6 {
     "The light is too straight to show a groove. Slide it toward Slanting."
   } else if hands.mishap == :nothing {
@@ -31,6 +32,8 @@ fn advice() -> Str {
     "A line hides when the light runs along it. Click the rock to send the flame there."
   } else if here.any(sheet => sheet.percent == 0) {
     "Another animal is tangled up in this rock."
+  } else if visit.crossings.any(crossing => crossing.panel == panel and not visit.is_read(crossing)) {
+    "Which animal came first? Put the lens to a ring, where two grooves cross."
   } else if visit.sheets.any(sheet => not sheet.is_finished()) {
     "You have drawn every animal here. Walk along the wall to find more."
   } else {

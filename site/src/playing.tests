@@ -1,6 +1,6 @@
 // Steps that the page tests share. Their points are in the wall's own cells.
 import test_tabs { BrowserTab, css, open_blank_tab, wait }
-import ./rules/cave { panels, wall_height }
+import ./rules/cave { Animal, panels, wall_height }
 import ./rules/geometry { Point, point }
 
 // A tab, and the column of the wall that should be in the middle of it.
@@ -63,3 +63,21 @@ pub fn Player.trace(self, line: [Point]) {
 pub fn Player.captions(self, panel: Int) -> List<Text> { @tab.texts(css("#panel-{panel} small")) }
 
 pub fn Player.hint(self) -> Text { @tab.texts(css(".hint")).join("") }
+
+pub fn Player.walk_to_panel(edit self, panel: Int) {
+  @tab.click(css("#panel-{panel}"))
+  wait(4s)
+  @place = panels[panel - 1].middle.x
+}
+
+// Goes over each animal's lines with the flame in one corner after another, until they're finished.
+pub fn Player.trace_all(self, animals: [Animal]) {
+  for corner in [point(-380, 60), point(380, 60), point(380, 640)] {
+    @hold_torch_at(corner + point(@place, 0))
+    for animal in animals {
+      for line in animal.lines {
+        if not @captions(animal.panel + 1).has(animal.kind.title) { @trace(line) }
+      }
+    }
+  }
+}

@@ -1,6 +1,7 @@
 // The cave that's being explored, and the explorer in it.
 import widgets/toasts
 import ./rules/cave { Cave, panels }
+import ./rules/crossings { Crossing, crossings_in }
 import ./rules/explorer { Explorer }
 import ./rules/geometry { Point, point }
 import ./rules/tracing { Contact, Sheet, Stroke, Tracing }
@@ -11,7 +12,11 @@ pub var explorer = Explorer()
 pub var has_begun = false
 var tracing = Tracing {}
 
+// The crossings that she has read, each by its newer animal.
+var read = Set<Int>()
+
 pub live sheets: List<Sheet> = if @cave is some(cave) { @tracing.sheets(cave) } else { [] }
+pub live crossings: List<Crossing> = if @cave is some(cave) { crossings_in(cave) } else { [] }
 
 task make_cave {
   await next_draw()
@@ -43,14 +48,28 @@ pub fn walk_to_panel(panel: Int) { @explorer.walk_to(panels[panel].middle.x) }
 
 pub fn sheets_of(panel: Int) -> List<Sheet> { @sheets.filter(sheet => sheet.panel == panel) }
 
+pub fn sheet_of(animal: Int) -> Sheet? { @sheets.first_where(sheet => sheet.animal == animal) }
+
 pub fn draw(edit stroke: Stroke, to: Point) -> Contact {
   unfinished = @sheets.filter(sheet => not sheet.is_finished()).map(sheet => sheet.animal)
   contact = @tracing.draw(@cave else return :nothing, @explorer.light(), edit stroke, to)
   for sheet in @sheets {
     if sheet.is_finished() and unfinished.has(sheet.animal) {
-      toasts.show("{sheet.kind.title}: you have a clean drawing.", kind: :success)
+      toasts.show("{sheet.kind.title}: you have a clean drawing.", kind: :success, duration: 3s)
     }
   }
 
   contact
 }
+
+pub fn is_ready(crossing: Crossing) -> Bool { @sheets.all(sheet => sheet.panel != crossing.panel or sheet.is_finished()) }
+
+pub fn is_read(crossing: Crossing) -> Bool { @read.has(crossing.newer.animal) }
+
+pub fn mark_read(crossing: Crossing) { @read.add(crossing.newer.animal) }
+
+pub fn verdict_on(crossing: Crossing) -> Text {
+  "The {name_of(crossing.newer.animal)} was cut over the {name_of(crossing.older.animal)}."
+}
+
+fn name_of(animal: Int) -> Text { sheet_of(animal)?.kind.title.lower_ascii() else "animal" }

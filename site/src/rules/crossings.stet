@@ -11,7 +11,7 @@ import ./surface { Surface }
 // One animal's groove, and the way that it runs through a crossing.
 pub data Strand { animal: Int, heading: Point }
 
-pub data Crossing { at: Point, older: Strand, newer: Strand }
+pub data Crossing { panel: Int, at: Point, older: Strand, newer: Strand }
 
 // Lines have a point every five cells or so, so two that cross have points as near as this.
 const meeting_distance = 4.5
@@ -46,6 +46,7 @@ fn crossings_of(cave: Cave, older: Int, newer: Int) -> List<Crossing> {
       // Grooves that meet at a narrow angle run together, and are too hard to read.
       if sine.abs() < 0.7 { continue }
       found.push(Crossing {
+        panel: cave.animals[newer].panel,
         at: at + heading * ((spot.at - at).cross(spot.heading) / sine),
         older: Strand { animal: older, heading },
         newer: Strand { animal: newer, heading: spot.heading },

@@ -1,0 +1,38 @@
+import test_tabs { css, wait }
+import ./playing { arrive }
+import ./rules/cave { Cave }
+import ./rules/crossings { crossings_in }
+import ./rules/geometry { distance }
+
+with test_tabs
+
+test "she untangles two animals, and reads which was cut later" {
+  set_time_limit(300s)
+  var player = arrive()
+  (tab, cave) = (copy player.tab, Cave(1))
+  crossing = crossings_in(cave)[0]
+  player.walk_to_panel(2)
+  player.hold_torch_at(crossing.at - (crossing.older.heading + crossing.newer.heading) * 150.0)
+  player.drag([crossing.at - crossing.older.heading * 20.0, crossing.at])
+  expect not tab.is_visible("Examine crossing 1")
+
+  player.trace_all(cave.animals[1..3])
+  expect player.captions(2) == ["Grazing mare", "Watchful hind"]
+  expect player.hint().starts_with("Which animal came first?")
+  (ring, wall) = (tab.bounding_box("Examine crossing 1"), tab.bounding_box(css(".wall")))
+  middle = point(ring.x - wall.x, ring.y - wall.y) + ring.width / 2.0
+  expect distance(middle, player.on_screen(crossing.at)) < 2.0
+
+  tab.click("Examine crossing 1")
+  tab.click(css(".answers button", text: "Grazing mare"))
+  expect tab.has_text(css(".lens p"), "Look again.")
+  tab.press("escape")
+  expect player.hint().starts_with("Which animal came first?")
+
+  tab.click("Examine crossing 1")
+  expect tab.has_text(css(".lens p"), "The later groove runs straight through")
+  tab.click(css(".answers button", text: "Watchful hind"))
+  expect tab.texts(css(".lens p")) == ["Yes. The watchful hind was cut over the grazing mare."]
+  tab.click("Back to the wall")
+  expect player.hint().starts_with("You have drawn every animal here.")
+}
