@@ -133,7 +133,10 @@ h1, h2, h3 { font-family: var(--font-heading); font-weight: 400; letter-spacing:
   pointer-events: none;
 }
 
-.toasts { --toasts-inset: 4rem 1rem auto auto }
+/* A notice lets the pointer through, so that it's never in the way of a stroke. */
+.toasts { --toasts-inset: 3.4rem 1rem auto auto }
+.toasts, .toast { pointer-events: none }
+.toast button { pointer-events: auto }
 
 /* The lens */
 

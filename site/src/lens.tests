@@ -11,6 +11,7 @@ test "she untangles two animals, and reads which was cut later" {
   var player = arrive()
   (tab, cave) = (copy player.tab, Cave(1))
   crossing = crossings_in(cave)[0]
+  tab.click("Hold the torch to one side")
   player.walk_to_panel(2)
   player.hold_torch_at(crossing.at - (crossing.older.heading + crossing.newer.heading) * 150.0)
   player.drag([crossing.at - crossing.older.heading * 20.0, crossing.at])

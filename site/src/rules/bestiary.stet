@@ -2,13 +2,14 @@
 // wide and 80 high, and each of its lines is written as the knots that a curve passes through.
 import ./geometry { Line, Point, curve_through, point }
 
-pub table Kind    | title: Str {
-  horse           | "Walking horse"
-  galloping_horse | "Galloping horse"
-  grazing_horse   | "Grazing mare"
-  stag            | "Red deer stag"
-  hind            | "Watchful hind"
-  bison           | "Steppe bison"
+// `back_height` is how far the middle of the back is above the middle of the sheet.
+pub table Kind | title: Str | back_height: F64 {
+  horse           | "Walking horse" | 15.0
+  galloping_horse | "Galloping horse" | 14.0
+  grazing_horse   | "Grazing mare" | 23.0
+  stag            | "Red deer stag" | 3.0
+  hind            | "Watchful hind" | 7.0
+  bison           | "Steppe bison" | 23.0
 }
 
 // Its points are measured from the middle of the sheet. The back is also the first of the lines.

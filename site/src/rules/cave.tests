@@ -1,6 +1,8 @@
 import ./fitting { fit, free_poses, probes_of }
 import ./geometry { distance_to_segment }
 
+const largest = Figure { kind: :horse, size: largest_size }
+
 fn rock_of(cave: Cave) -> Surface {
   var rng = random.new(cave.number)
   bare_rock(wall_width, wall_height, edit rng)
@@ -28,17 +30,17 @@ test "a panel has room for its last animal, wherever the others went" (picks: [u
   for count, panel in panels {
     var older = List<Pose>()
     for pick in picks[..count] {
-      poses = free_poses(panel, largest_size, older)
+      poses = free_poses(panel, largest, older)
       older.push(poses[pick % poses.size])
     }
 
-    expect free_poses(panel, largest_size, older).size > 0
+    expect free_poses(panel, largest, older).size > 0
   }
 }
 
 test "no pose takes an animal off the wall" {
   points = Kind.all.flat_map(kind => sketch_of(kind).lines.flat_map(line => copy line))
-  for pose in free_poses(panels[0], largest_size, []).filter(pose => pose.center.x == 700.0) {
+  for pose in free_poses(panels[0], largest, []).filter(pose => pose.center.x == 700.0) {
     expect points.all(at => 30.0 < pose.place(at).y < F64(wall_height) - 30.0)
   }
 }
@@ -50,8 +52,8 @@ test "each animal lies where the bare rock fits it best" {
   for i, animal in cave.animals {
     probes = probes_of(sketch_of(animal.kind))
     older = cave.animals[..i].filter(other => other.panel == animal.panel).map(other => other.pose)
-    fits =
-      free_poses(panels[animal.panel], animal.pose.size, older).map(pose => fit(rock, probes, pose))
+    fits = free_poses(panels[animal.panel], animal.pose.figure, older)
+      .map(pose => fit(rock, probes, pose))
     expect fits.max() == fit(rock, probes, animal.pose) and fit(rock, probes, animal.pose) > 0
   }
 }

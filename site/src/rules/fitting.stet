@@ -9,10 +9,15 @@ import ./surface { Surface }
 pub data Figure { kind: Kind, size: Point }
 
 // One way to lay a figure on the wall. The tilt is an angle's cosine and sine.
-pub data Pose { center: Point, size: Point, tilt: Point = point(1, 0), faces_right: Bool = false }
+pub data Pose {
+  figure: Figure,
+  center: Point,
+  tilt: Point = point(1, 0),
+  faces_right: Bool = false,
+}
 
 pub fn Pose.place(self, at: Point) -> Point {
-  @center + (point(if @faces_right { -at.x } else { at.x }, at.y) * @size).rotate(@tilt)
+  @center + (point(if @faces_right { -at.x } else { at.x }, at.y) * @figure.size).rotate(@tilt)
 }
 
 // A part of the wall where animals gather. Their centers lie on a grid, which reaches this many
@@ -24,27 +29,34 @@ const tilts = [-0.14, -0.07, 0.0, 0.07, 0.14].map(angle => point(angle.cos(), an
 
 // Without some room of its own, each animal would go to the same bulge, and its back would wipe out
 // the one before.
-const elbow_room = point(170, 70)
+const elbow_room = point(145, 70)
 
-// Every way to put an animal on a panel, apart from those on top of an older one.
-pub fn free_poses(panel: Panel, size: Point, older: [Pose]) -> List<Pose> {
+// Every way to put an animal on a panel, apart from those that put its back on an older one's.
+pub fn free_poses(panel: Panel, figure: Figure, older: [Pose]) -> List<Pose> {
   var poses = List<Pose>()
   for row in -panel.steps_down..=panel.steps_down {
     for column in -panel.steps_across..=panel.steps_across {
       center = panel.middle + point(F64(column), F64(row)) * grid_step
-      if not older.any(pose => crowds(pose.center, center)) { poses.append(poses_at(center, size)) }
+      back = figure.middle_of_back(center)
+      if not older.any(pose => pose.crowds(back)) { poses.append(poses_at(center, figure)) }
     }
   }
 
   poses
 }
 
-fn crowds(a: Point, b: Point) -> Bool { ((a - b) / elbow_room).length() < 1.0 }
+fn Figure.middle_of_back(self, center: Point) -> Point {
+  center - point(0, @kind.back_height * @size.y)
+}
 
-fn poses_at(center: Point, size: Point) -> List<Pose> {
+fn Pose.crowds(self, back: Point) -> Bool {
+  ((@figure.middle_of_back(@center) - back) / elbow_room).length() < 1.0
+}
+
+fn poses_at(center: Point, figure: Figure) -> List<Pose> {
   var poses = List<Pose>()
   for tilt in tilts {
-    for faces_right in [false, true] { poses.push(Pose { center, size, tilt, faces_right }) }
+    for faces_right in [false, true] { poses.push(Pose { figure, center, tilt, faces_right }) }
   }
 
   poses
@@ -98,12 +110,12 @@ pub fn best_fit(rock: Surface, probes: [Probe], poses: [Pose]) -> Int {
 pub fn arrange(rock: Surface, panel: Panel, figures: [Figure]) -> List<Pose> {
   claim result.size == figures.size
   claim every i, figure in figures {
-    is_best(rock, figure.kind, free_poses(panel, figure.size, result[..i]), result[i])
+    is_best(rock, figure.kind, free_poses(panel, figure, result[..i]), result[i])
   }
 
   var placed = List<Pose>()
   for figure in figures {
-    poses = free_poses(panel, figure.size, placed)
+    poses = free_poses(panel, figure, placed)
     placed.push(poses[best_fit(rock, probes_of(sketch_of(figure.kind)), poses)])
   }
 

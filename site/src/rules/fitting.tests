@@ -3,10 +3,10 @@ import ./geometry { distance, ease }
 import ./helpers { slab }
 
 const panel = Panel { middle: point(400, 300), steps_across: 6, steps_down: 4 }
-const size = point(4.6, 4.6)
+const figure = Figure { kind: :horse, size: point(4.6, 4.6) }
 
 fn best_pose(rock: Surface, sketch: Sketch, older: [Pose] = []) -> Pose {
-  poses = free_poses(panel, size, older)
+  poses = free_poses(panel, figure, older)
   poses[best_fit(rock, probes_of(sketch), poses)]
 }
 
@@ -19,7 +19,7 @@ test "a shoulder goes on the only boss in a flat wall" {
 
 test "a back goes along a ledge of its own shape, whichever way that faces" {
   sketch = sketch_of(each(:horse, :bison))
-  hidden = Pose { center: point(445, 270), size, faces_right: each(false, true) }
+  hidden = Pose { figure, center: point(445, 270), faces_right: each(false, true) }
   ledge = sketch.back.map(at => hidden.place(at))
   edge = List.filled_by(800, x => ledge.min_by(at => (at.x - F64(x)).abs())?.y else 0.0)
   rock = slab(800, 600, at => 10.0 * ease(-30, 30, at.y - edge[at.x.to_int_clamped()]))
@@ -36,9 +36,15 @@ test "a newer animal doesn't take an older one's very place" {
 }
 
 test "an empty panel offers each place in five tilts and both directions" {
-  expect free_poses(panel, size, []).size == 13 * 9 * 5 * 2
+  expect free_poses(panel, figure, []).size == 13 * 9 * 5 * 2
 }
 
 test "on a flat wall, where every pose ties, the first is taken" {
-  expect best_pose(slab(800, 600, _ => 0.0), sketch_of(:stag)) == free_poses(panel, size, [])[0]
+  expect best_pose(slab(800, 600, _ => 0.0), sketch_of(:stag)) == free_poses(panel, figure, [])[0]
+}
+
+test "a low back can't be laid along a high one, though their centers are then far apart" {
+  mare = Pose { figure: Figure { ..figure, kind: :grazing_horse }, center: point(400, 330) }
+  centers = free_poses(panel, Figure { ..figure, kind: :stag }, [mare]).map(pose => pose.center)
+  expect not centers.has(point(400, 240)) and centers.has(point(400, 330))
 }

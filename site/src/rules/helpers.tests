@@ -1,5 +1,5 @@
 import ./cave { Animal, Cave, engrave }
-import ./fitting { Pose }
+import ./fitting { Figure, Pose }
 import ./geometry { Point, curve_through, point }
 import ./surface { Side, Surface, to_steps }
 
@@ -18,7 +18,7 @@ pub fn slab(width: Side, height: Side, height_at: fn(Point) -> F64) -> Surface {
 // A flat wall, 200 cells each way, on which each animal is one straight line. The first is oldest.
 pub fn cave_of_lines(lines: [(Point, Point)]) -> Cave {
   animals = lines.map(((from, to)) => {
-    pose = Pose { center: from, size: point(1, 1) }
+    pose = Pose { figure: Figure { kind: :horse, size: point(1, 1) }, center: from }
     Animal { kind: :horse, panel: 0, pose, lines: [curve_through([from, to], 5.0)] }
   })
 
