@@ -15,7 +15,7 @@ view Page() {
       <h1>"Horses by Torchlight"</h1>
       <SlantSlider/>
     </header>
-    <div class="stage">
+    <div class="stage" key={visit.cave_number}>
       <Wall/>
       <div class="rings"><Rings/></div>
       <WalkButtons/>

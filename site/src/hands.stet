@@ -64,6 +64,7 @@ pub fn release() {
 }
 
 pub fn let_go() {
+  if @gesture is :drawing(_) { visit.save() }
   @gesture = :idle
   @trail.clear()
 }

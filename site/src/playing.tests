@@ -1,19 +1,32 @@
 // Steps that the page tests share. Their points are in the wall's own cells.
+import json
 import test_tabs { BrowserTab, css, open_blank_tab, wait }
-import ./rules/cave { Animal, panels, wall_height }
+import ./rules/cave { Animal, Cave, panels, wall_height }
 import ./rules/geometry { Point, point }
+import ./rules/journal { Journal }
 
 // A tab, and the column of the wall that should be in the middle of it.
 pub data Player { tab: BrowserTab, place: F64 = panels[0].middle.x }
 
 // Lighting a frame is slow in a test, so the window is small and has few of them.
-pub fn arrive() -> Player {
+pub fn arrive(saved: Str? = none) -> Player {
   tab = open_blank_tab()
   tab.resize(900, 700)
+  if saved is not none { tab.store(:local, "journal", saved) }
   tab.visit("/")
   tab.set_frame_rate(2)
   wait(1s)
   Player { tab }
+}
+
+// What's saved once these animals of the first cave are traced, and these crossings are read.
+pub fn journal_with(animals: [Int], crossings: [Int] = []) -> Text {
+  var journal = Journal { read: Set.of(crossings) }
+  for i, spot in Cave(1).spots {
+    if animals.has(spot.animal) { journal.tracing.spots.add(i) }
+  }
+
+  json.encode(journal)
 }
 
 pub fn Player.on_screen(self, at: Point) -> Point {
@@ -49,9 +62,11 @@ pub fn Player.is_flame_at(self, at: Point) -> Bool {
   color.a == 255 and color.r == 255 and color.g > 190
 }
 
+// Looks for the white chalk of the first cave's first horse.
 pub fn Player.is_marked_at(self, at: Point) -> Bool {
   spot = @on_screen(at + 0.5)
-  @tab.color_at(css("#overlay"), spot.x, spot.y).a > 60
+  color = @tab.color_at(css("#overlay"), spot.x, spot.y)
+  color.a > 100 and color.b > 120
 }
 
 // Follows a line in one stroke, as roughly as a hand would.

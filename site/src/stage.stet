@@ -35,6 +35,7 @@ pub view Wall() {
     class="wall"
     class.can-grab={hands.can_grab}
     class.carrying={hands.is_carrying}
+    on.mount={hands.let_go()}
     on.pointerdown={press(event)}
     on.pointermove={if not is_other(event) { hands.move_to(on_wall(event)) }}
     on.pointerup={lift(event, is_canceled: false)}
@@ -59,7 +60,7 @@ fn on_wall(event: PointerEvent) -> Point {
 
 fn animate_rock(canvas: HTMLCanvasElement) {
   pen = canvas.get_context("2d") else return
-  await until visit.cave is not none
+  await until visit.cave?.number == visit.cave_number
   var rock = LitRock(pen, visit.cave?.wall else return)
   loop {
     now = await Window.next_frame()

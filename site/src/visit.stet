@@ -1,26 +1,44 @@
 // The cave that's being explored, and the explorer in it.
+import storage
 import widgets/toasts
 import ./rules/cave { Cave, panels }
 import ./rules/crossings { Crossing, crossings_in }
 import ./rules/explorer { Explorer }
 import ./rules/geometry { Point, point }
-import ./rules/tracing { Contact, Sheet, Stroke, Tracing }
+import ./rules/journal { Journal }
+import ./rules/tracing { Contact, Sheet, Stroke }
 
 // It's none while the cave is being made.
 pub var cave: Cave? = none
 pub var explorer = Explorer()
 pub var has_begun = false
-var tracing = Tracing {}
 
-// The crossings that she has read, each by its newer animal.
-var read = Set<Int>()
+// The journal runs ahead of what's saved while a stroke is being drawn.
+live saved = storage.slot("journal", Journal {})
+var journal = Journal {}
 
-pub live sheets: List<Sheet> = if @cave is some(cave) { @tracing.sheets(cave) } else { [] }
+pub live cave_number = @journal.cave
+pub live sheets: List<Sheet> = if @cave is some(cave) { @journal.tracing.sheets(cave) } else { [] }
 pub live crossings: List<Crossing> = if @cave is some(cave) { crossings_in(cave) } else { [] }
 
+task load {
+  restart on @saved.value
+
+  @journal.merge(@saved.value)
+}
+
+pub fn save() {
+  ours = @journal
+  @saved.change(it => it.merge(ours))
+}
+
 task make_cave {
-  await next_draw()
-  @cave = Cave(1)
+  restart on @cave_number
+
+  // It takes about a second, so the page is shown first.
+  @cave = none
+  await sleep(50ms)
+  @cave = Cave(@cave_number)
 }
 
 pub fn advance(seconds: F64, aspect: F64, is_carrying: Bool) {
@@ -52,7 +70,7 @@ pub fn sheet_of(animal: Int) -> Sheet? { @sheets.first_where(sheet => sheet.anim
 
 pub fn draw(edit stroke: Stroke, to: Point) -> Contact {
   unfinished = @sheets.filter(sheet => not sheet.is_finished()).map(sheet => sheet.animal)
-  contact = @tracing.draw(@cave else return :nothing, @explorer.light(), edit stroke, to)
+  contact = @journal.tracing.draw(@cave else return :nothing, @explorer.light(), edit stroke, to)
   for sheet in @sheets {
     if sheet.is_finished() and unfinished.has(sheet.animal) {
       toasts.show("{sheet.kind.title}: you have a clean drawing.", kind: :success, duration: 3s)
@@ -62,11 +80,16 @@ pub fn draw(edit stroke: Stroke, to: Point) -> Contact {
   contact
 }
 
-pub fn is_ready(crossing: Crossing) -> Bool { @sheets.all(sheet => sheet.panel != crossing.panel or sheet.is_finished()) }
+pub fn is_ready(crossing: Crossing) -> Bool {
+  @sheets.all(sheet => sheet.panel != crossing.panel or sheet.is_finished())
+}
 
-pub fn is_read(crossing: Crossing) -> Bool { @read.has(crossing.newer.animal) }
+pub fn is_read(crossing: Crossing) -> Bool { @journal.read.has(crossing.newer.animal) }
 
-pub fn mark_read(crossing: Crossing) { @read.add(crossing.newer.animal) }
+pub fn mark_read(crossing: Crossing) {
+  @journal.read.add(crossing.newer.animal)
+  save()
+}
 
 pub fn verdict_on(crossing: Crossing) -> Text {
   "The {name_of(crossing.newer.animal)} was cut over the {name_of(crossing.older.animal)}."

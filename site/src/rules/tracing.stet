@@ -1,4 +1,5 @@
 // The explorer's tracing. She can only trace what she can see, and one animal with each stroke.
+import json { Json }
 import ./bestiary { Kind }
 import ./cave { Cave, Spot }
 import ./geometry { Line, Point, distance_to_segment }
@@ -10,6 +11,7 @@ const percent_needed = 80
 
 // It holds positions in the cave's list of spots.
 pub data Tracing { spots: Set<Int> = Set() }
+pub Tracing is Json
 
 // The crayon while it's on the wall. It takes grooves that are within `reach` of it, and keeps to
 // the first animal that it meets.

@@ -1,0 +1,31 @@
+// All that's kept between visits. A cave is made again from its number, so the rock isn't saved.
+import json { Json }
+import ./tracing { Tracing }
+
+const last_cave = 1_000_000
+
+pub type CaveNumber = Int where 1 <= it <= last_cave
+
+// `read` has the crossings that she has worked out, each by its newer animal.
+pub data Journal { cave: CaveNumber = 1, tracing: Tracing = Tracing {}, read: Set<Int> = Set() }
+pub Journal is Json
+
+pub fn Journal.in_next_cave(self) -> Journal { Journal { cave: min(@cave + 1, last_cave) } }
+
+// Takes in what another tab has done. She only goes deeper, so a later cave replaces an earlier.
+pub fn Journal.merge(edit self, other: Journal) {
+  // Nothing that either traced in this cave is lost, and nothing comes from any other cave.
+  claim @cave == max(old @cave, other.cave)
+  claim every spot: Int {
+    is_ours = old @cave == @cave and (old @tracing).spots.has(spot)
+    is_theirs = other.cave == @cave and other.tracing.spots.has(spot)
+    @tracing.spots.has(spot) == (is_ours or is_theirs)
+  }
+
+  if other.cave > @cave {
+    self = other
+  } else if other.cave == @cave {
+    for spot in other.tracing.spots { @tracing.spots.add(spot) }
+    for crossing in other.read { @read.add(crossing) }
+  }
+}
