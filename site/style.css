@@ -173,3 +173,36 @@ dialog.lens[open] { display: grid; justify-items: center; gap: 0.8rem }
 .answers { display: grid; grid-template-columns: 1fr 1fr; gap: 0.6rem; width: 100% }
 .answers button { height: auto; padding: 0.3rem 0.5rem; white-space: normal }
 .answers .drawing { flex: none; width: 3.8rem; height: 3.2rem; stroke-width: 12 }
+
+/* The notebook */
+
+dialog.notebook {
+  --paper: #f3e9d5;
+  width: min(78rem, 100vw - 1rem);
+  max-width: none;
+  padding-bottom: 0;
+  background: var(--paper);
+  color: #33261c;
+  text-align: center;
+}
+
+.notebook h2 { font-size: 1.9rem; line-height: 1.2; outline: none }
+.notebook hgroup p, .notebook small { color: #6b5742; font: italic 1.05rem var(--font-heading) }
+
+.plates { display: flex; flex-wrap: wrap; justify-content: center; gap: 1rem 0.5rem }
+.plates figure { flex: 1 1 13rem; max-width: 22rem; margin: 0 }
+.plates .drawing { stroke-width: 4.5 }
+.plates h3 { margin: 0; color: #33261c; font-size: 1.2rem }
+.plates small { font-size: 0.9rem }
+
+.notebook footer {
+  position: sticky;
+  bottom: 0;
+  display: flex;
+  flex-wrap: wrap;
+  justify-content: center;
+  gap: 0.5rem;
+  padding: 0.9rem 0;
+  border-top: 1px solid #d8c8a8;
+  background: var(--paper);
+}

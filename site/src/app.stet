@@ -1,7 +1,9 @@
 import site
+import widgets/dialog
 import widgets/toasts
 import ./guide { Hint, Welcome }
 import ./lens { Rings }
+import ./notebook { NotebookButton }
 import ./sheets { SheetRow }
 import ./stage { Wall }
 import ./visit
@@ -14,6 +16,7 @@ view Page() {
     <header>
       <h1>"Horses by Torchlight"</h1>
       <SlantSlider/>
+      <NotebookButton/>
     </header>
     <div class="stage" key={visit.cave_number}>
       <Wall/>
@@ -23,5 +26,6 @@ view Page() {
     </div>
     <SheetRow/>
     <toasts.ToastList/>
+    <dialog.ConfirmDialog/>
   </main>
 }

@@ -1,5 +1,5 @@
 import test_tabs { css, wait }
-import ./playing { Player, arrive }
+import ./playing { arrive }
 import ./rules/cave { Cave }
 
 with test_tabs

@@ -96,3 +96,10 @@ pub fn Player.trace_all(self, animals: [Animal]) {
     }
   }
 }
+
+// How much brighter the lower side of an animal's back is than the upper, on average.
+pub fn Player.contrast_of_back(self, cave: Cave, animal: Int) -> Int {
+  back = cave.animals[animal].lines[0][40..60]
+  step = point(0, 1.8)
+  back.sum(at => @red_of_rock(at + 0.5 + step) - @red_of_rock(at + 0.5 - step)) / 20
+}

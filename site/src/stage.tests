@@ -1,30 +1,23 @@
 import test_tabs { css, wait }
-import ./playing { Player, arrive }
+import ./playing { arrive }
 import ./rules/cave { Cave, panels }
 
 with test_tabs
 
-// How much brighter the lower side of an animal's back is than the upper, on average.
-fn contrast_of_back(player: Player, cave: Cave, animal: Int) -> Int {
-  back = cave.animals[animal].lines[0][40..60]
-  step = point(0, 1.8)
-  back.sum(at => player.red_of_rock(at + 0.5 + step) - player.red_of_rock(at + 0.5 - step)) / 20
-}
-
 test "a groove is blank head on, and its bright side is the one that faces a low flame" {
   set_time_limit(120s)
   (player, cave) = (arrive(), Cave(1))
-  expect contrast_of_back(player, cave, 0).abs() <= 3
+  expect player.contrast_of_back(cave, 0).abs() <= 3
 
   player.tab.type("Slant of the light", "100")
   player.hold_torch_at(point(700, 60))
-  expect contrast_of_back(player, cave, 0) > 25
+  expect player.contrast_of_back(cave, 0) > 25
   player.hold_torch_at(point(700, 640))
-  expect contrast_of_back(player, cave, 0) < -25
+  expect player.contrast_of_back(cave, 0) < -25
 
   player.tab.type("Slant of the light", "0")
   wait(2s)
-  expect contrast_of_back(player, cave, 0).abs() <= 3
+  expect player.contrast_of_back(cave, 0).abs() <= 3
 }
 
 test "the flame can be dragged, and doesn't jump as it's picked up" {
@@ -45,7 +38,7 @@ test "walking on brings the next panel's animals under the torch" {
   player.tab.click("Walk on")
   wait(3s)
   player.place = panels[1].middle.x
-  expect contrast_of_back(player, Cave(1), 2) > 15
+  expect player.contrast_of_back(Cave(1), 2) > 15
   for _ in 0..2 { player.tab.click("Walk on") }
   expect player.tab.is_disabled("Walk on")
 }

@@ -32,11 +32,19 @@ pub fn save() {
   @saved.change(it => it.merge(ours))
 }
 
+// Another tab may have moved on while she was deciding, and then there's nothing more to do.
+pub fn leave_cave(number: Int) {
+  if number != @cave_number { return }
+  @journal = @journal.in_next_cave()
+  save()
+}
+
 task make_cave {
   restart on @cave_number
 
   // It takes about a second, so the page is shown first.
   @cave = none
+  walk_to_panel(0)
   await sleep(50ms)
   @cave = Cave(@cave_number)
 }
@@ -95,4 +103,4 @@ pub fn verdict_on(crossing: Crossing) -> Text {
   "The {name_of(crossing.newer.animal)} was cut over the {name_of(crossing.older.animal)}."
 }
 
-fn name_of(animal: Int) -> Text { sheet_of(animal)?.kind.title.lower_ascii() else "animal" }
+pub fn name_of(animal: Int) -> Text { sheet_of(animal)?.kind.title.lower_ascii() else "animal" }

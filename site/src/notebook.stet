@@ -1,0 +1,91 @@
+// The notebook of clean drawings that the explorer leaves with.
+import browser
+import icons { Icon }
+import widgets/dialog
+import ./drawing/crayons { crayon_for }
+import ./drawing/poster { poster }
+import ./rules/tracing { Sheet }
+import ./sheets { Drawing }
+import ./visit
+
+live finished = visit.sheets.filter(sheet => sheet.is_finished())
+live left_to_draw = visit.sheets.size - @finished.size
+live is_full = @finished.size > 0 and @left_to_draw == 0
+
+pub view NotebookButton() {
+  var is_open = false
+
+  <button id="notebook" class.primary={@is_full} on.click={@is_open = true}>
+    <Icon name={icons.book_open}/>
+    "Notebook ({@finished.size})"
+  </button>
+  if @is_open { <Notebook on.close={@is_open = false}/> }
+}
+
+view Notebook(on.close) {
+  action leave() {
+    skip if running
+
+    from = visit.cave_number
+    if await is_sure_to_leave() {
+      visit.leave_cave(from)
+      await on.close()
+    }
+  }
+
+  <dialog.Dialog class="notebook light" aria-label="Notebook" on.close={on.close()}>
+    <hgroup>
+      <h2 tabindex="-1" autofocus>"The animals of cave {visit.cave_number}"</h2>
+      <p>{summary()}</p>
+    </hgroup>
+    <div class="plates">
+      for sheet in @finished { <Plate sheet={sheet}/> }
+    </div>
+    <footer>
+      <button class="ghost" on.click={on.close()}>"Back to the wall"</button>
+      <button class="ghost" on.click={leave()}>"Leave for a new cave"</button>
+      <button class="primary" disabled={@finished.is_empty()} on.click={download()}>
+        <Icon name={icons.download}/>
+        "Save the drawings"
+      </button>
+    </footer>
+  </dialog.Dialog>
+}
+
+view Plate(sheet: Sheet) {
+  <figure>
+    <Drawing sheet={sheet} color={crayon_for(sheet.kind).ink}/>
+    <figcaption>
+      <h3>{sheet.kind.title}</h3>
+      for i, crossing in visit.crossings key i {
+        if crossing.newer.animal == sheet.animal and visit.is_read(crossing) {
+          <small>"Cut over the {visit.name_of(crossing.older.animal)}"</small>
+        }
+      }
+    </figcaption>
+  </figure>
+}
+
+fn summary() -> Text {
+  if @finished.is_empty() {
+    "The pages are blank. Trace most of an animal, and its clean drawing goes here."
+  } else if @is_full {
+    "All {@finished.size} are untangled, and the wall is as you found it."
+  } else {
+    "{@finished.size} drawn, and {@left_to_draw} still in the rock."
+  }
+}
+
+fn is_sure_to_leave() -> Bool {
+  if visit.sheets.all(sheet => sheet.percent == 0) { return true }
+  await dialog.confirm(
+    "Leave this cave?",
+    detail: "You'll start a blank notebook, and can't come back. Save any drawings that you want first.",
+    accept: "Leave",
+    decline: "Stay",
+  )
+}
+
+fn download() {
+  Files.download(File([poster(@finished)], "cave-{visit.cave_number}.svg", type: "image/svg+xml"))
+}

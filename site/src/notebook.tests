@@ -1,0 +1,60 @@
+import test_tabs { css, wait }
+import ./drawing/outline { path_of }
+import ./playing { arrive, journal_with }
+import ./rules/cave { Cave }
+import ./rules/geometry { point }
+
+with test_tabs
+
+test "an animal that's traced goes in the notebook, whole, and in the saved file" {
+  set_time_limit(240s)
+  player = arrive()
+  (tab, horse) = (player.tab, Cave(1).animals[0])
+  tab.click("Notebook (0)")
+  expect tab.has_text(css(".notebook"), "The pages are blank.")
+    and tab.is_disabled("Save the drawings")
+  tab.click("Back to the wall")
+
+  player.trace_all([horse])
+  expect tab.texts(css(".toast span")) == ["Galloping horse: you have a clean drawing."]
+  tab.click("Notebook (1)")
+  expect tab.texts(css(".notebook hgroup p")) == ["1 drawn, and 9 still in the rock."]
+  expect tab.attribute(css(".plates path"), "d") == path_of(horse.lines)
+
+  tab.click("Save the drawings")
+  [file] = tab.downloads() else panic("there should be just one")
+  expect file.name == "cave-1.svg" and file.text().split_text("<path").list().size == 2
+  expect file.text().contains(path_of(horse.lines)) and file.text().contains(">Galloping horse<")
+}
+
+test "a full notebook has every animal, and says which lies over which only where she has read it" {
+  set_time_limit(120s)
+  player = arrive(journal_with(List.filled_by(10, i => i), crossings: [2]))
+  player.tab.click("Notebook (10)")
+  expect player.tab.has_text(css(".notebook"), "All 10 are untangled")
+  titles: List<Text> = Cave(1).animals.map(animal => "{animal.kind.title}")
+  expect player.tab.texts(css(".plates h3")).sorted() == titles.sorted()
+  expect player.tab.texts(css("figcaption:has(small)"))
+    == ["Watchful hind Cut over the grazing mare"]
+}
+
+test "leaving asks first, and leads to a different wall that's still there after a reload" {
+  set_time_limit(180s)
+  player = arrive(journal_with([0]))
+  tab = player.tab
+  tab.click("Notebook (1)")
+  tab.click("Leave for a new cave")
+  tab.click("Stay")
+  expect tab.count(css(".plates figure")) == 1
+  tab.click("Leave for a new cave")
+  tab.click("Leave")
+  wait(1s)
+  expect player.captions(1) == ["Not found"]
+  player.hold_torch_at(point(700, 680))
+  expect player.contrast_of_back(Cave(2), 0) < -15
+
+  tab.reload()
+  wait(1s)
+  tab.click("Notebook (0)")
+  expect tab.is_visible("The animals of cave 2")
+}
