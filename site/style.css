@@ -30,6 +30,7 @@ h1, h2, h3 { font-family: var(--font-heading); font-weight: 400; letter-spacing:
 
 .cave h1 { margin: 0 auto 0 0; color: var(--ember); font-size: 1.45rem; white-space: nowrap }
 
+.settings { display: flex; align-items: center; justify-content: space-between; gap: 1.75rem }
 .slant { display: flex; align-items: center; gap: 0.6rem; font-weight: 400; white-space: nowrap }
 .slant input { width: 9rem; min-width: 0 }
 
@@ -66,6 +67,7 @@ h1, h2, h3 { font-family: var(--font-heading); font-weight: 400; letter-spacing:
 .walk {
   position: absolute;
   top: calc(50% - 1.4rem);
+  left: 0.6rem;
   z-index: 3;
   display: grid;
   place-items: center;
@@ -80,8 +82,7 @@ h1, h2, h3 { font-family: var(--font-heading); font-weight: 400; letter-spacing:
 
 .walk:hover { background: #3a2410 }
 .walk:disabled { opacity: 0; pointer-events: none }
-.walk.back { left: 0.6rem }
-.walk.on { right: 0.6rem }
+.walk.onward { left: auto; right: 0.6rem }
 
 /* The sheets */
 
@@ -205,4 +206,35 @@ dialog.notebook {
   padding: 0.9rem 0;
   border-top: 1px solid #d8c8a8;
   background: var(--paper);
+}
+
+/* Small screens */
+
+@media (width < 48rem) and (orientation: portrait) {
+  .cave > header { flex-wrap: wrap; column-gap: 0.5rem; padding-inline: 0.8rem }
+  .cave h1 { font-size: 1.25rem }
+  .settings { order: 1; width: 100%; gap: 0.75rem }
+  .slant input { width: 26vw }
+
+  /* The wall is kept wide enough for a whole animal, and what lay over it moves underneath. */
+  .wall, .rings { bottom: 3.6rem; height: auto; max-height: 125cqw }
+  .walk { top: auto; bottom: 0.6rem }
+  .hint { inset-inline: 3.5rem; padding-inline: 0.3rem; font-size: 0.95rem }
+  .welcome { bottom: 0.5rem; z-index: 4; padding: 1rem }
+  .welcome h2 { font-size: 1.35rem }
+}
+
+@media (width < 48rem), (height < 32rem) {
+  .panels { gap: 0.25rem; padding: 0.2rem 0.3rem 0.4rem }
+  .panel { height: 2.75rem; padding: 0.1rem }
+  .thumbnail .drawing { stroke-width: 16 }
+  .thumbnail small { font-size: 0.6rem; line-height: 1.2 }
+  .thumbnail:not(.begun) small { position: absolute; width: 1px; clip-path: inset(50%) }
+}
+
+@media (height < 32rem) {
+  .cave > header { padding-block: 0.25rem }
+  .cave h1 { font-size: 1.05rem }
+  .slant input { width: 12vw }
+  .hint { bottom: 0; padding-block: 0; font-size: 0.9rem }
 }

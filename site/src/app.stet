@@ -7,7 +7,7 @@ import ./notebook { NotebookButton }
 import ./sheets { SheetRow }
 import ./stage { Wall }
 import ./visit
-import ./controls { SlantSlider, WalkButtons }
+import ./controls { SlantSlider, TracingSwitch, WalkButtons }
 
 const config = site.Config { base: "./", wasm: ["site/src/rules/camera"] }
 
@@ -15,7 +15,7 @@ view Page() {
   <main class="cave dark">
     <header>
       <h1>"Horses by Torchlight"</h1>
-      <SlantSlider/>
+      <div class="settings"><SlantSlider/><TracingSwitch/></div>
       <NotebookButton/>
     </header>
     <div class="stage" key={visit.cave_number}>

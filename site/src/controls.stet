@@ -1,25 +1,36 @@
-// The buttons and the slider that walk along the wall and tilt the light.
+// The controls that walk along the wall, tilt the light and hide the tracing.
 import icons { Icon }
-import ./rules/cave { panels }
 import ./visit
 
 pub view WalkButtons() {
+  <WalkButton label="Walk back" direction={-1.0}/>
+  <WalkButton label="Walk on" direction={1.0}/>
+}
+
+view WalkButton(label: Str, direction: F64) {
+  live stop = visit.explorer.next_stop(direction)
+
   <button
-    class="walk back plain"
-    aria-label="Walk back"
-    disabled={visit.explorer.panel() == 0}
-    on.click={visit.walk_to_panel(visit.explorer.panel() - 1)}
+    class="walk plain"
+    class.onward={direction > 0.0}
+    aria-label={label}
+    disabled={@stop is none}
+    on.click={visit.walk_to(@stop else return)}
   >
-    <Icon name={icons.chevron_left}/>
+    <Icon name={if direction > 0.0 { icons.chevron_right } else { icons.chevron_left }}/>
   </button>
-  <button
-    class="walk on plain"
-    aria-label="Walk on"
-    disabled={visit.explorer.panel() == panels.size - 1}
-    on.click={visit.walk_to_panel(visit.explorer.panel() + 1)}
-  >
-    <Icon name={icons.chevron_right}/>
-  </button>
+}
+
+pub view TracingSwitch() {
+  <label class="tracing">
+    <input
+      type="checkbox"
+      role="switch"
+      checked={visit.shows_tracing}
+      on.change={visit.show_tracing(checked)}
+    />
+    "Tracing"
+  </label>
 }
 
 pub view SlantSlider() {

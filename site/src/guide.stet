@@ -32,7 +32,9 @@ fn advice() -> Str {
     "A line hides when the light runs along it. Click the rock to send the flame there."
   } else if here.any(sheet => sheet.percent == 0) {
     "Another animal is tangled up in this rock."
-  } else if visit.crossings.any(crossing => crossing.panel == panel and not visit.is_read(crossing)) {
+  } else if visit.crossings.any(
+    crossing => crossing.panel == panel and not visit.is_read(crossing)
+  ) {
     "Which animal came first? Put the lens to a ring, where two grooves cross."
   } else if visit.sheets.any(sheet => not sheet.is_finished()) {
     "You have drawn every animal here. Walk along the wall to find more."

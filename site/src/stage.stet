@@ -82,7 +82,10 @@ fn animate_overlay(canvas: HTMLCanvasElement) {
     aspect = F64(canvas.client_width) / F64(canvas.client_height)
     visit.advance(seconds, aspect, hands.is_carrying)
     begin_overlay(canvas, pen)
-    for sheet in visit.sheets { draw_sheet(pen, sheet) }
+    if visit.shows_tracing {
+      for sheet in visit.sheets { draw_sheet(pen, sheet) }
+    }
+
     draw_trail(pen, hands.trail)
     explorer = visit.explorer
     dripstones.draw(pen, explorer.now.place)

@@ -51,9 +51,9 @@ test "she walks when the flame is held at the edge, or when the wheel turns" {
   player.tab.point_at(css(".wall"), 895, 100)
   wait(4s)
   player.tab.pointer_up()
-  expect player.tab.is_enabled("Walk back")
+  expect player.tab.attribute(css("#panel-2"), "aria-current") == "location"
   player.tab.scroll_by(css(".wall"), 0, -900)
-  expect player.tab.is_disabled("Walk back")
+  expect player.tab.attribute(css("#panel-1"), "aria-current") == "location"
 }
 
 test "a touch that's interrupted moves nothing, and nor does a second finger" {

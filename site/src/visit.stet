@@ -12,6 +12,7 @@ import ./rules/tracing { Contact, Sheet, Stroke }
 pub var cave: Cave? = none
 pub var explorer = Explorer()
 pub var has_begun = false
+pub var shows_tracing = true
 
 // The journal runs ahead of what's saved while a stroke is being drawn.
 live saved = storage.slot("journal", Journal {})
@@ -55,7 +56,10 @@ pub fn advance(seconds: F64, aspect: F64, is_carrying: Bool) {
   @explorer.advance(seconds)
 }
 
-pub fn begin() { reach_to(point(@explorer.now.place - 260.0, 130)) }
+pub fn begin() {
+  to_side = min(260.0, 0.3 * F64(@explorer.view_width))
+  reach_to(point(panels[@explorer.panel()].middle.x - to_side, 130))
+}
 
 // However she first moves the torch, she also lowers it, so that there's something to see.
 pub fn reach_to(at: Point) {
@@ -68,6 +72,8 @@ pub fn set_slant(slant: F64) {
   @explorer.set_slant(slant)
 }
 
+pub fn walk_to(place: F64) { @explorer.walk_to(place) }
+
 pub fn walk_by(cells: F64) { @explorer.walk_to(@explorer.goal.place + cells) }
 
 pub fn walk_to_panel(panel: Int) { @explorer.walk_to(panels[panel].middle.x) }
@@ -76,7 +82,10 @@ pub fn sheets_of(panel: Int) -> List<Sheet> { @sheets.filter(sheet => sheet.pane
 
 pub fn sheet_of(animal: Int) -> Sheet? { @sheets.first_where(sheet => sheet.animal == animal) }
 
+pub fn show_tracing(shows: Bool) { @shows_tracing = shows }
+
 pub fn draw(edit stroke: Stroke, to: Point) -> Contact {
+  @shows_tracing = true
   unfinished = @sheets.filter(sheet => not sheet.is_finished()).map(sheet => sheet.animal)
   contact = @journal.tracing.draw(@cave else return :nothing, @explorer.light(), edit stroke, to)
   for sheet in @sheets {

@@ -15,6 +15,7 @@ const torch_reach = 840.0
 
 // These are in cells, and the speed is for each second.
 const hand_margin = 30.0
+const widest_panel = 860
 const walking_speed = 1100.0
 
 // The style sheet keeps the wall's shape within this.
@@ -101,4 +102,15 @@ pub fn Explorer.torch_size(self) -> F64 { 1.7 - 0.75 * @now.slant }
 pub fn Explorer.panel(self) -> Int {
   gaps = panels.map(panel => (panel.middle.x - @goal.place).abs())
   gaps.find_where(gap => gap == gaps.min()) else panic("one of the panels is nearest")
+}
+
+// Where she would next stop, going right for a direction of 1 and left for -1. If a panel is wider
+// than her view, she stops at each side of it as well as in the middle.
+pub fn Explorer.next_stop(self, direction: F64) -> F64? {
+  offsets: List<F64> = if @view_width < widest_panel { [-180, 0, 180] } else { [0] }
+  panels
+    .flat_map(panel => offsets.map(offset => panel.middle.x + offset))
+    .map(place => @within_bounds(Stance { ..@goal, place }).place)
+    .filter(place => (place - @goal.place) * direction > 40.0)
+    .min_by(place => place * direction)
 }

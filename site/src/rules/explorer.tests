@@ -47,3 +47,10 @@ test "she can get to every panel, whatever the screen's shape" (width: u8, heigh
     expect explorer.panel() == i
   }
 }
+
+test "she stops at each panel, or on a narrow screen at its sides too" {
+  var explorer = Explorer()
+  expect explorer.next_stop(1.0) == 1600.0 and explorer.next_stop(-1.0) is none
+  explorer.fit_view(0.8)
+  expect explorer.next_stop(1.0) == 880.0 and explorer.next_stop(-1.0) == 520.0
+}
