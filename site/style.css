@@ -64,6 +64,10 @@ h1, h2, h3 { font-family: var(--font-heading); font-weight: 400; letter-spacing:
 
 #overlay { z-index: 2 }
 
+#key-help { display: none; position: absolute; inset: 0 0 auto; z-index: 3; margin: 0; color: var(--ember); text-align: center; text-shadow: 0 0 0.4rem black }
+.wall:focus-visible { outline: none }
+.wall:focus-visible #key-help { display: block; padding: 0.3rem; background: #000000b8 }
+
 .walk {
   position: absolute;
   top: calc(50% - 1.4rem);

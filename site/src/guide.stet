@@ -9,8 +9,13 @@ pub view Welcome() {
       "Ten animals are scratched into this rock, one over another. "
       "Their grooves are so shallow that only slanting light will find them."
     </p>
-    <button class="primary" autofocus on.click={visit.begin()}>"Hold the torch to one side"</button>
+    <button class="primary" autofocus on.click={begin()}>"Hold the torch to one side"</button>
   </section>
+}
+
+fn begin() {
+  visit.begin()
+  Window.focus("wall")
 }
 
 pub view Hint() {
@@ -39,6 +44,6 @@ fn advice() -> Str {
   } else if visit.sheets.any(sheet => not sheet.is_finished()) {
     "You have drawn every animal here. Walk along the wall to find more."
   } else {
-    "You have drawn every animal in the cave."
+    "You have drawn every animal in the cave. They're all in your notebook."
   }
 }

@@ -22,7 +22,11 @@ pub view SheetRow() {
 }
 
 view Thumbnail(sheet: Sheet) {
-  <span class="thumbnail" class.begun={0 < sheet.percent < 100} class.finished={sheet.is_finished()}>
+  <span
+    class="thumbnail"
+    class.begun={0 < sheet.percent < 100}
+    class.finished={sheet.is_finished()}
+  >
     <Drawing sheet={sheet} color={crayon_for(sheet.kind).chalk}/>
     <small>
       match sheet.percent {

@@ -3,9 +3,10 @@
 import browser
 import ./drawing/dripstones { Dripstones }
 import ./drawing/lit_rock { LitRock }
-import ./drawing/marks { draw_sheet, draw_trail }
+import ./drawing/marks { draw_cursor, draw_sheet, draw_trail }
 import ./drawing/torch { draw_torch, flickering }
 import ./hands
+import ./keys
 import ./rules/cave { wall_height }
 import ./rules/geometry { Point, point }
 import ./visit
@@ -16,6 +17,7 @@ pub view Wall() {
 
   fn press(event: PointerEvent) {
     if event.button != 0 or is_other(event) { return }
+    keys.put_down()
     @pointer = event.id
 
     // A finger is less exact than a mouse, and hides what's under it.
@@ -32,14 +34,24 @@ pub view Wall() {
   fn is_other(event: PointerEvent) -> Bool { @pointer is some(id) and id != event.id }
 
   <div
+    id="wall"
     class="wall"
+    role="application"
+    aria-label="The cave wall"
+    aria-describedby="key-help"
+    tabindex="0"
     class.can-grab={hands.can_grab}
     class.carrying={hands.is_carrying}
     on.mount={hands.let_go()}
     on.pointerdown={press(event)}
-    on.pointermove={if not is_other(event) { hands.move_to(on_wall(event)) }}
+    on.pointermove={
+      if not is_other(event) and not keys.is_pressing() { hands.move_to(on_wall(event)) }
+    }
     on.pointerup={lift(event, is_canceled: false)}
     on.pointercancel={lift(event, is_canceled: true)}
+    on.keydown={if @pointer is none { keys.press(event) }}
+    on.keyup={keys.release(event)}
+    on.blur={keys.put_down()}
     on.wheel={
       // With Ctrl, the wheel is the browser's, for zooming.
       if event.ctrl { return }
@@ -49,6 +61,9 @@ pub view Wall() {
   >
     <canvas id="rock" aria-hidden="true" on.mount={await animate_rock(element)}></canvas>
     <canvas id="overlay" aria-hidden="true" on.mount={await animate_overlay(element)}></canvas>
+    <p id="key-help">
+      "The arrow keys move a cursor. Hold Space to draw, or tap it to send the flame there."
+    </p>
   </div>
 }
 
@@ -81,20 +96,26 @@ fn animate_overlay(canvas: HTMLCanvasElement) {
     last_frame = now
     aspect = F64(canvas.client_width) / F64(canvas.client_height)
     visit.advance(seconds, aspect, hands.is_carrying)
+    keys.advance(seconds)
     begin_overlay(canvas, pen)
-    if visit.shows_tracing {
-      for sheet in visit.sheets { draw_sheet(pen, sheet) }
-    }
-
-    draw_trail(pen, hands.trail)
-    explorer = visit.explorer
-    dripstones.draw(pen, explorer.now.place)
-
-    // The flame trails behind her hand.
-    lag = explorer.now.hand.x + explorer.now.place - explorer.goal.hand.x - explorer.goal.place
-    size = explorer.torch_size()
-    draw_torch(pen, explorer.light().at, size, (lag / 200.0).clamp(-0.5, 0.5), flame_time(now))
+    draw_overlay(pen, dripstones, flame_time(now))
   }
+}
+
+fn draw_overlay(pen: CanvasRenderingContext2D, dripstones: Dripstones, seconds: F64) {
+  explorer = visit.explorer
+  if visit.shows_tracing {
+    for sheet in visit.sheets { draw_sheet(pen, sheet) }
+  }
+
+  dripstones.draw(pen, explorer.now.place)
+  draw_trail(pen, hands.trail)
+  if keys.cursor is some(cursor) { draw_cursor(pen, cursor, keys.reach) }
+
+  // The flame trails behind her hand.
+  lag = explorer.light().at.x - explorer.goal.hand.x - explorer.goal.place
+  lean = (lag / 200.0).clamp(-0.5, 0.5)
+  draw_torch(pen, explorer.light().at, explorer.torch_size(), lean, seconds)
 }
 
 // Wipes the canvas, and sets its pen to draw in the wall's own cells.

@@ -1,5 +1,6 @@
 // Draws the explorer's own marks, which lie on a clear sheet in front of the rock.
 import browser
+import math { tau }
 import ./crayons { crayon_for }
 import ../rules/geometry { Line, Point }
 import ../rules/tracing { Sheet }
@@ -18,6 +19,13 @@ pub fn draw_sheet(pen: CanvasRenderingContext2D, sheet: Sheet) {
 pub fn draw_trail(pen: CanvasRenderingContext2D, trail: [Point]) {
   follow(pen, [trail])
   stroke(pen, "#fff3dc30", 12.0)
+}
+
+pub fn draw_cursor(pen: CanvasRenderingContext2D, at: Point, radius: F64) {
+  pen.begin_path()
+  pen.arc(at.x, at.y, radius, 0, tau)
+  stroke(pen, "#140a04a0", 5.0)
+  stroke(pen, "#f0b56c", 2.0)
 }
 
 fn follow(pen: CanvasRenderingContext2D, lines: [Line]) {

@@ -3,13 +3,13 @@
 import ./geometry { Line, Point, curve_through, point }
 
 // `back_height` is how far the middle of the back is above the middle of the sheet.
-pub table Kind | title: Str | back_height: F64 {
-  horse           | "Walking horse" | 15.0
+pub table Kind    | title: Str        | back_height: F64 {
+  horse           | "Walking horse"   | 15.0
   galloping_horse | "Galloping horse" | 14.0
-  grazing_horse   | "Grazing mare" | 23.0
-  stag            | "Red deer stag" | 3.0
-  hind            | "Watchful hind" | 7.0
-  bison           | "Steppe bison" | 23.0
+  grazing_horse   | "Grazing mare"    | 23.0
+  stag            | "Red deer stag"   | 3.0
+  hind            | "Watchful hind"   | 7.0
+  bison           | "Steppe bison"    | 23.0
 }
 
 // Its points are measured from the middle of the sheet. The back is also the first of the lines.
