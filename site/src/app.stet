@@ -1,13 +1,14 @@
 import site
 import widgets/dialog
 import widgets/toasts
+import ./controls { SlantSlider, TracingSwitch, WalkButtons }
 import ./guide { Hint, Welcome }
 import ./lens { Rings }
 import ./notebook { NotebookButton }
 import ./sheets { SheetRow }
 import ./stage { Wall }
 import ./visit
-import ./controls { SlantSlider, TracingSwitch, WalkButtons }
+import ./walking
 
 const config = site.Config { base: "./", wasm: ["site/src/rules/camera"] }
 
@@ -22,7 +23,7 @@ view Page() {
       <Wall/>
       <div class="rings"><Rings/></div>
       <WalkButtons/>
-      if visit.has_begun { <Hint/> } else { <Welcome/> }
+      if walking.has_begun { <Hint/> } else { <Welcome/> }
     </div>
     <SheetRow/>
     <toasts.ToastList/>

@@ -1,6 +1,7 @@
 // The controls that walk along the wall, tilt the light and hide the tracing.
 import icons { Icon }
 import ./visit
+import ./walking
 
 pub view WalkButtons() {
   <WalkButton label="Walk back" direction={-1.0}/>
@@ -8,14 +9,14 @@ pub view WalkButtons() {
 }
 
 view WalkButton(label: Str, direction: F64) {
-  live stop = visit.explorer.next_stop(direction)
+  live stop = walking.explorer.next_stop(direction)
 
   <button
     class="walk plain"
     class.onward={direction > 0.0}
     aria-label={label}
     disabled={@stop is none}
-    on.click={visit.walk_to(@stop else return)}
+    on.click={walking.walk_to(@stop else return)}
   >
     <Icon name={if direction > 0.0 { icons.chevron_right } else { icons.chevron_left }}/>
   </button>
@@ -34,7 +35,7 @@ pub view TracingSwitch() {
 }
 
 pub view SlantSlider() {
-  live percent = (visit.explorer.goal.slant * 100.0).round().to_int_clamped()
+  live percent = (walking.explorer.goal.slant * 100.0).round().to_int_clamped()
 
   <label class="slant">
     <span>"Head on"</span>
@@ -44,7 +45,7 @@ pub view SlantSlider() {
       min="0"
       max="100"
       value={@percent}
-      on.input={visit.set_slant(F64(value) / 100.0)}
+      on.input={walking.set_slant(F64(value) / 100.0)}
     />
     <span>"Slanting"</span>
   </label>

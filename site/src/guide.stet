@@ -1,6 +1,7 @@
 // The words that tell the explorer what to try next.
 import ./hands
 import ./visit
+import ./walking
 
 pub view Welcome() {
   <section class="welcome">
@@ -14,7 +15,7 @@ pub view Welcome() {
 }
 
 fn begin() {
-  visit.begin()
+  walking.begin()
   Window.focus("wall")
 }
 
@@ -23,9 +24,9 @@ pub view Hint() {
 }
 
 fn advice() -> Str {
-  panel = visit.explorer.panel()
+  panel = walking.explorer.panel()
   here = visit.sheets_of(panel)
-  if visit.explorer.goal.slant < 0.6 {
+  if walking.explorer.goal.slant < 0.6 {
     "The light is too straight to show a groove. Slide it toward Slanting."
   } else if hands.mishap == :nothing {
     "No groove shows there. Move the flame so that its light falls across the line."

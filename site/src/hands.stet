@@ -2,6 +2,7 @@
 import ./rules/geometry { Point, distance, point }
 import ./rules/tracing { Contact, Stroke }
 import ./visit
+import ./walking
 
 // `grip` goes from the pointer to the flame, so that the torch doesn't jump as it's picked up.
 type Gesture = idle | pressing(Stroke) | drawing(Stroke) | carrying(grip: Point)
@@ -27,7 +28,7 @@ pub live can_grab = @is_over_flame and @gesture is :idle
 pub fn press(at: Point, reach: F64) {
   @mishap = none
   @gesture = if is_on_flame(at) {
-    :carrying(visit.explorer.light().at - at)
+    :carrying(walking.explorer.light().at - at)
   } else {
     :pressing(Stroke { at, reach })
   }
@@ -36,7 +37,7 @@ pub fn press(at: Point, reach: F64) {
 pub fn move_to(at: Point) {
   @is_over_flame = is_on_flame(at)
   match @gesture {
-    :carrying(grip) => visit.reach_to(at + grip)
+    :carrying(grip) => walking.reach_to(at + grip)
     :pressing(stroke) if distance(stroke.at, at) > click_slack => draw(stroke, at)
     :drawing(stroke) => draw(stroke, at)
     else => {}
@@ -58,7 +59,7 @@ fn draw(take stroke: Stroke, to: Point) {
 
 // A press that went nowhere calls the torch to that place.
 pub fn release() {
-  if @gesture is :pressing(stroke) { visit.reach_to(stroke.at) }
+  if @gesture is :pressing(stroke) { walking.reach_to(stroke.at) }
   if @gesture is :drawing(stroke) and stroke.animal is none { @mishap = :nothing }
   let_go()
 }
@@ -70,7 +71,8 @@ pub fn let_go() {
 }
 
 fn is_on_flame(at: Point) -> Bool {
-  distance(at, visit.explorer.light().at - point(0, 8)) < grip_radius * visit.explorer.torch_size()
+  distance(at, walking.explorer.light().at - point(0, 8))
+    < grip_radius * walking.explorer.torch_size()
 }
 
 task forget_mishap {

@@ -2,7 +2,7 @@
 import ./hands
 import ./rules/cave { wall_height }
 import ./rules/geometry { Point, point }
-import ./visit
+import ./walking
 
 const cells_per_second = 170.0
 
@@ -15,7 +15,7 @@ var held = Set<Text>()
 var in_view: Point? = none
 
 // Where the cursor is on the wall. It's none until a key is used.
-pub live cursor = @in_view.map(at => at + point(F64(visit.explorer.left()), 0))
+pub live cursor = @in_view.map(at => at + point(F64(walking.explorer.left()), 0))
 
 table direction_of(key: Str) -> Point? {
   "ArrowLeft"  => point(-1, 0)
@@ -58,4 +58,4 @@ pub fn advance(seconds: F64) {
 
 pub fn is_pressing() -> Bool { @held.has(" ") }
 
-fn view_size() -> Point { point(F64(visit.explorer.view_width), F64(wall_height)) }
+fn view_size() -> Point { point(F64(walking.explorer.view_width), F64(wall_height)) }

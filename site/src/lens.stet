@@ -10,12 +10,13 @@ import ./rules/geometry { Point, point }
 import ./rules/light { Light }
 import ./sheets { Drawing }
 import ./visit
+import ./walking
 
 // A crossing gets its ring once its panel is traced, since before that it would be in the way.
 pub view Rings() {
   var examined: Crossing? = none
-  live left = F64(visit.explorer.left())
-  live width = F64(visit.explorer.view_width)
+  live left = F64(walking.explorer.left())
+  live width = F64(walking.explorer.view_width)
 
   for i, crossing in visit.crossings key i {
     if visit.is_ready(crossing) and @left < crossing.at.x < @left + @width {

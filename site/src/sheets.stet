@@ -4,6 +4,7 @@ import ./drawing/outline { frame, path_of }
 import ./rules/cave { panels }
 import ./rules/tracing { Sheet }
 import ./visit
+import ./walking
 
 pub view SheetRow() {
   <nav class="panels" aria-label="Panels">
@@ -11,8 +12,8 @@ pub view SheetRow() {
       <button
         class="panel plain"
         id="panel-{panel + 1}"
-        aria-current={if visit.explorer.panel() == panel { "location" } else { "false" }}
-        on.click={visit.walk_to_panel(panel)}
+        aria-current={if walking.explorer.panel() == panel { "location" } else { "false" }}
+        on.click={walking.walk_to_panel(panel)}
       >
         <span class="sr-only">"Walk to panel {panel + 1}: "</span>
         for sheet in visit.sheets_of(panel) { <Thumbnail sheet={sheet}/> }

@@ -1,15 +1,12 @@
 // The wall as the explorer sees it. One canvas has nothing but the lit rock, and a sharper one lies
 // over it, for the things that she has brought with her.
 import browser
-import ./drawing/dripstones { Dripstones }
-import ./drawing/lit_rock { LitRock }
-import ./drawing/marks { draw_cursor, draw_sheet, draw_trail }
-import ./drawing/torch { draw_torch, flickering }
+import ./frames { animate_overlay, animate_rock }
 import ./hands
 import ./keys
 import ./rules/cave { wall_height }
 import ./rules/geometry { Point, point }
-import ./visit
+import ./walking
 
 pub view Wall() {
   // Only the first pointer counts, so a palm on the screen doesn't spoil a stroke.
@@ -56,7 +53,7 @@ pub view Wall() {
       // With Ctrl, the wheel is the browser's, for zooming.
       if event.ctrl { return }
       event.prevent_default()
-      if @pointer is none { visit.walk_by(event.dx + event.dy) }
+      if @pointer is none { walking.walk_by(event.dx + event.dy) }
     }
   >
     <canvas id="rock" aria-hidden="true" on.mount={await animate_rock(element)}></canvas>
@@ -70,72 +67,5 @@ pub view Wall() {
 fn cells_per_pixel(event: PointerEvent) -> F64 { F64(wall_height) / event.height }
 
 fn on_wall(event: PointerEvent) -> Point {
-  point(event.x, event.y) * cells_per_pixel(event) + point(F64(visit.explorer.left()), 0)
-}
-
-fn animate_rock(canvas: HTMLCanvasElement) {
-  pen = canvas.get_context("2d") else return
-  await until visit.cave?.number == visit.cave_number
-  var rock = LitRock(pen, visit.cave?.wall else return)
-  loop {
-    now = await Window.next_frame()
-    light = flickering(visit.explorer.light(), flame_time(now))
-    rock.show(light, visit.explorer.left(), visit.explorer.view_width)
-  }
-}
-
-fn animate_overlay(canvas: HTMLCanvasElement) {
-  pen = canvas.get_context("2d") else return
-  dripstones = Dripstones()
-  var last_frame = await Window.next_frame()
-  loop {
-    now = await Window.next_frame()
-
-    // A hidden tab gets no frames, so a long gap counts as a short one.
-    seconds = min(now - last_frame, 500.0) / 1000.0
-    last_frame = now
-    aspect = F64(canvas.client_width) / F64(canvas.client_height)
-    visit.advance(seconds, aspect, hands.is_carrying)
-    keys.advance(seconds)
-    begin_overlay(canvas, pen)
-    draw_overlay(pen, dripstones, flame_time(now))
-  }
-}
-
-fn draw_overlay(pen: CanvasRenderingContext2D, dripstones: Dripstones, seconds: F64) {
-  explorer = visit.explorer
-  if visit.shows_tracing {
-    for sheet in visit.sheets { draw_sheet(pen, sheet) }
-  }
-
-  dripstones.draw(pen, explorer.now.place)
-  draw_trail(pen, hands.trail)
-  if keys.cursor is some(cursor) { draw_cursor(pen, cursor, keys.reach) }
-
-  // The flame trails behind her hand.
-  lag = explorer.light().at.x - explorer.goal.hand.x - explorer.goal.place
-  lean = (lag / 200.0).clamp(-0.5, 0.5)
-  draw_torch(pen, explorer.light().at, explorer.torch_size(), lean, seconds)
-}
-
-// Wipes the canvas, and sets its pen to draw in the wall's own cells.
-fn begin_overlay(canvas: HTMLCanvasElement, pen: CanvasRenderingContext2D) {
-  sharpness = min(window.device_pixel_ratio, 2.0)
-  width = (F64(canvas.client_width) * sharpness).to_int_clamped()
-  height = (F64(canvas.client_height) * sharpness).to_int_clamped()
-  if canvas.width != width { canvas.width = width }
-  if canvas.height != height { canvas.height = height }
-  pen.reset_transform()
-  pen.clear_rect(0, 0, width, height)
-  scale = F64(height) / F64(wall_height)
-  pen.scale(scale, scale)
-
-  // A cell's own point is in the middle of its pixel.
-  pen.translate(0.5 - F64(visit.explorer.left()), 0.5)
-}
-
-// The flame moves 30 times a second, or stands still for someone who has asked for less motion.
-fn flame_time(milliseconds: F64) -> F64 {
-  if Window.matches_media("(prefers-reduced-motion: reduce)") { return 0.0 }
-  (milliseconds * 0.03).floor() / 30.0
+  point(event.x, event.y) * cells_per_pixel(event) + point(F64(walking.explorer.left()), 0)
 }

@@ -1,5 +1,6 @@
 import test_tabs { wait }
 import ./playing { arrive, journal_with }
+import ./rules/geometry { point }
 
 with test_tabs
 
