@@ -64,9 +64,23 @@ h1, h2, h3 { font-family: var(--font-heading); font-weight: 400; letter-spacing:
 
 #overlay { z-index: 2 }
 
-#key-help { display: none; position: absolute; inset: 0 0 auto; z-index: 3; margin: 0; color: var(--ember); text-align: center; text-shadow: 0 0 0.4rem black }
+/* These words show that the wall has the keyboard's focus, in place of an outline. */
+#key-help {
+  display: none;
+  position: absolute;
+  inset: 0 0 auto;
+  z-index: 3;
+  width: fit-content;
+  margin: 0 auto;
+  padding: 0.2rem 1rem;
+  border: 1px solid var(--ember);
+  border-radius: 1rem;
+  background: var(--night);
+  color: var(--ember);
+}
+
 .wall:focus-visible { outline: none }
-.wall:focus-visible #key-help { display: block; padding: 0.3rem; background: #000000b8 }
+.wall:focus-visible #key-help { display: block }
 
 .walk {
   position: absolute;
@@ -105,9 +119,24 @@ h1, h2, h3 { font-family: var(--font-heading); font-weight: 400; letter-spacing:
 .panel:hover { background: #1a110a }
 .panel[aria-current="location"] { border-color: #b97d3c; background: #21150b }
 
-.thumbnail { display: grid; grid-template: minmax(0, 1fr) auto / minmax(0, 1fr); width: min(6.4rem, 8.6vw); height: 100% }
+.thumbnail {
+  display: grid;
+  grid-template: minmax(0, 1fr) auto / minmax(0, 1fr);
+  width: min(6.4rem, 8.6vw);
+  height: 100%;
+}
+
 .thumbnail .drawing { height: 100%; stroke-width: 9 }
-.thumbnail small { overflow: hidden; color: #a08d78; font-size: 0.72rem; text-align: center; text-overflow: ellipsis; white-space: nowrap }
+
+.thumbnail small {
+  overflow: hidden;
+  color: #a08d78;
+  font-size: 0.72rem;
+  text-align: center;
+  text-overflow: ellipsis;
+  white-space: nowrap;
+}
+
 .thumbnail.finished small { color: var(--ember) }
 
 .drawing { width: 100%; fill: none; stroke-linecap: round; stroke-linejoin: round }
@@ -115,7 +144,14 @@ h1, h2, h3 { font-family: var(--font-heading); font-weight: 400; letter-spacing:
 
 /* The guide */
 
-.welcome, .hint { position: absolute; inset: auto 1rem 0.4rem; z-index: 3; width: fit-content; margin: 0 auto; text-align: center }
+.welcome, .hint {
+  position: absolute;
+  inset: auto 1rem 0.4rem;
+  z-index: 3;
+  width: fit-content;
+  margin: 0 auto;
+  text-align: center;
+}
 
 .welcome {
   bottom: 6%;
@@ -145,7 +181,15 @@ h1, h2, h3 { font-family: var(--font-heading); font-weight: 400; letter-spacing:
 
 /* The lens */
 
-.rings { position: absolute; inset: 0; z-index: 3; max-width: 300cqh; margin: auto; pointer-events: none }
+.rings {
+  position: absolute;
+  inset: 0;
+  z-index: 3;
+  max-width: 300cqh;
+  margin: auto;
+  pointer-events: none;
+}
+
 .rings > * { pointer-events: auto }
 
 .ring {
@@ -171,9 +215,30 @@ dialog.lens[open] { display: grid; justify-items: center; gap: 0.8rem }
 .lens h2 { color: var(--ember); font-size: 1.5rem }
 .lens p { min-height: 2.6em; color: #f3dfc1; font: italic 1.1rem/1.3 var(--font-heading) }
 
-.glass { position: relative; width: clamp(11rem, 42dvh, 76vw); max-width: 22rem; aspect-ratio: 1; touch-action: none }
-.glass canvas { display: block; width: 100%; height: 100%; border-radius: 50%; box-shadow: 0 0 0 4px #6b4a26 }
-.tag { position: absolute; width: 1.1rem; height: 1.1rem; border: 2px solid black; border-radius: 50%; translate: -50% -50% }
+.glass {
+  position: relative;
+  width: clamp(11rem, 42dvh, 76vw);
+  max-width: 22rem;
+  aspect-ratio: 1;
+  touch-action: none;
+}
+
+.glass canvas {
+  display: block;
+  width: 100%;
+  height: 100%;
+  border-radius: 50%;
+  box-shadow: 0 0 0 4px #6b4a26;
+}
+
+.tag {
+  position: absolute;
+  width: 1.1rem;
+  height: 1.1rem;
+  border: 2px solid black;
+  border-radius: 50%;
+  translate: -50% -50%;
+}
 
 .answers { display: grid; grid-template-columns: 1fr 1fr; gap: 0.6rem; width: 100% }
 .answers button { height: auto; padding: 0.3rem 0.5rem; white-space: normal }

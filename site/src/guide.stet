@@ -7,16 +7,18 @@ pub view Welcome() {
   <section class="welcome">
     <h2>"Seen head on, the wall looks blank."</h2>
     <p>
-      "Ten animals are scratched into this rock, one over another. "
+      "Ten animals are scratched into this rock, fitted to its bulges and laid one over another. "
       "Their grooves are so shallow that only slanting light will find them."
     </p>
-    <button class="primary" autofocus on.click={begin()}>"Hold the torch to one side"</button>
+    <button class="primary" autofocus on.click={begin(by_key: event.click_count == 0)}>
+      "Hold the torch to one side"
+    </button>
   </section>
 }
 
-fn begin() {
+fn begin(by_key: Bool) {
   walking.begin()
-  Window.focus("wall")
+  if by_key { Window.focus("wall") }
 }
 
 pub view Hint() {

@@ -1,4 +1,4 @@
-import test_tabs { wait }
+import test_tabs { css, wait }
 import ./playing { arrive }
 import ./rules/cave { Cave }
 import ./rules/geometry { point }
@@ -11,7 +11,7 @@ test "the first button lowers the torch to one side, and the hints follow what s
   player.tab.click("Hold the torch to one side")
   wait(2s)
   expect player.tab.value("Slant of the light") == "100" and player.is_flame_at(point(440, 130))
-  expect player.hint().starts_with("Drag the flame")
+  expect player.hint().starts_with("Drag the flame") and not player.tab.is_visible(css("#key-help"))
 
   player.drag([point(250, 500), point(250, 600)])
   expect player.hint().starts_with("No groove shows there")

@@ -1,4 +1,4 @@
-import test_tabs { BrowserTab, wait }
+import test_tabs { BrowserTab, css, wait }
 import ./playing { arrive }
 
 with test_tabs
@@ -13,6 +13,7 @@ test "the keyboard alone moves the flame and traces" {
   set_time_limit(120s)
   player = arrive()
   player.tab.press("enter")
+  expect player.tab.is_visible(css("#key-help"))
   hold(player.tab, "up", 1500ms)
   player.tab.press("space")
   wait(1s)
