@@ -2,7 +2,7 @@
 import browser
 import ./drawing/dripstones { Dripstones }
 import ./drawing/lit_rock { LitRock }
-import ./drawing/marks { draw_cursor, draw_sheet, draw_trail }
+import ./drawing/marks { draw_cursor, draw_flare, draw_sheet, draw_trail }
 import ./drawing/torch { draw_torch, flickering }
 import ./hands
 import ./keys
@@ -34,6 +34,7 @@ pub fn animate_overlay(canvas: HTMLCanvasElement) {
     aspect = F64(canvas.client_width) / F64(canvas.client_height)
     walking.advance(seconds, aspect, hands.is_carrying)
     keys.advance(seconds)
+    visit.fade_flare(seconds)
     begin_overlay(canvas, pen)
     draw_overlay(pen, dripstones, flame_time(now))
   }
@@ -43,6 +44,10 @@ fn draw_overlay(pen: CanvasRenderingContext2D, dripstones: Dripstones, seconds: 
   explorer = walking.explorer
   if visit.shows_tracing {
     for sheet in visit.sheets { draw_sheet(pen, sheet) }
+  }
+
+  if visit.flare.strength > 0.0 and visit.sheet_of(visit.flare.animal) is some(sheet) {
+    draw_flare(pen, sheet, visit.flare.strength)
   }
 
   dripstones.draw(pen, explorer.now.place)

@@ -1,6 +1,8 @@
+import json
 import test_tabs { css, wait }
 import ./playing { arrive }
 import ./rules/cave { Cave }
+import ./rules/journal { Journal }
 
 with test_tabs
 
@@ -40,4 +42,24 @@ test "a stroke that's interrupted keeps what it had traced, and doesn't go on" {
   player.point_at(back[62])
   wait(1s)
   expect player.is_marked_at(back[45]) and not player.is_marked_at(back[60])
+}
+
+test "the stroke that finishes an animal makes all of it flare, and then that fades" {
+  set_time_limit(120s)
+  cave = Cave(1)
+  var journal = Journal {}
+
+  // This leaves it a few spots short, with none of its back traced.
+  count = cave.spots.count(spot => spot.animal == 0)
+  for i in count / 5 + 5..count { journal.tracing.spots.add(i) }
+  player = arrive(json.encode(journal))
+  back = cave.animals[0].lines[0]
+  beside = player.on_screen(back[60] - point(0, 7))
+  player.hold_torch_at(point(700, 60))
+  player.trace(back[35..50])
+  wait(600ms)
+  expect player.tab.color_at(css("#overlay"), beside.x, beside.y).a > 0
+  wait(3s)
+  expect player.tab.color_at(css("#overlay"), beside.x, beside.y).a == 0
+  expect player.is_marked_at(back[60]) and player.captions(1) == ["Galloping horse"]
 }

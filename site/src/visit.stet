@@ -12,6 +12,11 @@ import ./walking
 pub var cave: Cave? = none
 pub var shows_tracing = true
 
+// An animal flares as it's finished, with a strength that fades from 1 to 0.
+pub data Flare { animal: Int = 0, strength: F64 = 0.0 }
+
+pub var flare = Flare {}
+
 // The journal runs ahead of what's saved while a stroke is being drawn.
 live saved = storage.slot("journal", Journal {})
 var journal = Journal {}
@@ -61,12 +66,15 @@ pub fn draw(edit stroke: Stroke, to: Point) -> Contact {
     @journal.tracing.draw(@cave else return :nothing, walking.explorer.light(), edit stroke, to)
   for sheet in @sheets {
     if sheet.is_finished() and unfinished.has(sheet.animal) {
+      @flare = Flare { animal: sheet.animal, strength: 1.0 }
       toasts.show("{sheet.kind.title}: you have a clean drawing.", kind: :success, duration: 3s)
     }
   }
 
   contact
 }
+
+pub fn fade_flare(seconds: F64) { @flare.strength = max(@flare.strength - seconds / 2.5, 0.0) }
 
 pub fn is_ready(crossing: Crossing) -> Bool {
   @sheets.all(sheet => sheet.panel != crossing.panel or sheet.is_finished())

@@ -15,6 +15,17 @@ pub fn draw_sheet(pen: CanvasRenderingContext2D, sheet: Sheet) {
   pen.restore()
 }
 
+pub fn draw_flare(pen: CanvasRenderingContext2D, sheet: Sheet, strength: F64) {
+  pen.save()
+  follow(pen, sheet.lines)
+  for (width, opacity) in [(20.0, 0.1), (11.0, 0.2), (4.5, 1.0)] {
+    pen.global_alpha = opacity * strength
+    stroke(pen, crayon_for(sheet.kind).chalk, width)
+  }
+
+  pen.restore()
+}
+
 // The crayon's last few moves, so that it answers the hand even where it finds no groove.
 pub fn draw_trail(pen: CanvasRenderingContext2D, trail: [Point]) {
   follow(pen, [trail])
