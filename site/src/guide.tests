@@ -1,6 +1,7 @@
 import test_tabs { css, wait }
 import ./playing { arrive }
 import ./rules/cave { Cave }
+import ./rules/crossings { Crossing, crossings_in }
 import ./rules/geometry { point }
 
 with test_tabs
@@ -31,4 +32,16 @@ test "moving the flame without pressing the button lowers it too" {
   player.drag([point(700, 250), point(500, 100)])
   expect player.tab.value("Slant of the light") == "100"
   expect not player.tab.is_visible("Hold the torch to one side")
+}
+
+test "a stroke that turns onto another animal is told so, and traces only the first" {
+  set_time_limit(120s)
+  var player = arrive()
+  player.tab.click("Hold the torch to one side")
+  player.walk_to_panel(2)
+  Crossing { at, older, newer, .. } = crossings_in(Cave(1))[0]
+  player.hold_torch_at(at - point(200, 200))
+  player.drag([at - older.heading * 25.0, at, at + newer.heading * 25.0, at + newer.heading * 30.0])
+  expect player.hint().starts_with("That groove belongs to another animal.")
+  expect player.captions(2)[0].ends_with("%") and player.captions(2)[1] == "Not found"
 }

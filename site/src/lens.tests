@@ -1,5 +1,5 @@
-import test_tabs { css, wait }
-import ./playing { arrive }
+import test_tabs { BrowserTab, css, wait }
+import ./playing { arrive, journal_with }
 import ./rules/cave { Cave }
 import ./rules/crossings { crossings_in }
 import ./rules/geometry { distance }
@@ -36,4 +36,29 @@ test "she untangles two animals, and reads which was cut later" {
   expect tab.texts(css(".lens p")) == ["Yes. The watchful hind was cut over the grazing mare."]
   tab.click("Back to the wall")
   expect player.hint().starts_with("You have drawn every animal here.")
+}
+
+// `offset` is from the middle of the glass, as a share of its width.
+fn red_in_glass(tab: BrowserTab, offset: Point) -> Int {
+  at = (offset + 0.5) * tab.bounding_box(css(".glass")).width
+  tab.color_at(css(".glass canvas"), at.x, at.y).r
+}
+
+test "in the lens, the newer groove's shadow runs through the middle, toward its own tag" {
+  set_time_limit(120s)
+  var player = arrive(journal_with([1, 2]))
+  player.tab.click("Hold the torch to one side")
+  player.walk_to_panel(2)
+  (tab, newer) = (player.tab, crossings_in(Cave(1))[0].newer)
+  tab.click("Examine crossing 1")
+  for toward_light in [newer.heading.perpendicular(), -newer.heading.perpendicular()] {
+    tab.type("Turn the light", "{degrees_of(toward_light)}")
+    wait(1s)
+    expect red_in_glass(tab, toward_light * 0.035) + 60 < red_in_glass(tab, toward_light * -0.035)
+  }
+
+  glass = tab.bounding_box(css(".glass"))
+  tag = tab.bounding_boxes(css(`.tag[title="Watchful hind"]`))[0]
+  offset = point(tag.x - glass.x, tag.y - glass.y) + (tag.width - glass.width) / 2.0
+  expect offset.normalize_or_zero().dot(newer.heading) > 0.99
 }
