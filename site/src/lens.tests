@@ -36,6 +36,11 @@ test "she untangles two animals, and reads which was cut later" {
   expect tab.texts(css(".lens p")) == ["Yes. The watchful hind was cut over the grazing mare."]
   tab.click("Back to the wall")
   expect player.hint().starts_with("You have drawn every animal here.")
+
+  tab.reload()
+  wait(1s)
+  tab.click("Notebook (2)")
+  expect tab.is_visible("Cut over the grazing mare")
 }
 
 // `offset` is from the middle of the glass, as a share of its width.
