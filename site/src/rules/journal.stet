@@ -22,6 +22,13 @@ pub fn Journal.merge(edit self, other: Journal) {
     @tracing.spots.has(spot) == (is_ours or is_theirs)
   }
 
+  // The same goes for the crossings that have been read.
+  claim every crossing: Int {
+    is_ours = old @cave == @cave and (old @read).has(crossing)
+    is_theirs = other.cave == @cave and other.read.has(crossing)
+    @read.has(crossing) == (is_ours or is_theirs)
+  }
+
   if other.cave > @cave {
     self = other
   } else if other.cave == @cave {
