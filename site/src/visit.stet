@@ -36,10 +36,8 @@ pub fn save() {
   @saved.change(it => it.merge(ours))
 }
 
-// Another tab may have moved on while she was deciding, and then there's nothing more to do.
 pub fn leave_cave(number: Int) {
-  if number != @cave_number { return }
-  @journal = @journal.in_next_cave()
+  @journal.leave(number)
   save()
 }
 

@@ -36,3 +36,62 @@ test "a journal that's damaged, or names spots that aren't there, gives a fresh 
   player = arrive(each(`{"cave":0}`, `{"cave":1,"tracing":{"spots":[-1,999999]},"read":[77]}`))
   expect player.captions(1) == ["Not found"] and player.red_of_rock(point(700, 360)) > 100
 }
+
+test "a tab that's slow to agree to leave doesn't leave the cave that another has just entered" {
+  set_time_limit(180s)
+  (slow, quick) = (arrive(journal_with([0])), arrive())
+  for player in [slow, quick] {
+    player.tab.click("Notebook (1)")
+    player.tab.click("Leave for a new cave")
+  }
+
+  quick.tab.click("Leave")
+  wait(1s)
+  quick.hold_torch_at(point(700, 680))
+  quick.trace(Cave(2).animals[0].lines[0])
+  traced = quick.captions(1)
+  expect traced[0].ends_with("%")
+
+  slow.tab.click("Leave")
+  wait(1s)
+  for player in [slow, quick] {
+    expect player.captions(1) == traced
+    player.tab.click("Notebook (0)")
+    expect player.tab.is_visible("The animals of cave 2")
+  }
+}
+
+test "a tab that hasn't heard that the others have moved on can't bring them back" {
+  set_time_limit(120s)
+  player = arrive()
+  player.tab.store(
+    :local,
+    "journal",
+    `{"cave":3,"tracing":{"spots":[7]},"read":[]}`,
+    is_heard: false,
+  )
+  player.tab.click("Notebook (0)")
+  player.tab.click("Leave for a new cave")
+  wait(1s)
+  expect player.captions(1) == ["1%"]
+  player.tab.click("Notebook (0)")
+  expect player.tab.is_visible("The animals of cave 3")
+}
+
+test "a stroke ends when another tab leaves its cave, and puts nothing in the next" {
+  set_time_limit(120s)
+  player = arrive()
+  player.hold_torch_at(point(700, 680))
+  back = Cave(1).animals[0].lines[0]
+  player.point_at(back[35])
+  player.tab.pointer_down()
+  player.point_at(back[50])
+  expect player.captions(1)[0].ends_with("%")
+
+  player.tab.store(:local, "journal", `{"cave":2}`)
+  player.point_at(back[60])
+  wait(1s)
+  for at in Cave(2).animals[0].lines[0][40..45] { player.point_at(at) }
+  player.tab.pointer_up()
+  expect player.captions(1) == ["Not found"]
+}

@@ -10,7 +10,18 @@ pub type CaveNumber = Int where 1 <= it <= last_cave
 pub data Journal { cave: CaveNumber = 1, tracing: Tracing = Tracing {}, read: Set<Int> = Set() }
 pub Journal is Json
 
-pub fn Journal.in_next_cave(self) -> Journal { Journal { cave: min(@cave + 1, last_cave) } }
+// `from` is the cave that she chose to leave. Another tab may have moved on while she was deciding,
+// and then there's nothing more to do.
+pub fn Journal.leave(edit self, from: Int) {
+  claim if from == old @cave and from < last_cave {
+    @cave == from + 1 and @tracing.spots.size == 0 and @read.size == 0
+  }
+
+  // Nothing is wiped, except in going on from the very cave that she chose to leave.
+  claim identical(self, old self) or (from == old @cave and @cave > from)
+
+  if from == @cave and @cave < last_cave { self = Journal { cave: @cave + 1 } }
+}
 
 // Takes in what another tab has done. She only goes deeper, so a later cave replaces an earlier.
 pub fn Journal.merge(edit self, other: Journal) {

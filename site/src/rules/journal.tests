@@ -11,4 +11,13 @@ test "journals of one cave are joined, and otherwise the deeper one is kept" {
   expect ours == journal(3, [7], [])
 }
 
-expect journal(2, [1], [4]).in_next_cave() == journal(3, [], [])
+fn left(take before: Journal, from: Int) -> Journal {
+  before.leave(from)
+  before
+}
+
+test left {
+  journal(2, [1], [4]), 2                 => journal(3, [], [])
+  journal(2, [1], [4]), 1                 => journal(2, [1], [4])
+  journal(last_cave, [1], [4]), last_cave => journal(last_cave, [1], [4])
+}
