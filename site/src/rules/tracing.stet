@@ -39,18 +39,39 @@ pub fn Tracing.draw(
     shows(cave.wall, light, spot) or @spots.has(i) == (old @spots).has(i)
   }
 
+  claim every i: Int {
+    0 <= i < cave.spots.size or @spots.has(i) == (old @spots).has(i)
+  }
+
+  // A stroke keeps its animal. If it has none, it takes one as soon as it touches any.
   claim (old stroke.animal) is none or stroke.animal == old stroke.animal
+  claim (stroke.animal is none) == ((old stroke.animal) is none and result == :nothing)
+  claim if (old stroke.animal) is none { result != :other_groove }
+  claim identical(stroke.at, to) and identical(stroke.reach, old stroke.reach)
+
+  // The result says truly what it met.
+  claim (result == :nothing)
+    == every i in 0..cave.spots.size { not is_touched(cave, light, old stroke, to, i) }
+  claim (result == :own_groove) == any i, spot in cave.spots {
+    is_touched(cave, light, old stroke, to, i) and stroke.animal == spot.animal
+  }
 
   touched = touched_spots(cave, light, stroke, to)
   if stroke.animal is none { stroke.animal = @animal_to_follow(cave, touched, stroke, to) }
   stroke.at = to
   own = touched.filter(i => stroke.animal == cave.spots[i].animal)
+  prove every i, spot in cave.spots {
+    own.has(i) == (touched.has(i) and stroke.animal == spot.animal)
+  }
+
   for i in own { @spots.add(i) }
+  prove every i: Int { @spots.has(i) == ((old @spots).has(i) or own.has(i)) }
   if touched.is_empty() { :nothing } else if own.is_empty() { :other_groove } else { :own_groove }
 }
 
 fn touched_spots(cave: Cave, light: Light, stroke: Stroke, to: Point) -> List<Int> {
   claim every i in 0..cave.spots.size { result.has(i) == is_touched(cave, light, stroke, to, i) }
+  claim every i in result { 0 <= i < cave.spots.size }
 
   var touched = List<Int>()
   for i in 0..cave.spots.size {
@@ -69,6 +90,7 @@ fn is_touched(cave: Cave, light: Light, stroke: Stroke, to: Point, i: Int) -> Bo
 // animal whose grooves the move follows best, and leans toward those that are unfinished.
 fn Tracing.animal_to_follow(self, cave: Cave, touched: [Int], stroke: Stroke, to: Point) -> Int? {
   claim (result is none) == touched.is_empty()
+  claim result is none or any i in touched { result == cave.spots[i].animal }
 
   var scores = List.filled(cave.animals.size, 0.0)
   spots = touched.map(i => cave.spots[i])
