@@ -1,7 +1,7 @@
 // The explorer's tracing. She can only trace what she can see, and one animal with each stroke.
 import json { Json }
 import ./bestiary { Kind }
-import ./cave { Cave, Spot }
+import ./cave { Animal, Cave, Spot }
 import ./geometry { Line, Point, distance_to_segment }
 import ./light { Light }
 import ./sight { shows }
@@ -110,8 +110,18 @@ fn Stroke.agreement(self, to: Point, spot: Spot) -> F64 {
 
 // How near an animal's drawing is to being finished. It's 0 only if none of it has been traced.
 pub fn Tracing.percent(self, cave: Cave, animal: Int) -> Int {
+  claim 0 <= result <= 100
+  claim (result == 0) == (@traced_count(cave, animal) == 0)
+  claim (result == 100) == @has_four_fifths(cave, animal)
+  claim if 1 < result < 100 {
+    result == 125 * @traced_count(cave, animal) / cave.spots.count(spot => spot.animal == animal)
+  }
+
   var total = 0, traced = 0
   for i, spot in cave.spots {
+    invariant total == cave.spots[..i].count(it => it.animal == animal)
+    invariant traced == range_list(0, i).count(j => @has_traced(cave, animal, j))
+
     if spot.animal != animal { continue }
     total += 1
     if @spots.has(i) { traced += 1 }
@@ -124,12 +134,29 @@ pub fn Tracing.percent(self, cave: Cave, animal: Int) -> Int {
   }
 }
 
+// Whether the cave's spot `i` is this animal's, and has been traced.
+spec fn Tracing.has_traced(self, cave: Cave, animal: Int, i: Int) -> Bool {
+  0 <= i < cave.spots.size and cave.spots[i].animal == animal and @spots.has(i)
+}
+
+spec fn Tracing.traced_count(self, cave: Cave, animal: Int) -> Int {
+  range_list(0, cave.spots.size).count(i => @has_traced(cave, animal, i))
+}
+
+// It's four fifths of what later animals have left, since the rest isn't there to trace.
+spec fn Tracing.has_four_fifths(self, cave: Cave, animal: Int) -> Bool {
+  traced = @traced_count(cave, animal)
+  traced > 0 and 5 * traced >= 4 * cave.spots.count(spot => spot.animal == animal)
+}
+
 // One animal's own sheet, which has what has been traced of it, or all of it once that's enough.
 pub data Sheet { key animal: Int, kind: Kind, panel: Int, percent: Int, lines: List<Line> }
 
 pub fn Sheet.is_finished(self) -> Bool { @percent == 100 }
 
 pub fn Tracing.sheet(self, cave: Cave, animal: Int) -> Sheet {
+  claim result.animal == animal and @is_true_sheet(cave, result)
+
   percent = @percent(cave, animal)
   lines = if percent == 100 { cave.animals[animal].lines } else { @fragments(cave, animal) }
   Sheet {
@@ -141,8 +168,28 @@ pub fn Tracing.sheet(self, cave: Cave, animal: Int) -> Sheet {
   }
 }
 
+spec fn Tracing.is_true_sheet(self, cave: Cave, sheet: Sheet) -> Bool {
+  if not 0 <= sheet.animal < cave.animals.size { return false }
+  Animal { kind, panel, lines, .. } = cave.animals[sheet.animal]
+  if sheet.kind != kind or sheet.panel != panel { return false }
+  if @has_four_fifths(cave, sheet.animal) {
+    sheet.is_finished() and identical(sheet.lines, lines)
+  } else {
+    not sheet.is_finished()
+      and (sheet.percent == 0) == (@traced_count(cave, sheet.animal) == 0)
+      and @are_just_traced(cave, sheet.animal, sheet.lines)
+  }
+}
+
 // They go from left to right, which gives nothing away about their ages.
 pub fn Tracing.sheets(self, cave: Cave) -> List<Sheet> {
+  claim result.size == cave.animals.size
+  claim every animal in 0..cave.animals.size {
+    any sheet in result { sheet.animal == animal }
+  }
+
+  claim every sheet in result { @is_true_sheet(cave, sheet) }
+
   List
     .filled_by(cave.animals.size, animal => @sheet(cave, animal))
     .sorted_by(sheet => cave.animals[sheet.animal].pose.center.x)
@@ -150,13 +197,78 @@ pub fn Tracing.sheets(self, cave: Cave) -> List<Sheet> {
 
 // Joins up the traced spots that follow one another along a line.
 fn Tracing.fragments(self, cave: Cave, animal: Int) -> List<Line> {
+  claim @are_just_traced(cave, animal, result)
+
   var lines = List<Line>(), next: (Int, Int)? = none
+  spec var last = 0
   for i, spot in cave.spots {
+    invariant every line in lines { @is_fragment(cave, animal, line) }
+    invariant every j in 0..i {
+      not @has_traced(cave, animal, j) or pass_through(lines, cave.spots[j].at)
+    }
+
+    invariant next is none
+      or (@has_traced(cave, animal, last)
+        and next == (cave.spots[last].line, cave.spots[last].index + 1)
+        and lines.size > 0
+        and identical(lines[lines.size - 1][lines[lines.size - 1].size - 1], cave.spots[last].at))
+
     if spot.animal != animal or not @spots.has(i) { continue }
+    spec before = lines
+    prove @is_lead_in(cave, animal, spot.at - spot.heading, spot.at)
+    prove next != (spot.line, spot.index)
+      or @is_traced_step(cave, animal, cave.spots[last].at, spot.at)
     if next != (spot.line, spot.index) { lines.push([spot.at - spot.heading]) }
     lines[lines.size - 1].push(spot.at)
     next = (spot.line, spot.index + 1)
+    spec last = i
+    prove @is_fragment(cave, animal, lines[lines.size - 1])
+    prove pass_through(lines, spot.at)
+    prove every l in 0..before.size {
+      every k in 0..before[l].size { identical(lines[l][k], before[l][k]) }
+    }
   }
 
   lines
+}
+
+// The lines go through all of the animal's traced spots, and nowhere else.
+spec fn Tracing.are_just_traced(self, cave: Cave, animal: Int, lines: [Line]) -> Bool {
+  (every line in lines { @is_fragment(cave, animal, line) }) and every i, spot in cave.spots {
+    not @has_traced(cave, animal, i) or pass_through(lines, spot.at)
+  }
+}
+
+spec fn pass_through(lines: [Line], target: Point) -> Bool {
+  any line in lines {
+    any at in line { identical(at, target) }
+  }
+}
+
+// A fragment starts one cell short of a traced spot, so that even a single one leaves a mark. From
+// there it only steps to the next spot along the same line, and so never bridges a gap.
+spec fn Tracing.is_fragment(self, cave: Cave, animal: Int, line: [Point]) -> Bool {
+  line.size >= 2
+    and @is_lead_in(cave, animal, line[0], line[1])
+    and every k in 2..line.size { @is_traced_step(cave, animal, line[k - 1], line[k]) }
+}
+
+spec fn Tracing.is_lead_in(self, cave: Cave, animal: Int, from: Point, to: Point) -> Bool {
+  any i, spot in cave.spots {
+    @has_traced(cave, animal, i)
+      and identical(from, spot.at - spot.heading)
+      and identical(to, spot.at)
+  }
+}
+
+spec fn Tracing.is_traced_step(self, cave: Cave, animal: Int, from: Point, to: Point) -> Bool {
+  any i, spot in cave.spots {
+    any j, next in cave.spots {
+      @has_traced(cave, animal, i)
+        and @has_traced(cave, animal, j)
+        and (next.line, next.index) == (spot.line, spot.index + 1)
+        and identical(from, spot.at)
+        and identical(to, next.at)
+    }
+  }
 }
