@@ -3,7 +3,7 @@ import json
 import test_tabs { BrowserTab, css, open_blank_tab, wait }
 import ./rules/cave { Animal, Cave, panels, wall_height }
 import ./rules/geometry { Point, point }
-import ./rules/journal { Journal }
+import ./rules/journal { Journal, journal_key }
 
 // A tab, and the column of the wall that should be in the middle of it.
 pub data Player { tab: BrowserTab, place: F64 = panels[0].middle.x }
@@ -12,7 +12,7 @@ pub data Player { tab: BrowserTab, place: F64 = panels[0].middle.x }
 pub fn arrive(saved: Str? = none) -> Player {
   tab = open_blank_tab()
   tab.resize(900, 700)
-  if saved is not none { tab.store(:local, "journal", saved) }
+  if saved is not none { tab.store(:local, journal_key, saved) }
   tab.visit("/")
   tab.set_frame_rate(2)
   wait(1s)

@@ -4,7 +4,7 @@ import widgets/toasts
 import ./rules/cave { Cave }
 import ./rules/crossings { Crossing, crossings_in }
 import ./rules/geometry { Point }
-import ./rules/journal { Journal }
+import ./rules/journal { Journal, journal_key }
 import ./rules/tracing { Contact, Sheet, Stroke }
 import ./walking
 
@@ -18,7 +18,7 @@ pub data Flare { animal: Int = 0, strength: F64 = 0.0 }
 pub var flare = Flare {}
 
 // The journal runs ahead of what's saved while a stroke is being drawn.
-live saved = storage.slot("journal", Journal {})
+live saved = storage.slot(journal_key, Journal {})
 var journal = Journal {}
 
 pub live cave_number = @journal.cave

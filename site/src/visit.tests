@@ -66,7 +66,7 @@ test "a tab that hasn't heard that the others have moved on can't bring them bac
   player = arrive()
   player.tab.store(
     :local,
-    "journal",
+    journal_key,
     `{"cave":3,"tracing":{"spots":[7]},"read":[]}`,
     is_heard: false,
   )
@@ -88,7 +88,7 @@ test "a stroke ends when another tab leaves its cave, and puts nothing in the ne
   player.point_at(back[50])
   expect player.captions(1)[0].ends_with("%")
 
-  player.tab.store(:local, "journal", `{"cave":2}`)
+  player.tab.store(:local, journal_key, `{"cave":2}`)
   player.point_at(back[60])
   wait(1s)
   for at in Cave(2).animals[0].lines[0][40..45] { player.point_at(at) }

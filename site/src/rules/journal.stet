@@ -2,6 +2,10 @@
 import json { Json }
 import ./tracing { Tracing }
 
+// A journal names spots by their positions in a cave's list, so each way of making caves needs its
+// own key. A test holds the two together.
+pub const journal_key = "journal"
+
 const last_cave = 1_000_000
 
 pub type CaveNumber = Int where 1 <= it <= last_cave

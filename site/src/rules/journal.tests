@@ -1,3 +1,8 @@
+import codec
+import sha256 { sha256 }
+import ./cave { Cave }
+import ./crossings { crossings_in }
+
 fn journal(cave: CaveNumber, spots: [Int], crossings: [Int]) -> Journal {
   Journal { cave, tracing: Tracing { spots: Set.of(spots) }, read: Set.of(crossings) }
 }
@@ -20,4 +25,36 @@ test left {
   journal(2, [1], [4]), 2                 => journal(3, [], [])
   journal(2, [1], [4]), 1                 => journal(2, [1], [4])
   journal(last_cave, [1], [4]), last_cave => journal(last_cave, [1], [4])
+}
+
+// All that a journal's numbers stand for: each spot's animal and place, and each crossing's
+// animals.
+fn fingerprint(cave: Cave) -> Text {
+  var meanings = ""
+  for spot in cave.spots {
+    meanings.add("{spot.animal} {cave.animals[spot.animal].kind.name} {spot.line} {spot.index} ")
+    meanings.add("{spot.at.x.to_fixed(1)},{spot.at.y.to_fixed(1)}\n")
+  }
+
+  for crossing in crossings_in(cave) {
+    meanings.add("{crossing.newer.animal} over {crossing.older.animal}\n")
+  }
+
+  codec.hex(sha256(meanings)[..8])
+}
+
+// People's browsers hold journals under these keys, so never edit a row. If caves have to change,
+// give `journal_key` a new value, and add rows for that.
+table fingerprint_under(key: Str, cave: Int) -> Str {
+  "journal" | 1         => "a33d1fe1c13ee2e2"
+  "journal" | 2         => "6a41f3c7f70e0969"
+  "journal" | 3         => "ffa763f562e6c368"
+  "journal" | 1_000_000 => "847e2e89b2595e52"
+  _         | _         => "no row"
+}
+
+test "caves are still the ones that journals were saved for, or else the key is new" {
+  set_time_limit(120s)
+  number = each(1, 2, 3, last_cave)
+  expect fingerprint(Cave(number)) == fingerprint_under(journal_key, number)
 }
