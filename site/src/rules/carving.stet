@@ -36,6 +36,8 @@ fn cut_through(edit carving: Carving, animal: Int, grooves: Grooves) {
 }
 
 pub fn carve(take rock: Surface, carving: Carving) -> Surface {
+  claim result.width == old rock.width and result.height == old rock.height
+
   // A groove has no color of its own. It only lowers the rock, and only where it runs.
   claim result.tones == old rock.tones and result.stains == old rock.stains
   claim every cell in 0..result.heights.size {
@@ -52,4 +54,28 @@ pub fn carve(take rock: Surface, carving: Carving) -> Surface {
   }
 
   rock
+}
+
+// Whether this animal dug the cell, and no later one did.
+pub spec fn is_last_to_dig(animals: [Grooves], animal: Int, cell: Int) -> Bool {
+  0 <= animal < animals.size
+    and animals[animal].has(cell)
+    and every later in animal + 1..animals.size { not animals[later].has(cell) }
+}
+
+// The wall has the rock's own colors. Each cell is lower by just the depth that the last animal to
+// dig there gave it, and is as it was if none did.
+pub spec fn is_carved(wall: Surface, rock: Surface, animals: [Grooves]) -> Bool {
+  (wall.width, wall.height) == (rock.width, rock.height)
+    and wall.tones == rock.tones
+    and wall.stains == rock.stains
+    and every cell in 0..wall.heights.size {
+      dug = rock.heights[cell] - wall.heights[cell]
+      (dug == 0 and every grooves in animals { not grooves.has(cell) })
+        or any animal, grooves in animals {
+          is_last_to_dig(animals, animal, cell)
+            and grooves.get(cell) is some(depth)
+            and dug == depth
+        }
+    }
 }

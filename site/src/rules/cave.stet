@@ -2,8 +2,8 @@
 // grooves.
 import random { Rng }
 import ./bestiary { Kind, sketch_of }
-import ./carving { Carving, carve, layer }
-import ./chisel { Chisel }
+import ./carving { Carving, carve, is_carved, is_last_to_dig, layer }
+import ./chisel { Chisel, Grooves }
 import ./fitting { Figure, Panel, Pose, arrange }
 import ./geometry { Line, Point, heading_at, point }
 import ./rock { bare_rock }
@@ -51,9 +51,46 @@ pub fn Cave.new(number: Int) -> Cave {
 }
 
 pub fn engrave(number: Int, take rock: Surface, take animals: List<Animal>) -> Cave {
+  claim result.number == number and identical(result.animals, old animals)
+  claim is_engraved(result, old rock)
+
   carving = layer(animals.map(animal => flint.follow(animal.lines, rock.width, rock.height)))
+  spec grooves = animals.map(animal => flint.follow(animal.lines, rock.width, rock.height))
+  prove every animal: Int {
+    every cell: Int {
+      (carving.get(cell)?.animal == animal) == is_last_to_dig(grooves, animal, cell)
+    }
+  }
+
   spots = surviving_spots(animals, rock, carving)
   Cave { number, wall: carve(rock, carving), animals, spots }
+}
+
+// The wall is the rock with the animals' lines cut into it, oldest first. The spots are just those
+// points of the lines where no later animal has dug.
+spec fn is_engraved(cave: Cave, rock: Surface) -> Bool {
+  grooves = cave.animals.map(animal => flint.follow(animal.lines, rock.width, rock.height))
+  left = all_spots(cave.animals)
+    .filter(spot => is_last_to_dig(grooves, spot.animal, rock.cell_at(spot.at)))
+  is_carved(cave.wall, rock, grooves) and identical(cave.spots[..], left)
+}
+
+spec fn all_spots(animals: [Animal]) -> [Spot] {
+  range_list(0, animals.size).flat_map(animal => spots_of(animal, animals[animal].lines))
+}
+
+spec fn spots_of(animal: Int, lines: [Line]) -> [Spot] {
+  range_list(0, lines.size).flat_map(line => spots_along(animal, line, lines[line]))
+}
+
+spec fn spots_along(animal: Int, line: Int, points: [Point]) -> [Spot] {
+  range_list(0, points.size).map(index => Spot {
+    animal,
+    line,
+    index,
+    at: points[index],
+    heading: heading_at(points, index),
+  })
 }
 
 // A horse comes first, the next two panels have the other five kinds, and the last has any four.
@@ -69,11 +106,33 @@ fn choose_size(edit rng: Rng) -> Point {
 
 fn surviving_spots(animals: [Animal], rock: Surface, carving: Carving) -> List<Spot> {
   claim every spot in result { carving.get(rock.cell_at(spot.at))?.animal == spot.animal }
+  claim identical(
+    result[..],
+    all_spots(animals).filter(spot => carving.get(rock.cell_at(spot.at))?.animal == spot.animal),
+  )
 
   var spots = List<Spot>()
   for animal in 0..animals.size {
+    invariant identical(
+      spots[..],
+      range_list(0, animal).flat_map(i => spots_of(i, animals[i].lines)),
+    )
+
+    spec of_older = spots
     for line, points in animals[animal].lines {
+      invariant identical(
+        spots[..],
+        of_older
+          + range_list(0, line).flat_map(i => spots_along(animal, i, animals[animal].lines[i])),
+      )
+
+      spec of_earlier_lines = spots
       for index, at in points {
+        invariant identical(
+          spots[..],
+          of_earlier_lines + spots_along(animal, line, points)[..index],
+        )
+
         spots.push(Spot { animal, line, index, at, heading: heading_at(points, index) })
       }
     }
