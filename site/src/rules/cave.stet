@@ -4,7 +4,7 @@ import random { Rng }
 import ./bestiary { Kind, sketch_of }
 import ./carving { Carving, carve, is_carved, is_last_to_dig, layer }
 import ./chisel { Chisel, Grooves }
-import ./fitting { Figure, Panel, Pose, arrange }
+import ./fitting { Figure, Panel, Pose, arrange, is_arranged }
 import ./geometry { Line, Point, heading_at, point }
 import ./rock { bare_rock }
 import ./surface { Surface }
@@ -36,18 +36,70 @@ pub data Spot { animal: Int, line: Int, index: Int, at: Point, heading: Point }
 pub data Cave { number: Int, wall: Surface, animals: List<Animal>, spots: List<Spot> }
 
 pub fn Cave.new(number: Int) -> Cave {
+  claim result.number == number
+  claim every animal in result.animals { is_drawn_in_pose(animal) }
+  claim every panel in 0..panels.size {
+    is_filled(uncarved(number), panel, poses_on(panel, result.animals))
+  }
+
+  claim is_engraved(result, uncarved(number))
+
   var rng = random.new(number)
   rock = bare_rock(wall_width, wall_height, edit rng)
+  prove identical(rock, uncarved(number))
   var animals = List<Animal>()
   for panel, kinds in choose_kinds(edit rng) {
+    invariant every animal in animals { animal.panel < panel and is_drawn_in_pose(animal) }
+    invariant every done in 0..panel { is_filled(rock, done, poses_on(done, animals)) }
+
     figures = kinds.map(kind => Figure { kind, size: choose_size(edit rng) })
-    for i, pose in arrange(rock, panels[panel], figures) {
-      lines = sketch_of(kinds[i]).lines.map(line => line.map(at => pose.place(at)))
-      animals.push(Animal { kind: kinds[i], panel, pose, lines })
-    }
+    add_panel(edit animals, panel, arrange(rock, panels[panel], figures))
   }
 
   engrave(number, rock, animals)
+}
+
+fn add_panel(edit animals: List<Animal>, panel: Int, poses: [Pose]) {
+  proved require every animal in animals { animal.panel < panel and is_drawn_in_pose(animal) }
+  proved require 0 <= panel < panels.size
+  claim every animal in animals { animal.panel <= panel and is_drawn_in_pose(animal) }
+  claim identical(poses_on(panel, animals), poses)
+  claim every done in 0..panel {
+    identical(poses_on(done, animals), poses_on(done, old animals))
+  }
+
+  for i, pose in poses {
+    invariant every animal in animals { animal.panel <= panel and is_drawn_in_pose(animal) }
+    invariant identical(poses_on(panel, animals), poses[..i])
+    invariant every done in 0..panel {
+      identical(poses_on(done, animals), poses_on(done, old animals))
+    }
+
+    kind = pose.figure.kind
+    lines = sketch_of(kind).lines.map(line => line.map(at => pose.place(at)))
+    animals.push(Animal { kind, panel, pose, lines })
+  }
+}
+
+// A cave's rock before anything was cut into it. Only claims and tests use this.
+fn uncarved(number: Int) -> Surface {
+  var rng = random.new(number)
+  bare_rock(wall_width, wall_height, edit rng)
+}
+
+spec fn is_filled(rock: Surface, panel: Int, poses: [Pose]) -> Bool {
+  poses.size == panel + 1 and is_arranged(rock, panels[panel], poses)
+}
+
+spec fn poses_on(panel: Int, animals: [Animal]) -> [Pose] {
+  animals.filter(animal => animal.panel == panel).map(animal => animal.pose)
+}
+
+spec fn is_drawn_in_pose(animal: Animal) -> Bool {
+  Animal { kind, panel, pose, lines } = animal
+  0 <= panel < panels.size
+    and kind == pose.figure.kind
+    and identical(lines, sketch_of(kind).lines.map(line => line.map(at => pose.place(at))))
 }
 
 pub fn engrave(number: Int, take rock: Surface, take animals: List<Animal>) -> Cave {
@@ -95,6 +147,8 @@ spec fn spots_along(animal: Int, line: Int, points: [Point]) -> [Spot] {
 
 // A horse comes first, the next two panels have the other five kinds, and the last has any four.
 fn choose_kinds(edit rng: Rng) -> List<List<Kind>> {
+  claim result.size == panels.size and every panel, kinds in result { kinds.size == panel + 1 }
+
   first = [Kind.horse, :galloping_horse, :grazing_horse][rng.below(3)]
   others = rng.sample(Kind.all.filter(kind => kind != first), 5)
   [[first], others[..2], others[2..], rng.sample(Kind.all, 4)]

@@ -3,11 +3,6 @@ import ./geometry { distance_to_segment }
 
 const largest = Figure { kind: :horse, size: largest_size }
 
-fn rock_of(cave: Cave) -> Surface {
-  var rng = random.new(cave.number)
-  bare_rock(wall_width, wall_height, edit rng)
-}
-
 fn distance_to_animal(at: Point, animal: Animal) -> F64 {
   var nearest = F64.infinity()
   for line in animal.lines {
@@ -48,7 +43,7 @@ test "no pose takes an animal off the wall" {
 test "each animal lies where the bare rock fits it best" {
   set_time_limit(120s)
   cave = Cave(each(1, 2))
-  rock = rock_of(cave)
+  rock = uncarved(cave.number)
   for i, animal in cave.animals {
     probes = probes_of(sketch_of(animal.kind))
     older = cave.animals[..i].filter(other => other.panel == animal.panel).map(other => other.pose)
@@ -61,7 +56,7 @@ test "each animal lies where the bare rock fits it best" {
 test "the wall differs from bare rock only by being lower along animals' lines" {
   set_time_limit(120s)
   cave = Cave(1)
-  rock = rock_of(cave)
+  rock = uncarved(cave.number)
   expect cave.wall.tones == rock.tones and cave.wall.stains == rock.stains
   expect cave.spots.all(spot => cave.wall.height_at(spot.at) < rock.height_at(spot.at))
   for cell in 0..rock.heights.size by 53 {

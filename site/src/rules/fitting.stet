@@ -33,6 +33,8 @@ const elbow_room = point(145, 70)
 
 // Every way to put an animal on a panel, apart from those that put its back on an older one's.
 pub fn free_poses(panel: Panel, figure: Figure, older: [Pose]) -> List<Pose> {
+  claim every pose in result { identical(pose.figure, figure) }
+
   var poses = List<Pose>()
   for row in -panel.steps_down..=panel.steps_down {
     for column in -panel.steps_across..=panel.steps_across {
@@ -109,9 +111,8 @@ pub fn best_fit(rock: Surface, probes: [Probe], poses: [Pose]) -> Int {
 // Places a panel's animals one after another, oldest first.
 pub fn arrange(rock: Surface, panel: Panel, figures: [Figure]) -> List<Pose> {
   claim result.size == figures.size
-  claim every i, figure in figures {
-    is_best(rock, figure.kind, free_poses(panel, figure, result[..i]), result[i])
-  }
+  claim every i, figure in figures { identical(result[i].figure, figure) }
+  claim is_arranged(rock, panel, result)
 
   var placed = List<Pose>()
   for figure in figures {
@@ -120,6 +121,13 @@ pub fn arrange(rock: Surface, panel: Panel, figures: [Figure]) -> List<Pose> {
   }
 
   placed
+}
+
+// Each pose is one of those that the older ones left open, and none of the others fits better.
+pub spec fn is_arranged(rock: Surface, panel: Panel, poses: [Pose]) -> Bool {
+  every i, pose in poses {
+    is_best(rock, pose.figure.kind, free_poses(panel, pose.figure, poses[..i]), pose)
+  }
 }
 
 spec fn is_best(rock: Surface, kind: Kind, choices: [Pose], chosen: Pose) -> Bool {
