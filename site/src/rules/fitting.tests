@@ -48,3 +48,59 @@ test "a low back can't be laid along a high one, though their centers are then f
   centers = free_poses(panel, Figure { ..figure, kind: :stag }, [mare]).map(pose => pose.center)
   expect not centers.has(point(400, 240)) and centers.has(point(400, 330))
 }
+
+test "the open poses are the whole grid, but for an oval round each older back" (
+  others: [(Kind, i8, i8); 2],
+  kind: Kind,
+) {
+  older = others.map(((its_kind, x, y)) => {
+    Pose {
+      figure: Figure { ..figure, kind: its_kind },
+      center: panel.middle + point(F64(x), F64(y)),
+    }
+  })
+
+  newer = Figure { kind, size: point(4.0, 5.0) }
+  var expected = List<Pose>()
+  for y in 240..=360 by 15 {
+    for x in 310..=490 by 15 {
+      is_crowded = older.any(pose => {
+        across = pose.center.x - F64(x)
+        down =
+          (pose.center.y - 4.6 * pose.figure.kind.back_height) - (F64(y) - 5.0 * kind.back_height)
+        (across / 145.0).powi(2) + (down / 70.0).powi(2) < 1.0
+      })
+
+      if is_crowded { continue }
+      for angle in [-0.14, -0.07, 0.0, 0.07, 0.14] {
+        pose = Pose {
+          figure: newer,
+          center: point(F64(x), F64(y)),
+          tilt: point(angle.cos(), angle.sin()),
+        }
+
+        expected.extend([pose, Pose { ..pose, faces_right: true }])
+      }
+    }
+  }
+
+  expect free_poses(panel, newer, older) == expected
+}
+
+test "a pose mirrors and stretches a sketch, then tilts it, and then moves it" {
+  pose = Pose {
+    figure: Figure { kind: :stag, size: point(2, 3) },
+    center: point(100, 200),
+    tilt: point(0, 1),
+  }
+
+  expect pose.place(point(10, 1)) == point(97, 220)
+  expect Pose { ..pose, faces_right: true }.place(point(10, 1)) == point(97, 180)
+}
+
+test "a kind's back height is near that of its sketch's back, where that crosses the middle" (
+  kind: Kind,
+) {
+  middle = sketch_of(kind).back.min_by(at => at.x.abs()) else panic("a back has points")
+  expect (-middle.y).is_near(kind.back_height, 4.0)
+}
