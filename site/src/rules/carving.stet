@@ -21,6 +21,13 @@ pub fn layer(animals: [Grooves]) -> Carving {
     every cell, _ in animals[animal] { result.get(cell) is some(cut) and cut.animal >= animal }
   }
 
+  // So a cell belongs to the last animal that dug there.
+  claim every animal: Int {
+    every cell: Int {
+      (result.get(cell)?.animal == animal) == is_last_to_dig(animals, animal, cell)
+    }
+  }
+
   var carving = Map<Int, Cut>()
   for animal, grooves in animals { cut_through(edit carving, animal, grooves) }
   carving

@@ -107,13 +107,6 @@ pub fn engrave(number: Int, take rock: Surface, take animals: List<Animal>) -> C
   claim is_engraved(result, old rock)
 
   carving = layer(animals.map(animal => flint.follow(animal.lines, rock.width, rock.height)))
-  spec grooves = animals.map(animal => flint.follow(animal.lines, rock.width, rock.height))
-  prove every animal: Int {
-    every cell: Int {
-      (carving.get(cell)?.animal == animal) == is_last_to_dig(grooves, animal, cell)
-    }
-  }
-
   spots = surviving_spots(animals, rock, carving)
   Cave { number, wall: carve(rock, carving), animals, spots }
 }

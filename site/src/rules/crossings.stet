@@ -1,9 +1,9 @@
 // The places where one animal's groove cuts through another's. They're the only evidence of which
 // came first.
 import random
-import ./carving { carve, layer }
-import ./cave { Cave, Spot, flint }
-import ./chisel { Chisel }
+import ./carving { carve, is_carved, layer }
+import ./cave { Animal, Cave, Spot, flint }
+import ./chisel { Chisel, Grooves }
 import ./geometry { Line, Point, distance, heading_at }
 import ./rock { magnified_rock }
 import ./surface { Surface }
@@ -18,6 +18,18 @@ const meeting_distance = 4.5
 
 // The clearest crossing of each animal that has one, with the latest animal that it crosses.
 pub fn crossings_in(cave: Cave) -> List<Crossing> {
+  // The one that it calls newer really was cut later, and both are on the crossing's panel.
+  claim every crossing in result {
+    0 <= crossing.older.animal < crossing.newer.animal < cave.animals.size
+      and cave.animals[crossing.older.animal].panel == crossing.panel
+      and cave.animals[crossing.newer.animal].panel == crossing.panel
+  }
+
+  // A journal names a crossing by its newer animal, so no two may have the same one.
+  claim every later in 0..result.size {
+    every earlier in 0..later { result[earlier].newer.animal < result[later].newer.animal }
+  }
+
   var crossings = List<Crossing>()
   for newer in 0..cave.animals.size {
     for older in reverse 0..newer {
@@ -32,12 +44,18 @@ pub fn crossings_in(cave: Cave) -> List<Crossing> {
 }
 
 fn crossings_of(cave: Cave, older: Int, newer: Int) -> List<Crossing> {
+  claim are_between(result, cave, older, newer)
+
   var found = List<Crossing>()
   spots = cave.spots.filter(
     spot => spot.animal == newer and runs_on(cave.animals[newer].lines[spot.line], spot.index)
   )
   for line in cave.animals[older].lines {
+    invariant are_between(found, cave, older, newer)
+
     for i, at in line {
+      invariant are_between(found, cave, older, newer)
+
       if not runs_on(line, i) { continue }
       spot = spots.first_where(it => distance(it.at, at) < meeting_distance) else continue
       heading = heading_at(line, i)
@@ -55,6 +73,14 @@ fn crossings_of(cave: Cave, older: Int, newer: Int) -> List<Crossing> {
   }
 
   found.filter(crossing => not is_disturbed(cave, crossing))
+}
+
+spec fn are_between(crossings: [Crossing], cave: Cave, older: Int, newer: Int) -> Bool {
+  every crossing in crossings {
+    crossing.older.animal == older
+      and crossing.newer.animal == newer
+      and crossing.panel == cave.animals[newer].panel
+  }
 }
 
 // A groove that ends or turns at a crossing can't be told from one that's been cut off there.
@@ -89,20 +115,27 @@ const lens_radius = F64(close_up_size) / magnification / 2.0
 
 // The rock round a crossing, carved again by the same rules on a finer grid.
 pub fn close_up(cave: Cave, at: Point) -> Surface {
+  claim is_carved(
+    result,
+    patch_at(cave.wall, at),
+    cave.animals.map(animal => magnified_grooves(animal, at)),
+  )
+
+  carve(patch_at(cave.wall, at), layer(cave.animals.map(animal => magnified_grooves(animal, at))))
+}
+
+fn patch_at(wall: Surface, at: Point) -> Surface {
+  var rng = random.new(wall.cell_at(at))
+  magnified_rock(close_up_size, wall.stains[wall.cell_at(at)], edit rng)
+}
+
+fn magnified_grooves(animal: Animal, middle: Point) -> Grooves {
   chisel = Chisel {
     half_width: flint.half_width * magnification,
     depth: flint.depth * magnification,
   }
 
-  grooves = cave.animals.map(animal => {
-    chisel.follow(animal.lines.map(line => magnified(line, at)), close_up_size, close_up_size)
-  })
-
-  var rng = random.new(cave.wall.cell_at(at))
-  carve(
-    magnified_rock(close_up_size, cave.wall.stains[cave.wall.cell_at(at)], edit rng),
-    layer(grooves),
-  )
+  chisel.follow(animal.lines.map(line => magnified(line, middle)), close_up_size, close_up_size)
 }
 
 fn magnified(line: [Point], middle: Point) -> Line {
