@@ -12,8 +12,8 @@ import ./walking
 
 pub fn animate_rock(canvas: HTMLCanvasElement) {
   pen = canvas.get_context("2d") else return
-  await until visit.cave?.number == visit.cave_number
-  var rock = LitRock(pen, visit.cave?.wall else return)
+  await until visit.is_cave_made
+  var rock = LitRock(pen, visit.wall() else return)
   loop {
     now = await Window.next_frame()
     light = flickering(walking.explorer.light(), flame_time(now))

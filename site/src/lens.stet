@@ -5,7 +5,7 @@ import widgets/dialog
 import ./drawing/crayons { crayon_for }
 import ./drawing/lit_rock { LitRock }
 import ./rules/cave { wall_height }
-import ./rules/crossings { Crossing, Strand, close_up, close_up_size }
+import ./rules/crossings { Crossing, Strand, close_up_size }
 import ./rules/geometry { Point, point }
 import ./rules/light { Light }
 import ./sheets { Drawing }
@@ -85,7 +85,7 @@ view CloseUp(crossing: Crossing) {
 
   fn show(canvas: HTMLCanvasElement) {
     pen = canvas.get_context("2d") else return
-    var rock = LitRock(pen, close_up(visit.cave else return, crossing.at))
+    var rock = LitRock(pen, visit.rock_around(crossing) else return)
     loop {
       rock.show(light_from(@degrees), 0, close_up_size)
       _ = await Window.next_frame()

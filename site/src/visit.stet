@@ -2,14 +2,16 @@
 import storage
 import widgets/toasts
 import ./rules/cave { Cave }
-import ./rules/crossings { Crossing, crossings_in }
+import ./rules/crossings { Crossing, close_up, crossings_in }
 import ./rules/geometry { Point }
 import ./rules/journal { Journal, journal_key }
+import ./rules/surface { Surface }
 import ./rules/tracing { Contact, Sheet, Stroke }
 import ./walking
 
-// It's none while the cave is being made.
-pub var cave: Cave? = none
+// It's none while the cave is being made. It's private so that nothing can draw a line that she
+// hasn't traced: other files get only the rock, her sheets and the crossings.
+var cave: Cave? = none
 pub var shows_tracing = true
 
 // An animal flares as it's finished, with a strength that fades from 1 to 0.
@@ -22,6 +24,7 @@ live saved = storage.slot(journal_key, Journal {})
 var journal = Journal {}
 
 pub live cave_number = @journal.cave
+pub live is_cave_made = @cave?.number == @cave_number
 pub live sheets: List<Sheet> = if @cave is some(cave) { @journal.tracing.sheets(cave) } else { [] }
 pub live crossings: List<Crossing> = if @cave is some(cave) { crossings_in(cave) } else { [] }
 
@@ -50,6 +53,10 @@ task make_cave {
   await sleep(50ms)
   @cave = Cave(@cave_number)
 }
+
+pub fn wall() -> Surface? { @cave?.wall }
+
+pub fn rock_around(crossing: Crossing) -> Surface? { close_up(try @cave, crossing.at) }
 
 pub fn sheets_of(panel: Int) -> List<Sheet> { @sheets.filter(sheet => sheet.panel == panel) }
 
