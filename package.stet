@@ -8,4 +8,8 @@ limits site
   only site/src/visit may use site/src/rules/cave.Cave.new
   only site/src/rules/ may use site/src/rules/bestiary.sketch_of
 
+  // Only the notebook leaves a cave, and only visit saves, which it does by joining journals.
+  only site/src/notebook may use site/src/visit.leave_cave
+  only site/src/visit may use Storage
+
 ui site/
