@@ -29,6 +29,21 @@ test "a groove can be traced once the light picks it out, and not before" {
   expect player.is_flame_at(point(700, 60)) and player.captions(1) == ["6%"]
 }
 
+test "a groove that's out in the dark can't be traced until the flame comes nearer" {
+  set_time_limit(120s)
+  player = arrive()
+
+  // The flame lights 840 cells each way, and this is further than that from the horse's face.
+  (far_off, face) = (point(170, 680), Cave(1).animals[0].lines[1][..20])
+  expect face.all(at => distance(at, far_off) > 840.0)
+  player.hold_torch_at(far_off)
+  player.trace(face)
+  expect player.captions(1) == ["Not found"]
+  player.hold_torch_at(point(700, 600))
+  player.trace(face)
+  expect player.captions(1)[0].ends_with("%")
+}
+
 test "a stroke that's interrupted keeps what it had traced, and doesn't go on" {
   set_time_limit(120s)
   player = arrive()
@@ -42,6 +57,9 @@ test "a stroke that's interrupted keeps what it had traced, and doesn't go on" {
   player.point_at(back[62])
   wait(1s)
   expect player.is_marked_at(back[45]) and not player.is_marked_at(back[60])
+  player.tab.reload()
+  wait(1s)
+  expect player.is_marked_at(back[45])
 }
 
 test "the stroke that finishes an animal makes all of it flare, and then that fades" {

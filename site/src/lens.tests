@@ -1,8 +1,10 @@
+import json
 import test_tabs { BrowserTab, css, wait }
 import ./playing { arrive, journal_with }
 import ./rules/cave { Cave }
 import ./rules/crossings { crossings_in }
 import ./rules/geometry { distance }
+import ./rules/journal { Journal, journal_key }
 
 with test_tabs
 
@@ -66,4 +68,18 @@ test "in the lens, the newer groove's shadow runs through the middle, toward its
   tag = tab.bounding_boxes(css(`.tag[title="Watchful hind"]`))[0]
   offset = point(tag.x - glass.x, tag.y - glass.y) + (tag.width - glass.width) / 2.0
   expect offset.normalize_or_zero().dot(newer.heading) > 0.99
+}
+
+test "a crossing has no ring while one of its animals is only begun" {
+  set_time_limit(120s)
+  var journal = json.decode<Journal>(journal_with([1]))
+  journal.tracing.spots.add(
+    Cave(1).spots.find_where(spot => spot.animal == 2) else panic("it has spots")
+  )
+  var player = arrive(json.encode(journal))
+  player.walk_to_panel(2)
+  expect player.captions(2) == ["Grazing mare", "1%"] and player.tab.count(css(".ring")) == 0
+  player.tab.store(:local, journal_key, journal_with([1, 2]))
+  wait(1s)
+  expect player.tab.count(css(".ring")) == 1
 }

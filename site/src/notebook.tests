@@ -58,3 +58,14 @@ test "leaving asks first, and leads to a different wall that's still there after
   tab.click("Notebook (0)")
   expect tab.is_visible("The animals of cave 2")
 }
+
+test "leaving asks first even for one traced spot, and Escape is no answer" {
+  set_time_limit(120s)
+  player = arrive(`{"cave":1,"tracing":{"spots":[7]}}`)
+  player.tab.click("Notebook (0)")
+  player.tab.click("Leave for a new cave")
+  expect player.tab.is_visible("Leave this cave?")
+  player.tab.press("escape")
+  wait(1s)
+  expect player.tab.is_visible("The animals of cave 1") and player.captions(1) == ["1%"]
+}

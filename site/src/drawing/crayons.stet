@@ -12,3 +12,8 @@ pub table crayon_for(kind: Kind) -> Crayon {
   :hind            => Crayon { chalk: "#9ff0b8", ink: "#3f5e38" }
   :bison           => Crayon { chalk: "#ff7a6b", ink: "#9c2f1c" }
 }
+
+// The lens tells two grooves apart by these colors alone.
+test "no two kinds have the same chalk" (one: Kind, other: Kind) {
+  expect one == other or crayon_for(one).chalk != crayon_for(other).chalk
+}
