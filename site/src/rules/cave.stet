@@ -3,7 +3,7 @@
 import random { Rng }
 import ./bestiary { Kind, sketch_of }
 import ./carving { Carving, carve, is_carved, is_last_to_dig, layer }
-import ./chisel { Chisel, Grooves }
+import ./chisel { Chisel }
 import ./fitting { Figure, Panel, Pose, arrange, is_arranged }
 import ./geometry { Line, Point, heading_at, point }
 import ./rock { bare_rock }
@@ -37,11 +37,14 @@ pub data Cave { number: Int, wall: Surface, animals: List<Animal>, spots: List<S
 
 pub fn Cave.new(number: Int) -> Cave {
   claim result.number == number
+
+  // Each animal is its own sketch, laid where the bare rock fits it best.
   claim every animal in result.animals { is_drawn_in_pose(animal) }
   claim every panel in 0..panels.size {
     is_filled(uncarved(number), panel, poses_on(panel, result.animals))
   }
 
+  // Those animals, and nothing else, are cut into that same rock.
   claim is_engraved(result, uncarved(number))
 
   var rng = random.new(number)
@@ -68,13 +71,7 @@ fn add_panel(edit animals: List<Animal>, panel: Int, poses: [Pose]) {
     identical(poses_on(done, animals), poses_on(done, old animals))
   }
 
-  for i, pose in poses {
-    invariant every animal in animals { animal.panel <= panel and is_drawn_in_pose(animal) }
-    invariant identical(poses_on(panel, animals), poses[..i])
-    invariant every done in 0..panel {
-      identical(poses_on(done, animals), poses_on(done, old animals))
-    }
-
+  for pose in poses {
     kind = pose.figure.kind
     lines = sketch_of(kind).lines.map(line => line.map(at => pose.place(at)))
     animals.push(Animal { kind, panel, pose, lines })
@@ -87,6 +84,7 @@ fn uncarved(number: Int) -> Surface {
   bare_rock(wall_width, wall_height, edit rng)
 }
 
+// The first panel has one animal and each has one more, in the best poses that were open to them.
 spec fn is_filled(rock: Surface, panel: Int, poses: [Pose]) -> Bool {
   poses.size == panel + 1 and is_arranged(rock, panels[panel], poses)
 }

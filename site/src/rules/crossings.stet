@@ -54,8 +54,6 @@ fn crossings_of(cave: Cave, older: Int, newer: Int) -> List<Crossing> {
     invariant are_between(found, cave, older, newer)
 
     for i, at in line {
-      invariant are_between(found, cave, older, newer)
-
       if not runs_on(line, i) { continue }
       spot = spots.first_where(it => distance(it.at, at) < meeting_distance) else continue
       heading = heading_at(line, i)

@@ -168,6 +168,7 @@ pub fn Tracing.sheet(self, cave: Cave, animal: Int) -> Sheet {
   }
 }
 
+// It has the whole drawing from four fifths on, and until then just what has been traced.
 spec fn Tracing.is_true_sheet(self, cave: Cave, sheet: Sheet) -> Bool {
   if not 0 <= sheet.animal < cave.animals.size { return false }
   Animal { kind, panel, lines, .. } = cave.animals[sheet.animal]
@@ -202,11 +203,7 @@ fn Tracing.fragments(self, cave: Cave, animal: Int) -> List<Line> {
   var lines = List<Line>(), next: (Int, Int)? = none
   spec var last = 0
   for i, spot in cave.spots {
-    invariant every line in lines { @is_fragment(cave, animal, line) }
-    invariant every j in 0..i {
-      not @has_traced(cave, animal, j) or pass_through(lines, cave.spots[j].at)
-    }
-
+    // The newest fragment ends at the spot `last`, and `next` is the one that would carry it on.
     invariant next is none
       or (@has_traced(cave, animal, last)
         and next == (cave.spots[last].line, cave.spots[last].index + 1)
@@ -214,19 +211,10 @@ fn Tracing.fragments(self, cave: Cave, animal: Int) -> List<Line> {
         and identical(lines[lines.size - 1][lines[lines.size - 1].size - 1], cave.spots[last].at))
 
     if spot.animal != animal or not @spots.has(i) { continue }
-    spec before = lines
-    prove @is_lead_in(cave, animal, spot.at - spot.heading, spot.at)
-    prove next != (spot.line, spot.index)
-      or @is_traced_step(cave, animal, cave.spots[last].at, spot.at)
     if next != (spot.line, spot.index) { lines.push([spot.at - spot.heading]) }
     lines[lines.size - 1].push(spot.at)
     next = (spot.line, spot.index + 1)
     spec last = i
-    prove @is_fragment(cave, animal, lines[lines.size - 1])
-    prove pass_through(lines, spot.at)
-    prove every l in 0..before.size {
-      every k in 0..before[l].size { identical(lines[l][k], before[l][k]) }
-    }
   }
 
   lines
