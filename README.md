@@ -20,30 +20,47 @@ With the keyboard's focus on the wall, the arrow keys move a cursor and Space is
 
 ## The rules that it keeps
 
+What's proved holds for every cave and every tracing, in each call that returns. The proofs are about the code in site/src/rules. How the page calls that code, and what it draws, are only tested.
+
 **Grooves show only through the way light meets the carved surface.** The wall is a grid of heights and stone colors, and that's all that the lighting is given. Your tracing is on a second canvas, which you can hide.
 
-- Proved: carving changes no color, and lowers the rock by each groove's depth and nowhere else.
-- Proved: a stroke adds just the points of its own animal that it passes and that count as showing in that light.
-- Only tested: the lighting, what counts as passing and as showing, and the picture on the canvas. In eight caves, with the flame in five places at each panel, no groove shows head on, and at least 97% of each animal shows in low light.
+- Proved: a cave's wall has its bare rock's colors. It's lower only where an animal dug, by the depth of the groove there.
+- Proved: a stroke adds just the points of its own animal that it passes and that count as showing in that light. It takes up an animal as soon as it passes such a point, and keeps to it.
+- Checked by the compiler: only visit.stet has the cave, and no file outside the rules can fetch a sketch. The code that draws gets just the rock, your sheets and the crossings.
+- Only tested: the lighting, what counts as passing and as showing, and which animal a stroke takes in a tangle. In eight caves, with the flame in five places at each panel, no groove shows head on, and at least 97% of each animal shows in low light. In two caves, a picture taken head on is within 3 levels in 255 of the bare rock's, and what counts as showing stands out in the picture.
+- Only tested, at sample points in the first cave: the rock's canvas has exactly the lighting's picture, and nothing is drawn over a groove that hasn't been traced.
 
 **Each animal is placed where the rock best fits its back and shoulder.** The rock is made first. Each animal is given a panel and a build, and is tried all over that panel on a grid, at five tilts and facing both ways. Places that would put its back on an older animal's are left out.
 
-- Proved: each animal of a panel gets one of the poses that were open to it, and none of the others scores higher.
-- Only tested: which poses are open, that the score finds a boss for a shoulder and a ledge for a back, and that the cave uses the poses that were chosen.
+- Proved: a cave's panels have one, two, three and four animals. Each is its kind's sketch, in one of the poses that the older ones on its panel left open, and none of the others scores higher on that cave's bare rock.
+- Only tested: which poses are open, how a pose lays a sketch on the wall, and that the score finds a boss for a shoulder and a ledge for a back.
+- Checked at run time, and tested: that some pose is always open. If none were, making the cave would panic.
 
 **Every groove belongs to one animal, and later grooves always cut through earlier ones.**
 
-- Proved: each cell of a groove belongs to the latest animal that dug there, and has the depth that that animal gave it. No groove is lost except to a later one.
-- Proved: each point that can be traced lies in a cell that belongs to its own animal.
-- Only tested: turning lines into cells, layering a cave's animals in the right order, and finding and magnifying crossings.
+- Proved: each cell of a groove has the depth that the latest animal to dig there gave it, both on a cave's wall and in the lens. No groove is lost except to a later one.
+- Proved: the points that can be traced are just those points of each animal's lines where it was the last to dig.
+- Proved: the flint digs no further from its lines than half its width.
+- Proved: the animal that a crossing calls newer really was cut later than the other, and both are on its panel.
+- Only tested: that the flint digs all along a line, and how deeply; that a crossing is where two grooves meet; and that the lens shows that place.
 
-It's also proved that joining two tabs' tracings of a cave loses no point of either. Saving them, and all of the controls, are only tested.
+**She leaves with a clean drawing of each animal.**
+
+- Proved: there's one sheet for each animal. It has the whole drawing once four fifths of that animal's traceable points are traced, and no sooner.
+- Proved: until then it has all that was traced of its own animal, and nothing else but a lead-in to each piece. It never bridges a gap.
+- Only tested: that a lead-in is short, the order of the sheets, and drawing them on the page, in the notebook and in the saved file.
+
+**Her work is kept until she chooses to leave its cave.**
+
+- Proved: joining two tabs' journals of a cave keeps every point that either traced and every crossing that either read, and adds none. Of two caves, the deeper one's journal is kept.
+- Proved: leaving starts the next cave with a blank journal. It changes nothing if the journal has already gone on from the cave that she chose to leave, or is in cave 1,000,000, which is the last.
+- Checked by the compiler: only visit.stet uses the browser's storage, and only the notebook asks it to leave a cave.
+- Only tested: saving and loading, with two tabs at once, and that leaving asks first if anything has been traced.
+- Only tested, in four caves: a saved journal still names the same points. It names them by their positions in a cave's list, so a change to how caves are made needs a new `journal_key`. A test in rules/journal.tests holds each key to its caves' fingerprints.
 
 ## What's simplified
 
 The light goes by each cell's slope, so a bulge darkens its own far side but throws no shadow on the rock beyond. There are six sketches, which are stretched, tilted and mirrored. Now and then an animal has no crossing that's clear enough to read, and so gets no ring.
-
-A saved tracing names points by their positions in a cave's list. So a change to how caves are made needs a new key for the slot in visit.stet.
 
 ## The code
 
