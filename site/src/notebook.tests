@@ -1,8 +1,9 @@
-import test_tabs { css, wait }
+import test_tabs { css, open_blank_tab, wait }
 import ./drawing/outline { path_of }
 import ./playing { arrive, journal_with }
 import ./rules/cave { Cave }
 import ./rules/geometry { point }
+import ./rules/journal { journal_key }
 
 with test_tabs
 
@@ -68,4 +69,29 @@ test "leaving asks first even for one traced spot, and Escape is no answer" {
   player.tab.press("escape")
   wait(1s)
   expect player.tab.is_visible("The animals of cave 1") and player.captions(1) == ["1%"]
+}
+
+test "leaving asks first even while the cave is still being made" {
+  set_time_limit(120s)
+  tab = open_blank_tab()
+  tab.store(:local, journal_key, journal_with([0]))
+  tab.visit("/")
+  tab.set_frame_rate(2)
+  tab.click("Notebook (0)")
+  tab.click("Leave for a new cave")
+  expect tab.is_visible("Leave this cave?")
+  tab.click("Stay")
+  wait(1s)
+  expect tab.is_visible("The animals of cave 1") and tab.count(css(".plates figure")) == 1
+}
+
+test "leaving asks first about another tab's tracing, even if this one hasn't heard of it" {
+  set_time_limit(120s)
+  tab = arrive().tab
+  tab.store(:local, journal_key, journal_with([0]), is_heard: false)
+  tab.click("Notebook (0)")
+  tab.click("Leave for a new cave")
+  expect tab.is_visible("Leave this cave?")
+  tab.click("Stay")
+  expect tab.is_visible("The animals of cave 1") and tab.count(css(".plates figure")) == 1
 }
