@@ -27,8 +27,9 @@ view Notebook(on.close) {
     skip if running
 
     from = visit.cave_number
-    if await is_sure_to_leave() {
-      visit.leave_cave(from)
+    must_ask = visit.sheets.any(sheet => sheet.percent > 0)
+    if not must_ask or await agrees_to_leave() {
+      visit.leave_cave(from, has_agreed: must_ask)
       await on.close()
     }
   }
@@ -76,8 +77,7 @@ fn summary() -> Text {
   }
 }
 
-fn is_sure_to_leave() -> Bool {
-  if visit.sheets.all(sheet => sheet.percent == 0) { return true }
+fn agrees_to_leave() -> Bool {
   await dialog.confirm(
     "Leave this cave?",
     detail: "You'll start a blank notebook, and can't come back. Save any drawings that you want first.",

@@ -39,8 +39,8 @@ pub fn save() {
   @saved.change(it => it.merge(ours))
 }
 
-pub fn leave_cave(number: Int) {
-  @journal.leave(number)
+pub fn leave_cave(number: Int, has_agreed: Bool) {
+  @journal.leave(number, has_agreed)
   save()
 }
 

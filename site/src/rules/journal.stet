@@ -14,12 +14,18 @@ pub type CaveNumber = Int where 1 <= it <= last_cave
 pub data Journal { cave: CaveNumber = 1, tracing: Tracing = Tracing {}, read: Set<Int> = Set() }
 pub Journal is Json
 
+fn Journal.is_blank(self) -> Bool { @tracing.spots.size == 0 and @read.size == 0 }
+
 // `from` is the cave that she chose to leave. Another tab may have moved on while she was deciding,
-// and then there's nothing more to do.
-pub fn Journal.leave(edit self, from: Int) {
-  claim if from == old @cave and from < last_cave {
+// and then there's nothing more to do. `has_agreed` is whether she has agreed to lose her work.
+pub fn Journal.leave(edit self, from: Int, has_agreed: Bool) {
+  claim if from == old @cave and from < last_cave and (has_agreed or old @is_blank()) {
     @cave == from + 1 and @tracing.spots.size == 0 and @read.size == 0
   }
+
+  // Unless she has agreed, no traced spot is lost, and no crossing that she has read.
+  claim has_agreed or every spot in old @tracing.spots { @tracing.spots.has(spot) }
+  claim has_agreed or every crossing in old @read { @read.has(crossing) }
 
   // Nothing is wiped, except in going on from the very cave that she chose to leave.
   claim identical(self, old self) or (from == old @cave and @cave > from)

@@ -17,7 +17,7 @@ test "journals of one cave are joined, and otherwise the deeper one is kept" {
 }
 
 fn left(take before: Journal, from: Int) -> Journal {
-  before.leave(from)
+  before.leave(from, has_agreed: true)
   before
 }
 
