@@ -26,12 +26,7 @@ view Notebook(on.close) {
   action leave() {
     skip if running
 
-    from = visit.cave_number
-    must_ask = visit.sheets.any(sheet => sheet.percent > 0)
-    if not must_ask or await agrees_to_leave() {
-      visit.leave_cave(from, has_agreed: must_ask)
-      await on.close()
-    }
+    if await leave_or_stay() { await on.close() }
   }
 
   <dialog.Dialog class="notebook light" aria-label="Notebook" on.close={on.close()}>
@@ -77,13 +72,20 @@ fn summary() -> Text {
   }
 }
 
-fn agrees_to_leave() -> Bool {
-  await dialog.confirm(
+// Returns false if she stays. The journal refuses to leave unasked if there's anything in it.
+fn leave_or_stay() -> Bool {
+  from = visit.cave_number
+  visit.leave_cave(from, has_agreed: false)
+  if visit.cave_number != from { return true }
+  has_agreed = await dialog.confirm(
     "Leave this cave?",
     detail: "You'll start a blank notebook, and can't come back. Save any drawings that you want first.",
     accept: "Leave",
     decline: "Stay",
   )
+
+  if has_agreed { visit.leave_cave(from, has_agreed) }
+  has_agreed
 }
 
 fn download() {

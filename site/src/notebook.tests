@@ -95,3 +95,17 @@ test "leaving asks first about another tab's tracing, even if this one hasn't he
   tab.click("Stay")
   expect tab.is_visible("The animals of cave 1") and tab.count(css(".plates figure")) == 1
 }
+
+test "leaving asks first and goes on, even when nothing can be saved" {
+  set_time_limit(120s)
+  player = arrive()
+  player.tab.set_storage_full(true)
+  player.hold_torch_at(point(700, 60))
+  player.trace(Cave(1).animals[0].lines[0][35..55])
+  player.tab.click("Notebook (0)")
+  player.tab.click("Leave for a new cave")
+  player.tab.click("Leave")
+  wait(1s)
+  player.tab.click("Notebook (0)")
+  expect player.tab.is_visible("The animals of cave 2") and player.captions(1) == ["Not found"]
+}

@@ -39,9 +39,16 @@ pub fn save() {
   @saved.change(it => it.merge(ours))
 }
 
+// It's the saved journal that leaves, since that may have work that this tab hasn't heard of.
 pub fn leave_cave(number: Int, has_agreed: Bool) {
-  @journal.leave(number, has_agreed)
-  save()
+  ours = @journal
+  newest = @saved.change(it => {
+    it.merge(ours)
+    it.leave(number, has_agreed)
+    copy it
+  })
+
+  @journal.merge(newest)
 }
 
 task make_cave {

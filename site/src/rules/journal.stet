@@ -30,6 +30,7 @@ pub fn Journal.leave(edit self, from: Int, has_agreed: Bool) {
   // Nothing is wiped, except in going on from the very cave that she chose to leave.
   claim identical(self, old self) or (from == old @cave and @cave > from)
 
+  if not has_agreed and not @is_blank() { return }
   if from == @cave and @cave < last_cave { self = Journal { cave: @cave + 1 } }
 }
 

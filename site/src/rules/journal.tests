@@ -16,15 +16,17 @@ test "journals of one cave are joined, and otherwise the deeper one is kept" {
   expect ours == journal(3, [7], [])
 }
 
-fn left(take before: Journal, from: Int) -> Journal {
-  before.leave(from, has_agreed: true)
+fn left(take before: Journal, from: Int, has_agreed: Bool) -> Journal {
+  before.leave(from, has_agreed)
   before
 }
 
 test left {
-  journal(2, [1], [4]), 2                 => journal(3, [], [])
-  journal(2, [1], [4]), 1                 => journal(2, [1], [4])
-  journal(last_cave, [1], [4]), last_cave => journal(last_cave, [1], [4])
+  journal(2, [1], [4]), 2, true                 => journal(3, [], [])
+  journal(2, [1], [4]), 1, true                 => journal(2, [1], [4])
+  journal(last_cave, [1], [4]), last_cave, true => journal(last_cave, [1], [4])
+  journal(2, [1], []), 2, false                 => journal(2, [1], [])
+  journal(2, [], []), 2, false                  => journal(3, [], [])
 }
 
 // All that a journal's numbers stand for: each spot's animal and place, and each crossing's
