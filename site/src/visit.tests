@@ -95,3 +95,18 @@ test "a stroke ends when another tab leaves its cave, and puts nothing in the ne
   player.tab.pointer_up()
   expect player.captions(1) == ["Not found"]
 }
+
+test "a stroke is kept even if the page goes before the crayon is lifted" {
+  set_time_limit(120s)
+  player = arrive()
+  back = Cave(1).animals[0].lines[0]
+  player.hold_torch_at(point(700, 60))
+  player.point_at(back[35])
+  player.tab.pointer_down()
+  player.point_at(back[55])
+  traced = player.captions(1)
+  expect traced[0].ends_with("%")
+  player.tab.reload()
+  wait(1s)
+  expect player.captions(1) == traced
+}
