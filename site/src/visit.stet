@@ -23,6 +23,9 @@ pub var flare = Flare {}
 live saved = storage.slot(journal_key, Journal {})
 var journal = Journal {}
 
+// The page may be closed after any event, so by then all that she has done has to be saved.
+tested claim @saved.has_failed or @saved.value.covers(@journal)
+
 pub live cave_number = @journal.cave
 pub live is_cave_made = @cave?.number == @cave_number
 pub live sheets: List<Sheet> = if @cave is some(cave) { @journal.tracing.sheets(cave) } else { [] }

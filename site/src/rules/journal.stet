@@ -34,6 +34,13 @@ pub fn Journal.leave(edit self, from: Int, has_agreed: Bool) {
   if from == @cave and @cave < last_cave { self = Journal { cave: @cave + 1 } }
 }
 
+// Whether this has all of the other's work, or has gone on from its cave.
+pub fn Journal.covers(self, other: Journal) -> Bool {
+  if @cave != other.cave { return @cave > other.cave }
+  other.tracing.spots.all(spot => @tracing.spots.has(spot))
+    and other.read.all(crossing => @read.has(crossing))
+}
+
 // Takes in what another tab has done. She only goes deeper, so a later cave replaces an earlier.
 pub fn Journal.merge(edit self, other: Journal) {
   // Nothing that either traced in this cave is lost, and nothing comes from any other cave.
