@@ -65,7 +65,6 @@ pub fn release() {
 }
 
 pub fn let_go() {
-  if @gesture is :drawing(_) { visit.save() }
   @gesture = :idle
   @trail.clear()
 }

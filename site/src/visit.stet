@@ -19,7 +19,7 @@ pub data Flare { animal: Int = 0, strength: F64 = 0.0 }
 
 pub var flare = Flare {}
 
-// The journal runs ahead of what's saved while a stroke is being drawn.
+// The journal runs ahead of what's saved if the browser's storage is full.
 live saved = storage.slot(journal_key, Journal {})
 var journal = Journal {}
 
@@ -37,7 +37,7 @@ task load {
   @journal.merge(@saved.value)
 }
 
-pub fn save() {
+fn save() {
   ours = @journal
   @saved.change(it => it.merge(ours))
 }
@@ -79,6 +79,7 @@ pub fn draw(edit stroke: Stroke, to: Point) -> Contact {
   unfinished = @sheets.filter(sheet => not sheet.is_finished()).map(sheet => sheet.animal)
   contact =
     @journal.tracing.draw(@cave else return :nothing, walking.explorer.light(), edit stroke, to)
+  if not @saved.value.covers(@journal) { save() }
   for sheet in @sheets {
     if sheet.is_finished() and unfinished.has(sheet.animal) {
       @flare = Flare { animal: sheet.animal, strength: 1.0 }
