@@ -83,3 +83,28 @@ test "a crossing has no ring while one of its animals is only begun" {
   wait(1s)
   expect player.tab.count(css(".ring")) == 1
 }
+
+// Here the bison's groove ends inside the lens, and one of the horse's lies just beyond it.
+test "each tag in the lens is on a groove of its own animal" {
+  set_time_limit(120s)
+  cave = Cave(64)
+  crossing = crossings_in(cave)[0]
+  var journal = Journal { cave: 64 }
+  for i in 0..cave.spots.size { journal.tracing.spots.add(i) }
+  var player = arrive(json.encode(journal))
+  player.walk_to_panel(2)
+  player.tab.click("Examine crossing 1")
+  wait(1s)
+
+  glass = player.tab.bounding_box(css(".glass"))
+  for animal in [crossing.older.animal, crossing.newer.animal] {
+    tags = player.tab.bounding_boxes(css(".tag[title=\"{cave.animals[animal].kind.title}\"]"))
+    expect tags.size == 2
+    for tag in tags {
+      // The glass is 50 of the wall's cells across.
+      offset = point(tag.x - glass.x, tag.y - glass.y) + (tag.width - glass.width) / 2.0
+      at = crossing.at + offset * (50.0 / glass.width)
+      expect cave.spots.any(spot => spot.animal == animal and distance(spot.at, at) < 3.0)
+    }
+  }
+}
