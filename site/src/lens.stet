@@ -5,7 +5,7 @@ import widgets/dialog
 import ./drawing/crayons { crayon_for }
 import ./drawing/lit_rock { LitRock }
 import ./rules/cave { wall_height }
-import ./rules/crossings { Crossing, Strand, close_up_size }
+import ./rules/crossings { Crossing, Strand, close_up_size, magnified }
 import ./rules/geometry { Point, point }
 import ./rules/light { Light }
 import ./sheets { Drawing }
@@ -99,8 +99,8 @@ view CloseUp(crossing: Crossing) {
     }
   >
     <canvas role="img" aria-label="Two grooves that cross" on.mount={await show(element)}></canvas>
-    <Tags strand={crossing.older}/>
-    <Tags strand={crossing.newer}/>
+    <Tags strand={crossing.older} middle={crossing.at}/>
+    <Tags strand={crossing.newer} middle={crossing.at}/>
   </div>
   <label class="slant">
     <span>"Turn the light"</span>
@@ -109,15 +109,15 @@ view CloseUp(crossing: Crossing) {
 }
 
 // A dot of the animal's color at each end of its groove.
-view Tags(strand: Strand) {
+view Tags(strand: Strand, middle: Point) {
   sheet = visit.sheet_of(strand.animal) else return
 
-  for i, end in [strand.heading, -strand.heading] key i {
+  for i, tag in magnified(strand.tags, middle) key i {
     <span
       class="tag"
       title={sheet.kind.title}
-      style.left="{50.0 + 44.0 * end.x}%"
-      style.top="{50.0 + 44.0 * end.y}%"
+      style.left="{tag.x / F64(close_up_size) * 100.0}%"
+      style.top="{tag.y / F64(close_up_size) * 100.0}%"
       style.background-color={crayon_for(sheet.kind).chalk}
     ></span>
   }

@@ -4,12 +4,13 @@ import random
 import ./carving { carve, is_carved, layer }
 import ./cave { Animal, Cave, Spot, flint }
 import ./chisel { Chisel, Grooves }
-import ./geometry { Line, Point, distance, heading_at }
+import ./geometry { Point, distance, heading_at }
 import ./rock { magnified_rock }
 import ./surface { Surface }
 
-// One animal's groove, and the way that it runs through a crossing.
-pub data Strand { animal: Int, heading: Point }
+// One animal's groove, and the way that it runs through a crossing. The lens puts that animal's
+// color at each of its `tags`, which are points of the wall.
+pub data Strand { animal: Int, heading: Point, tags: List<Point> }
 
 pub data Crossing { panel: Int, at: Point, older: Strand, newer: Strand }
 
@@ -23,6 +24,11 @@ pub fn crossings_in(cave: Cave) -> List<Crossing> {
     0 <= crossing.older.animal < crossing.newer.animal < cave.animals.size
       and cave.animals[crossing.older.animal].panel == crossing.panel
       and cave.animals[crossing.newer.animal].panel == crossing.panel
+  }
+
+  // No groove is given another animal's color.
+  claim every crossing in result {
+    is_truly_tagged(cave, crossing.older) and is_truly_tagged(cave, crossing.newer)
   }
 
   // A journal names a crossing by its newer animal, so no two may have the same one.
@@ -61,11 +67,12 @@ fn crossings_of(cave: Cave, older: Int, newer: Int) -> List<Crossing> {
 
       // Grooves that meet at a narrow angle run together, and are too hard to read.
       if sine.abs() < 0.7 { continue }
+      middle = at + heading * ((spot.at - at).cross(spot.heading) / sine)
       found.push(Crossing {
         panel: cave.animals[newer].panel,
-        at: at + heading * ((spot.at - at).cross(spot.heading) / sine),
-        older: Strand { animal: older, heading },
-        newer: Strand { animal: newer, heading: spot.heading },
+        at: middle,
+        older: strand_through(middle, older, heading),
+        newer: strand_through(middle, newer, spot.heading),
       })
     }
   }
@@ -78,7 +85,20 @@ spec fn are_between(crossings: [Crossing], cave: Cave, older: Int, newer: Int) -
     crossing.older.animal == older
       and crossing.newer.animal == newer
       and crossing.panel == cave.animals[newer].panel
+      and is_truly_tagged(cave, crossing.older)
+      and is_truly_tagged(cave, crossing.newer)
   }
+}
+
+// Each tag is on a point of the strand's own animal that no later one has cut away.
+spec fn is_truly_tagged(cave: Cave, strand: Strand) -> Bool {
+  every tag in strand.tags {
+    any spot in cave.spots { spot.animal == strand.animal and identical(spot.at, tag) }
+  }
+}
+
+fn strand_through(middle: Point, animal: Int, heading: Point) -> Strand {
+  Strand { animal, heading, tags: [middle + heading * tag_reach, middle - heading * tag_reach] }
 }
 
 // A groove that ends or turns at a crossing can't be told from one that's been cut off there.
@@ -111,6 +131,9 @@ pub const close_up_size = 400
 const magnification = 8.0
 const lens_radius = F64(close_up_size) / magnification / 2.0
 
+// A tag that's no further than this from the middle stays inside the glass.
+const tag_reach = lens_radius - 3.0
+
 // The rock round a crossing, carved again by the same rules on a finer grid.
 pub fn close_up(cave: Cave, at: Point) -> Surface {
   claim is_carved(
@@ -136,6 +159,7 @@ fn magnified_grooves(animal: Animal, middle: Point) -> Grooves {
   chisel.follow(animal.lines.map(line => magnified(line, middle)), close_up_size, close_up_size)
 }
 
-fn magnified(line: [Point], middle: Point) -> Line {
-  line.map(at => (at - middle + lens_radius) * magnification)
+// Where some points of the wall are in the close-up round `middle`.
+pub fn magnified(points: [Point], middle: Point) -> List<Point> {
+  points.map(at => (at - middle + lens_radius) * magnification)
 }
