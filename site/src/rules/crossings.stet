@@ -71,8 +71,8 @@ fn crossings_of(cave: Cave, older: Int, newer: Int) -> List<Crossing> {
       found.push(Crossing {
         panel: cave.animals[newer].panel,
         at: middle,
-        older: strand_through(middle, older, heading),
-        newer: strand_through(middle, newer, spot.heading),
+        older: strand_through(cave, middle, older, heading),
+        newer: strand_through(cave, middle, newer, spot.heading),
       })
     }
   }
@@ -97,8 +97,27 @@ spec fn is_truly_tagged(cave: Cave, strand: Strand) -> Bool {
   }
 }
 
-fn strand_through(middle: Point, animal: Int, heading: Point) -> Strand {
-  Strand { animal, heading, tags: [middle + heading * tag_reach, middle - heading * tag_reach] }
+// A groove may bend, end or be cut away before it reaches the rim. So on each side, its tag goes on
+// the furthest of its spots that's clear of the other animals. If there's none, that side has no
+// tag.
+fn strand_through(cave: Cave, middle: Point, animal: Int, heading: Point) -> Strand {
+  claim result.animal == animal and is_truly_tagged(cave, result)
+
+  var strand = Strand { animal, heading, tags: [] }
+  near = cave.spots.filter(spot => distance(spot.at, middle) < tag_reach + meeting_distance)
+  clear = near.filter(spot => {
+    strand.has(middle, spot)
+      and 2.0 * flint.half_width < distance(spot.at, middle) < tag_reach
+      and near.all(it => it.animal == animal or distance(it.at, spot.at) > meeting_distance)
+  })
+
+  for way in [heading, -heading] {
+    on_this_side = clear.filter(spot => (spot.at - middle).dot(way) > 0.0)
+    furthest = on_this_side.max_by(spot => distance(spot.at, middle)) else continue
+    strand.tags.push(furthest.at)
+  }
+
+  strand
 }
 
 // A groove that ends or turns at a crossing can't be told from one that's been cut off there.
@@ -121,10 +140,10 @@ fn clarity(cave: Cave, crossing: Crossing) -> Int {
   })
 }
 
-fn Crossing.has(self, spot: Spot) -> Bool {
-  [@older, @newer].any(strand => {
-    spot.animal == strand.animal and (spot.at - @at).cross(strand.heading).abs() < flint.half_width
-  })
+fn Crossing.has(self, spot: Spot) -> Bool { @older.has(@at, spot) or @newer.has(@at, spot) }
+
+fn Strand.has(self, middle: Point, spot: Spot) -> Bool {
+  spot.animal == @animal and (spot.at - middle).cross(@heading).abs() < flint.half_width
 }
 
 pub const close_up_size = 400
