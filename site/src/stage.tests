@@ -68,3 +68,32 @@ test "a touch that's interrupted moves nothing, and nor does a second finger" {
   player.hold_torch_at(point(500, 100))
   expect player.is_flame_at(point(500, 100))
 }
+
+// Presses the rock, slides this many pixels to the right, and says whether the flame then comes.
+fn calls_the_flame(window: (Int, Int), is_finger: Bool, slide: F64) -> Bool {
+  tab = arrive().tab
+  tab.resize(window.0, window.1)
+  tab.type("Slant of the light", "100")
+  wait(1s)
+  box = tab.bounding_box(css(".wall"))
+  (x, y) = (0.25 * box.width, 0.2 * box.height)
+  if is_finger {
+    tab.finger_down(css(".wall"), x, y)
+    tab.finger_move(css(".wall"), x + slide, y)
+    tab.finger_up()
+  } else {
+    tab.point_at(css(".wall"), x, y)
+    tab.pointer_down()
+    tab.point_at(css(".wall"), x + slide, y)
+    tab.pointer_up()
+  }
+
+  wait(2s)
+  color = tab.color_at(css("#overlay"), x, y)
+  color.a == 255 and color.r == 255
+}
+
+test "on a phone that's on its side, a tap that wobbles still sends the flame" {
+  set_time_limit(120s)
+  expect calls_the_flame((740, 360), is_finger: true, slide: 5.0)
+}
