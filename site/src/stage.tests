@@ -97,3 +97,11 @@ test "on a phone that's on its side, a tap that wobbles still sends the flame" {
   set_time_limit(120s)
   expect calls_the_flame((740, 360), is_finger: true, slide: 5.0)
 }
+
+test "in any window, a press is a tap or a stroke by how far it moves on the screen" {
+  set_time_limit(240s)
+  window = each((740, 360), (360, 740), (1000, 1100))
+  (is_finger, slide, is_tap) =
+    each((true, 8.0, true), (true, 14.0, false), (false, 5.0, true), (false, 9.0, false))
+  expect calls_the_flame(window, is_finger, slide) == is_tap
+}
