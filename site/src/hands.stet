@@ -10,8 +10,9 @@ type Gesture = idle | pressing(Stroke) | drawing(Stroke) | carrying(grip: Point)
 // How near to the flame a press has to be to pick it up.
 const grip_radius = 46.0
 
-// A press becomes a stroke once it has moved this far.
-const click_slack = 7.0
+// A press becomes a stroke once it has moved this share of the crayon's reach, which is the same
+// size on any screen.
+const click_slack = 0.5
 
 const trail_length = 12
 
@@ -38,7 +39,7 @@ pub fn move_to(at: Point) {
   @is_over_flame = is_on_flame(at)
   match @gesture {
     :carrying(grip) => walking.reach_to(at + grip)
-    :pressing(stroke) if distance(stroke.at, at) > click_slack => draw(stroke, at)
+    :pressing(stroke) if distance(stroke.at, at) > click_slack * stroke.reach => draw(stroke, at)
     :drawing(stroke) => draw(stroke, at)
     else => {}
   }
