@@ -27,3 +27,12 @@ test "the page fits a phone, either way up" {
     expect 0.79 < wall.width / wall.height <= 3.0 and sheets.y + sheets.height <= F64(height)
   }
 }
+
+test "the notebook's button is in a small window that's wider than it's tall" {
+  set_time_limit(120s)
+  tab = arrive().tab
+  tab.resize(600, 540)
+  wait(1s)
+  button = tab.bounding_box(css("#notebook"))
+  expect button.x + button.width <= 600.0
+}
