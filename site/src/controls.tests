@@ -36,3 +36,20 @@ test "the notebook's button is in a small window that's wider than it's tall" {
   button = tab.bounding_box(css("#notebook"))
   expect button.x + button.width <= 600.0
 }
+
+test "every control is inside the window, in windows of every shape" {
+  set_time_limit(240s)
+  tab = arrive(journal_with(List.filled_by(10, i => i))).tab
+  tab.click("Hold the torch to one side")
+  for width in [320, 400, 480, 568, 667, 767, 768, 1280] {
+    for height in [320, 511, 512, 700, 1024] {
+      tab.resize(width, height)
+      window = (width, height, tab.overflows_horizontally(css("html")))
+      expect window == (width, height, false)
+      for box in tab.bounding_boxes(css("header input, header button, .walk, .panel")) {
+        expect box.x >= 0.0 and box.x + box.width <= F64(width)
+        expect box.y >= 0.0 and box.y + box.height <= F64(height)
+      }
+    }
+  }
+}
