@@ -23,6 +23,7 @@ h1, h2, h3 { font-family: var(--font-heading); font-weight: 400; letter-spacing:
 
 .cave > header {
   display: flex;
+  flex-wrap: wrap;
   align-items: center;
   gap: 0.5rem 1.25rem;
   padding: 0.6rem 1.25rem;
@@ -279,12 +280,14 @@ dialog.notebook {
 
 /* Small screens */
 
-@media (width < 48rem) and (orientation: portrait) {
-  .cave > header { flex-wrap: wrap; column-gap: 0.5rem; padding-inline: 0.8rem }
+@media (width < 48rem) and ((orientation: portrait) or (height >= 32rem)) {
+  .cave > header { column-gap: 0.5rem; padding-inline: 0.8rem }
   .cave h1 { font-size: 1.25rem }
   .settings { order: 1; width: 100%; gap: 0.75rem }
   .slant input { width: 26vw }
+}
 
+@media (width < 48rem) and (orientation: portrait) {
   /* The wall is kept wide enough for a whole animal, and what lay over it moves underneath. */
   .wall, .rings { bottom: 3.6rem; height: auto; max-height: 125cqw }
   .walk { top: auto; bottom: 0.6rem }
@@ -303,7 +306,9 @@ dialog.notebook {
 
 @media (height < 32rem) {
   .cave > header { padding-block: 0.25rem }
-  .cave h1 { font-size: 1.05rem }
+
+  /* The title gives way before the header takes a second row from the wall. */
+  .cave h1 { flex: 1; overflow: hidden; font-size: 1.05rem; text-overflow: ellipsis }
   .slant input { width: 12vw }
   .hint { bottom: 0; padding-block: 0; font-size: 0.9rem }
 }
