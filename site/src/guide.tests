@@ -45,3 +45,14 @@ test "a stroke that turns onto another animal is told so, and traces only the fi
   expect player.hint().starts_with("That groove belongs to another animal.")
   expect player.captions(2)[0].ends_with("%") and player.captions(2)[1] == "Not found"
 }
+
+test "in light that's only half slanting, the hint doesn't deny the grooves that she can trace" {
+  set_time_limit(120s)
+  player = arrive()
+  player.hold_torch_at(point(700, 30))
+  player.tab.type("Slant of the light", "59")
+  wait(3s)
+  player.trace(Cave(1).animals[0].lines[5])
+  expect player.captions(1)[0].ends_with("%")
+  expect player.hint().starts_with("The light is too straight to show the grooves well.")
+}
