@@ -29,7 +29,7 @@ fn advice() -> Str {
   panel = walking.explorer.panel()
   here = visit.sheets_of(panel)
   if walking.explorer.goal.slant < 0.6 {
-    "The light is too straight to show a groove. Slide it toward Slanting."
+    "The light is too straight to show the grooves well. Slide it toward Slanting."
   } else if hands.mishap == :nothing {
     "No groove shows there. Move the flame so that its light falls across the line."
   } else if hands.mishap == :other_groove {
