@@ -8,13 +8,20 @@ It's a web page that draws on 2D canvases, written in Stet. Stet's pages are exp
     stet prove --thorough
     stet test --thorough --scripts    # the page tests need Chromium
 
+## Questions for the owner
+
+- **Should a newer animal have the very best place, even on an older one's back?** The spec puts each animal where the rock fits it best. Here it takes the best place that keeps clear of older backs, or they would pile onto one bulge and wipe each other out. In 300 caves, that moved three in four of the newer animals, typically to a place with two thirds of the best score, and 7 of the 3,000 animals fit no better than on flat rock. A change would need a new `journal_key`, and so start everyone afresh.
+- **Should every newer animal get a ring?** In about one cave in eight, one has no crossing that's clear enough to read, so she can't learn what it was cut over. The alternative is to offer an unclear one.
+- **Should a faint groove be traceable?** With the slider at 59, most of the first horse can be made out, but only about a quarter of it counts as showing. A lower bar would let more of the bare rock's grain count too.
+- **Should the lens name its grooves?** It tells them apart by the color of their dots, and by a tooltip for a mouse. Someone who is color-blind may have to guess.
+
 ## How to use it
 
 - **Light.** Drag the flame, or click the rock to send it there. The slider takes the light from head on to slanting. A groove hides when the light runs along it, so try several sides.
 - **Trace.** Draw along any groove that you can see. A stroke keeps to one animal, and each animal's lines gather on its own sheet under the wall. Trace four fifths of one, and you get its whole, clean drawing.
 - **Walk.** Use the arrows at the sides, the wheel or the sheets, or hold the flame at the edge of the view.
 - **Look closer.** Once a panel is traced, rings mark its clearest crossings. Open one, and work out which groove was cut later.
-- **Leave.** The notebook has your drawings, saves them as an SVG file, and leads on to a new cave. The browser keeps your tracing between visits.
+- **Leave.** The notebook has your drawings, saves them as an SVG file, and leads on to a new cave. The browser keeps your tracing as you draw, and between visits.
 
 With the keyboard's focus on the wall, the arrow keys move a cursor and Space is its button.
 
@@ -26,7 +33,7 @@ What's proved holds for every cave and every tracing, in each call that returns.
 
 - Proved: a cave's wall has its bare rock's colors. It's lower only where an animal dug, by the depth of the groove there.
 - Proved: a stroke adds just the points of its own animal that it passes and that count as showing in that light. It takes up an animal as soon as it passes such a point, and keeps to it.
-- Checked by the compiler: only visit.stet has the cave, and no file outside the rules can fetch a sketch. The code that draws gets just the rock, your sheets and the crossings.
+- Checked by the compiler: only visit.stet can make a cave, and no file outside the rules can fetch a sketch. visit.stet gives the code that draws just the rock, your sheets and the crossings, but nothing stops it from giving more.
 - Only tested: the lighting, what counts as passing and as showing, and which animal a stroke takes in a tangle. In eight caves, with the flame in five places at each panel, no groove shows head on, and at least 97% of each animal shows in low light. In two caves, a picture taken head on is within 3 levels in 255 of the bare rock's, and what counts as showing stands out in the picture.
 - Only tested, at sample points in the first cave: the rock's canvas has exactly the lighting's picture, and nothing is drawn over a groove that hasn't been traced.
 
@@ -42,7 +49,8 @@ What's proved holds for every cave and every tracing, in each call that returns.
 - Proved: the points that can be traced are just those points of each animal's lines where it was the last to dig.
 - Proved: the flint digs no further from its lines than half its width.
 - Proved: the animal that a crossing calls newer really was cut later than the other, and both are on its panel.
-- Only tested: that the flint digs all along a line, and how deeply; that a crossing is where two grooves meet; and that the lens shows that place.
+- Proved: each of a crossing's colored dots is on a point of its own animal that no later one has cut away.
+- Only tested: that the flint digs all along a line, and how deeply; that a crossing is where two grooves meet; that both grooves get a dot; and that the lens shows that place, with the dots where they belong.
 
 **She leaves with a clean drawing of each animal.**
 
@@ -53,14 +61,15 @@ What's proved holds for every cave and every tracing, in each call that returns.
 **Her work is kept until she chooses to leave its cave.**
 
 - Proved: joining two tabs' journals of a cave keeps every point that either traced and every crossing that either read, and adds none. Of two caves, the deeper one's journal is kept.
-- Proved: leaving starts the next cave with a blank journal. It changes nothing if the journal has already gone on from the cave that she chose to leave, or is in cave 1,000,000, which is the last.
-- Checked by the compiler: only visit.stet uses the browser's storage, and only the notebook asks it to leave a cave.
-- Only tested: saving and loading, with two tabs at once, and that leaving asks first if anything has been traced.
+- Proved: leaving loses no traced point and no crossing that was read, unless the page says that she has agreed.
+- Proved: if she has agreed, or has nothing to lose, leaving starts the next cave with a blank journal. It changes nothing if the journal has already gone on from the cave that she chose to leave, or is in cave 1,000,000, which is the last.
+- Checked by the compiler: only visit.stet uses the browser's storage, and only the notebook can call its `leave_cave`.
+- Only tested: that her work is saved after every event, unless the storage is full; loading it, with two tabs at once; and that the page says she has agreed only after she presses Leave.
 - Only tested, in four caves: a saved journal still names the same points. It names them by their positions in a cave's list, so a change to how caves are made needs a new `journal_key`. A test in rules/journal.tests holds each key to its caves' fingerprints.
 
 ## What's simplified
 
-The light goes by each cell's slope, so a bulge darkens its own far side but throws no shadow on the rock beyond. There are six sketches, which are stretched, tilted and mirrored. Now and then an animal has no crossing that's clear enough to read, and so gets no ring.
+The light goes by each cell's slope, so a bulge darkens its own far side but throws no shadow on the rock beyond. There are six sketches, which are stretched, tilted and mirrored.
 
 ## The code
 
