@@ -79,7 +79,7 @@ pub fn draw(edit stroke: Stroke, to: Point) -> Contact {
   unfinished = @sheets.filter(sheet => not sheet.is_finished()).map(sheet => sheet.animal)
   contact =
     @journal.tracing.draw(@cave else return :nothing, walking.explorer.light(), edit stroke, to)
-  if not @saved.value.covers(@journal) { save() }
+  if @journal != @saved.value { save() }
   for sheet in @sheets {
     if sheet.is_finished() and unfinished.has(sheet.animal) {
       @flare = Flare { animal: sheet.animal, strength: 1.0 }

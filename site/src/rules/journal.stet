@@ -34,7 +34,7 @@ pub fn Journal.leave(edit self, from: Int, has_agreed: Bool) {
   if from == @cave and @cave < last_cave { self = Journal { cave: @cave + 1 } }
 }
 
-// Whether this has all of the other's work, or has gone on from its cave.
+// Whether this has all of the other's work, or has gone on from its cave. Only a claim uses this.
 pub fn Journal.covers(self, other: Journal) -> Bool {
   if @cave != other.cave { return @cave > other.cave }
   other.tracing.spots.all(spot => @tracing.spots.has(spot))
