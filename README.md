@@ -10,9 +10,6 @@ It's a web page that draws on 2D canvases, written in Stet. Stet's pages are exp
 
 ## Questions for the owner
 
-- **Should a newer animal have the very best place, even on an older one's back?** The spec puts each animal where the rock fits it best. Here it takes the best place that keeps clear of older backs, or they would pile onto one bulge and wipe each other out. In 300 caves, that moved three in four of the newer animals, typically to a place with two thirds of the best score, and 7 of the 3,000 animals fit no better than on flat rock. A change would need a new `journal_key`, and so start everyone afresh.
-- **Should every newer animal get a ring?** In about one cave in eight, one has no crossing that's clear enough to read, so she can't learn what it was cut over. The alternative is to offer an unclear one.
-- **Should a faint groove be traceable?** With the slider at 59, most of the first horse can be made out, but only about a quarter of it counts as showing. A lower bar would let more of the bare rock's grain count too.
 - **Should the lens name its grooves?** It tells them apart by the color of their dots, and by a tooltip for a mouse. Someone who is color-blind may have to guess.
 
 ## How to use it
@@ -31,19 +28,25 @@ What's proved holds for every cave and every tracing, in each call that returns.
 
 **Grooves show only through the way light meets the carved surface.** The wall is a grid of heights and stone colors, and that's all that the lighting is given. Your tracing is on a second canvas, which you can hide.
 
+A groove can be traced only where it counts as showing, so a faint one may need lower light first, even when it can be made out. With the slider at 59, most of the first horse can be seen, and about a quarter of it can be traced.
+
 - Proved: a cave's wall has its bare rock's colors. It's lower only where an animal dug, by the depth of the groove there.
 - Proved: a stroke adds just the points of its own animal that it passes and that count as showing in that light. It takes up an animal as soon as it passes such a point, and keeps to it.
 - Checked by the compiler: only visit.stet can make a cave, and no file outside the rules can fetch a sketch. visit.stet gives the code that draws just the rock, your sheets and the crossings, but nothing stops it from giving more.
 - Only tested: the lighting, what counts as passing and as showing, and which animal a stroke takes in a tangle. In eight caves, with the flame in five places at each panel, no groove shows head on, and at least 97% of each animal shows in low light. In two caves, a picture taken head on is within 3 levels in 255 of the bare rock's, and what counts as showing stands out in the picture.
 - Only tested, at sample points in the first cave: the rock's canvas has exactly the lighting's picture, and nothing is drawn over a groove that hasn't been traced.
 
-**Each animal is placed where the rock best fits its back and shoulder.** The rock is made first. Each animal is given a panel and a build, and is tried all over that panel on a grid, at five tilts and facing both ways. Places that would put its back on an older animal's are left out.
+**Each animal is placed where the rock best fits its back and shoulder.** The rock is made first. Each animal is given a panel and a build, and is tried all over that panel on a grid, at five tilts and facing both ways.
+
+"Best fits" means the best place that keeps clear of older animals' backs. Now and then that's a poor fit: in 300 caves, 7 of the 3,000 animals fit no better than on flat rock.
 
 - Proved: a cave's panels have one, two, three and four animals. Each is its kind's sketch, in one of the poses that the older ones on its panel left open, and none of the others scores higher on that cave's bare rock.
 - Only tested: which poses are open, how a pose lays a sketch on the wall, and that the score finds a boss for a shoulder and a ledge for a back.
 - Checked at run time, and tested: that some pose is always open. If none were, making the cave would panic.
 
 **Every groove belongs to one animal, and later grooves always cut through earlier ones.**
+
+A ring is offered only where the crossing is clear enough to read, so some newer animals have none. That happens in about one cave in eight, and then she can't learn what that animal was cut over.
 
 - Proved: each cell of a groove has the depth that the latest animal to dig there gave it, both on a cave's wall and in the lens. No groove is lost except to a later one.
 - Proved: the points that can be traced are just those points of each animal's lines where it was the last to dig.
