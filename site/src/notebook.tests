@@ -1,4 +1,4 @@
-import test_tabs { css, open_blank_tab, wait }
+import test_tabs { BrowserTab, css, open_blank_tab, wait }
 import ./drawing/outline { path_of }
 import ./playing { arrive, journal_with }
 import ./rules/cave { Cave }
@@ -6,6 +6,8 @@ import ./rules/geometry { point }
 import ./rules/journal { journal_key }
 
 with test_tabs
+
+const one_point = `{"cave":1,"tracing":{"spots":[7]}}`
 
 test "an animal that's traced goes in the notebook, whole, and in the saved file" {
   set_time_limit(240s)
@@ -62,7 +64,7 @@ test "leaving asks first, and leads to a different wall that's still there after
 
 test "leaving asks first even for one traced spot, and Escape is no answer" {
   set_time_limit(120s)
-  player = arrive(`{"cave":1,"tracing":{"spots":[7]}}`)
+  player = arrive(one_point)
   player.tab.click("Notebook (0)")
   player.tab.click("Leave for a new cave")
   expect player.tab.is_visible("Leave this cave?")
@@ -108,4 +110,41 @@ test "leaving asks first and goes on, even when nothing can be saved" {
   wait(1s)
   player.tab.click("Notebook (0)")
   expect player.tab.is_visible("The animals of cave 2") and player.captions(1) == ["Not found"]
+}
+
+// A journal with this many animals finished. With none, it still has a point to lose.
+fn journal_of_size(animals: Int) -> Text {
+  if animals == 0 { one_point } else { journal_with(List.filled_by(animals, i => i)) }
+}
+
+// Presses "Leave for a new cave" near its right end, and a second later presses the same place.
+fn press_twice(tab: BrowserTab) {
+  button = tab.bounding_box("Leave for a new cave")
+  tab.point_at("Leave for a new cave", button.width - 12.0, button.height / 2.0)
+  for _ in 0..2 {
+    tab.pointer_down()
+    tab.pointer_up()
+    wait(1s)
+  }
+}
+
+test "on a phone, a second press in the same place doesn't leave, and a press on Leave does" {
+  set_time_limit(240s)
+  player = arrive(journal_of_size(each(0, 1, 10)))
+  tab = player.tab
+  captions = player.captions(1)
+  tab.click(css("#notebook"))
+  for (width, height) in [(390, 844), (360, 640), (414, 896)] {
+    tab.resize(width, height)
+    press_twice(tab)
+    expect tab.stored(:local, journal_key)?.starts_with(`{"cave":1,`) == true
+    tab.click("Stay")
+    expect tab.is_visible("The animals of cave 1") and player.captions(1) == captions
+  }
+
+  tab.click("Leave for a new cave")
+  tab.click("Leave")
+  wait(1s)
+  tab.click("Notebook (0)")
+  expect tab.is_visible("The animals of cave 2")
 }
