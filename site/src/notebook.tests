@@ -1,4 +1,4 @@
-import test_tabs { BrowserTab, css, open_blank_tab, wait }
+import test_tabs { BoundingBox, BrowserTab, css, open_blank_tab, wait }
 import ./drawing/outline { path_of }
 import ./playing { arrive, journal_with }
 import ./rules/cave { Cave }
@@ -147,4 +147,48 @@ test "on a phone, a second press in the same place doesn't leave, and a press on
   wait(1s)
   tab.click("Notebook (0)")
   expect tab.is_visible("The animals of cave 2")
+}
+
+// The notebook may grow under the question, as the cave is made or another tab's work comes in. So
+// Leave has to keep clear of where the button was in an emptier notebook too.
+test "Leave never overlaps the button that asks, whatever the window and the notebook" {
+  set_time_limit(300s)
+  tab = open_blank_tab()
+  if each(false, true) { tab.add_touch_screen() }
+  tab.visit("/")
+  tab.set_frame_rate(2)
+  tab.click(css("#notebook"))
+  var seen = Map<(Int, Int), List<BoundingBox>>()
+  for animals in [0, 1, 3, 10] {
+    tab.store(:local, journal_key, journal_of_size(animals))
+    wait(1s)
+    expect tab.count(css(".plates figure")) == animals
+    tab.click("Leave for a new cave")
+    wait(1s)
+    for width in [320, 360, 414, 568, 800, 1280] {
+      for height in [200, 256, 320, 390, 511, 512, 640, 1024] {
+        tab.resize(width, height)
+        tab.focus("Leave")
+        edit buttons = seen.get_or_insert((width, height), [])
+        buttons.push(tab.bounding_box("Leave for a new cave"))
+        leave = tab.bounding_box("Leave")
+        expect (width, height, buttons.any(it => it.overlaps(leave))) == (width, height, false)
+        expect leave.y >= 0.0 and leave.y + leave.height <= F64(height)
+      }
+    }
+
+    tab.click("Stay")
+  }
+}
+
+test "a second press of Enter or Space doesn't leave either" {
+  set_time_limit(120s)
+  (tab, key) = (arrive(one_point).tab, each("enter", "space"))
+  tab.click("Notebook (0)")
+  tab.press_in("Leave for a new cave", key)
+  wait(1s)
+  expect tab.is_visible("Leave this cave?")
+  tab.press(key)
+  wait(1s)
+  expect tab.is_visible("The animals of cave 1")
 }
