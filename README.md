@@ -68,6 +68,7 @@ A ring is offered only where the crossing is clear enough to read, so some newer
 - Proved: if she has agreed, or has nothing to lose, leaving starts the next cave with a blank journal. It changes nothing if the journal has already gone on from the cave that she chose to leave, or is in cave 1,000,000, which is the last.
 - Checked by the compiler: only visit.stet uses the browser's storage, and only the notebook can call its `leave_cave`.
 - Only tested: that her work is saved after every event, unless the storage is full; loading it, with two tabs at once; and that the page says she has agreed only after she presses Leave.
+- Only tested, in 54 windows with four sizes of notebook: the question's Leave button never overlaps "Leave for a new cave", so pressing that twice in one place loses nothing.
 - Only tested, in four caves: a saved journal still names the same points. It names them by their positions in a cave's list, so a change to how caves are made needs a new `journal_key`. A test in rules/journal.tests holds each key to its caves' fingerprints.
 
 ## What's simplified

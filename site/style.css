@@ -278,6 +278,20 @@ dialog.notebook {
   background: var(--paper);
 }
 
+/* A second press of "Leave for a new cave" mustn't land on Leave. The notebook is centered and ends
+   with that button, so the question keeps to the upper half of the window. */
+dialog.confirm { inset-block: 0 50%; max-height: calc(50% - 0.5rem) }
+
+/* Half of a short window is too little. There the question's buttons go at the very top, where the
+   notebook's never reach. */
+@media (height < 32rem) {
+  dialog.confirm { inset-block: 0.2rem auto; max-height: calc(100% - 0.4rem); padding: 0.5rem 1rem }
+  dialog.confirm[open] { display: grid; grid-template-columns: 1fr auto; gap: 0.4rem }
+  .confirm > * { grid-column: 1 / -1; margin: 0 }
+  .confirm h2 { grid-area: 1 / 1; align-self: center }
+  .confirm .confirm-buttons { grid-area: 1 / 2; align-self: start }
+}
+
 /* Small screens */
 
 @media (width < 48rem) and ((orientation: portrait) or (height >= 32rem)) {

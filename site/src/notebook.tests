@@ -166,9 +166,8 @@ test "Leave never overlaps the button that asks, whatever the window and the not
     tab.click("Leave for a new cave")
     wait(1s)
     for width in [320, 360, 414, 568, 800, 1280] {
-      for height in [200, 256, 320, 390, 511, 512, 640, 1024] {
+      for height in [120, 200, 256, 320, 390, 511, 512, 640, 1024] {
         tab.resize(width, height)
-        tab.focus("Leave")
         edit buttons = seen.get_or_insert((width, height), [])
         buttons.push(tab.bounding_box("Leave for a new cave"))
         leave = tab.bounding_box("Leave")
