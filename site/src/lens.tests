@@ -1,6 +1,9 @@
+import codec
 import json
 import test_tabs { BrowserTab, css, wait }
-import ./playing { arrive, journal_with }
+import ./drawing/crayons { crayon_for }
+import ./playing { Player, arrive, journal_with }
+import ./rules/bestiary { Kind }
 import ./rules/cave { Cave }
 import ./rules/crossings { crossings_in }
 import ./rules/geometry { distance }
@@ -106,5 +109,59 @@ test "each tag in the lens is on a groove of its own animal" {
       at = crossing.at + offset * (50.0 / glass.width)
       expect cave.spots.any(spot => spot.animal == animal and distance(spot.at, at) < 3.0)
     }
+  }
+}
+
+fn arrive_with_traced(cave: Cave, panels: [Int]) -> Player {
+  var journal = Journal { cave: cave.number }
+  for i, spot in cave.spots {
+    if panels.has(cave.animals[spot.animal].panel + 1) { journal.tracing.spots.add(i) }
+  }
+
+  player = arrive(json.encode(journal))
+  player.tab.click("Hold the torch to one side")
+  player
+}
+
+// Rings are numbered from 1, as their labels are.
+fn open_ring(edit player: Player, cave: Cave, ring: Int) {
+  player.walk_to_panel(crossings_in(cave)[ring - 1].panel + 1)
+  player.tab.click("Examine crossing {ring}")
+  wait(1s)
+}
+
+// The selector of each dot, and the kind of animal whose groove is under it.
+fn dots_in_glass(tab: BrowserTab, cave: Cave, crossing: Crossing) -> List<(Text, Kind)> {
+  glass = tab.bounding_box(css(".glass"))
+  var dots = List<(Text, Kind)>()
+  for i, dot in tab.bounding_boxes(css(".tag")) {
+    // The glass is 50 of the wall's cells across.
+    offset = point(dot.x - glass.x, dot.y - glass.y) + (dot.width - glass.width) / 2.0
+    at = crossing.at + offset * (50.0 / glass.width)
+    spot = cave.spots.min_by(spot => distance(spot.at, at)) else panic("it has spots")
+    expect distance(spot.at, at) < 1.0
+    dots.push((css(".tag:nth-of-type({i + 1})"), cave.animals[spot.animal].kind))
+  }
+
+  dots
+}
+
+// The browser gives a style's color back as red, green and blue.
+fn has_chalk_of(tab: BrowserTab, target: Str, kind: Kind) -> Bool {
+  rgb = codec.from_hex(crayon_for(kind).chalk[1..]) else panic("a chalk is in hex")
+  style = tab.attribute(target, "style") else return false
+  style.contains("background-color: rgb({rgb[0]}, {rgb[1]}, {rgb[2]})")
+}
+
+test "at every ring, each dot has the color of the animal whose groove it's on" {
+  set_time_limit(240s)
+  cave = Cave(each(1, 3))
+  var player = arrive_with_traced(cave, [2, 3, 4])
+  for i, crossing in crossings_in(cave) {
+    open_ring(edit player, cave, i + 1)
+    dots = dots_in_glass(player.tab, cave, crossing)
+    expect Set.of(dots.map(dot => dot.1)).size == 2
+    for (dot, kind) in dots { expect has_chalk_of(player.tab, dot, kind) }
+    player.tab.click("Back to the wall")
   }
 }
