@@ -165,3 +165,24 @@ test "at every ring, each dot has the color of the animal whose groove it's on" 
     player.tab.click("Back to the wall")
   }
 }
+
+// Its dots are lilac and blue, which look alike to someone with red-green color blindness.
+test "cave 3's first ring can be read by its letters, which are the same after a reload" {
+  set_time_limit(120s)
+  cave = Cave(3)
+  var player = arrive_with_traced(cave, [2])
+  tab = copy player.tab
+  open_ring(edit player, cave, 1)
+  expect tab.texts(css(".tag")) == ["A", "A", "B", "B"]
+  expect tab.texts(css(".answers button")) == ["A Grazing mare", "B Red deer stag"]
+  tab.click(css(".answers button", text: "A Grazing mare"))
+  verdict = "Yes. The grazing mare (A) was cut over the red deer stag (B)."
+  expect tab.texts(css(".lens p")) == [verdict]
+
+  tab.reload()
+  wait(1s)
+  open_ring(edit player, cave, 1)
+  expect tab.texts(css(`.tag[title="Grazing mare"]`)) == ["A", "A"]
+  expect tab.texts(css(`.tag[title="Red deer stag"]`)) == ["B", "B"]
+  expect tab.texts(css(".lens p")) == [verdict]
+}
