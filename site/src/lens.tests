@@ -153,17 +153,48 @@ fn has_chalk_of(tab: BrowserTab, target: Str, kind: Kind) -> Bool {
   style.contains("background-color: rgb({rgb[0]}, {rgb[1]}, {rgb[2]})")
 }
 
-test "at every ring, each dot has the color of the animal whose groove it's on" {
+// It's written out by hand, so that it can't share a mistake with the page.
+const alphabetical = [Kind.galloping_horse, :grazing_horse, :stag, :bison, :horse, :hind]
+
+test "at every ring, dots and answers have their animal's letter and color, and A comes first" {
   set_time_limit(240s)
   cave = Cave(each(1, 3))
   var player = arrive_with_traced(cave, [2, 3, 4])
+  tab = copy player.tab
+  var right_answers = Set<Text>()
   for i, crossing in crossings_in(cave) {
     open_ring(edit player, cave, i + 1)
-    dots = dots_in_glass(player.tab, cave, crossing)
+    (older, newer) =
+      (cave.animals[crossing.older.animal].kind, cave.animals[crossing.newer.animal].kind)
+    [a, b] = alphabetical.filter(kind => kind == older or kind == newer) else panic("there are two")
+    dots = dots_in_glass(tab, cave, crossing)
     expect Set.of(dots.map(dot => dot.1)).size == 2
-    for (dot, kind) in dots { expect has_chalk_of(player.tab, dot, kind) }
-    player.tab.click("Back to the wall")
+    for (dot, kind) in dots {
+      expect tab.texts(dot) == [if kind == a { "A" } else { "B" }] and has_chalk_of(tab, dot, kind)
+    }
+
+    // A screen reader goes through the dots in this order, so it mustn't follow their ages either.
+    expect tab.texts(css(".tag")) == tab.texts(css(".tag")).sorted()
+
+    expect tab.texts(css(".answers button")) == ["A {a.title}", "B {b.title}"]
+    for (answer, kind) in [(".answers > :first-child", a), (".answers > :last-child", b)] {
+      expect has_chalk_of(tab, css("{answer} .letter"), kind)
+      expect tab.attribute(css("{answer} path"), "stroke") == "{crayon_for(kind).chalk}"
+    }
+
+    (right, wrong) = if newer == a { ("A", "B") } else { ("B", "A") }
+    right_answers.add(right)
+    tab.click(css(".answers button", text: "{wrong} {older.title}"))
+    expect tab.has_text(css(".lens p"), "Look again.")
+    tab.click(css(".answers button", text: "{right} {newer.title}"))
+    (over, under) = (newer.title.lower_ascii(), older.title.lower_ascii())
+    expect tab.texts(css(".lens p"))
+      == ["Yes. The {over} ({right}) was cut over the {under} ({wrong})."]
+    tab.click("Back to the wall")
   }
+
+  // Otherwise an order that went by age could pass for the alphabet's.
+  expect right_answers.size == 2
 }
 
 // Its dots are lilac and blue, which look alike to someone with red-green color blindness.
