@@ -8,16 +8,12 @@ It's a web page that draws on 2D canvases, written in Stet. Stet's pages are exp
     stet prove --thorough
     stet test --thorough --scripts    # the page tests need Chromium
 
-## Questions for the owner
-
-- **Should the lens name its grooves?** It tells them apart by the color of their dots, and by a tooltip for a mouse. Someone who is color-blind may have to guess.
-
 ## How to use it
 
 - **Light.** Drag the flame, or click the rock to send it there. The slider takes the light from head on to slanting. A groove hides when the light runs along it, so try several sides.
 - **Trace.** Draw along any groove that you can see. A stroke keeps to one animal, and each animal's lines gather on its own sheet under the wall. Trace four fifths of one, and you get its whole, clean drawing.
 - **Walk.** Use the arrows at the sides, the wheel or the sheets, or hold the flame at the edge of the view.
-- **Look closer.** Once a panel is traced, rings mark its clearest crossings. Open one, and work out which groove was cut later.
+- **Look closer.** Once a panel is traced, rings mark its clearest crossings. Open one, and work out which groove was cut later. The two animals are lettered A and B, on their grooves' dots and on the answers.
 - **Leave.** The notebook has your drawings, saves them as an SVG file, and leads on to a new cave. The browser keeps your tracing as you draw, and between visits.
 
 With the keyboard's focus on the wall, the arrow keys move a cursor and Space is its button.
@@ -54,6 +50,13 @@ A ring is offered only where the crossing is clear enough to read, so some newer
 - Proved: the animal that a crossing calls newer really was cut later than the other, and both are on its panel.
 - Proved: each of a crossing's colored dots is on a point of its own animal that no later one has cut away.
 - Only tested: that the flint digs all along a line, and how deeply; that a crossing is where two grooves meet; that both grooves get a dot; and that the lens shows that place, with the dots where they belong.
+
+**The lens can be read without seeing color, and gives nothing away.** Its two animals are A and B, in the alphabetical order of their names, and A's answer comes first. A right answer names both letters. The notebook and the saved file have none.
+
+- Proved: each of a crossing's two grooves gets a label, with that groove's dots, its own animal's sheet and a letter. The labels come A and then B, in the order of their names.
+- Proved: if the two animals are of different kinds, the labels and their order would be just the same had the other been cut later.
+- Only tested: that no panel has a kind twice, and the words of a right answer.
+- Only tested, at every ring of two caves: that each dot shows the letter and color of the animal whose groove it's on, that so does that animal's answer, and that the answers are drawn in that order.
 
 **She leaves with a clean drawing of each animal.**
 

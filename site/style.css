@@ -232,14 +232,19 @@ dialog.lens[open] { display: grid; justify-items: center; gap: 0.8rem }
   box-shadow: 0 0 0 4px #6b4a26;
 }
 
-.tag {
-  position: absolute;
-  width: 1.1rem;
-  height: 1.1rem;
-  border: 2px solid black;
+.letter {
+  display: grid;
+  flex: none;
+  place-content: center;
+  width: 1.35rem;
+  height: 1.35rem;
+  border: 1px solid black;
   border-radius: 50%;
-  translate: -50% -50%;
+  color: black;
+  font: 700 0.875rem/1 var(--font-sans);
 }
+
+.tag { position: absolute; translate: -50% -50% }
 
 .answers { display: grid; grid-template-columns: 1fr 1fr; gap: 0.6rem; width: 100% }
 .answers button { height: auto; padding: 0.3rem 0.5rem; white-space: normal }

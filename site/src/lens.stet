@@ -1,12 +1,13 @@
-// The magnifying glass, with which the explorer works out which of two animals came first.
+// The magnifying glass, with which the explorer works out which of two grooves was cut later.
 import browser
 import icons { Icon }
 import widgets/dialog
 import ./drawing/crayons { crayon_for }
 import ./drawing/lit_rock { LitRock }
 import ./rules/cave { wall_height }
-import ./rules/crossings { Crossing, Strand, close_up_size, magnified }
+import ./rules/crossings { Crossing, close_up_size, magnified }
 import ./rules/geometry { Point, point }
+import ./rules/lettering { Label, lettering_of }
 import ./rules/light { Light }
 import ./sheets { Drawing }
 import ./visit
@@ -45,12 +46,14 @@ view Lens(crossing: Crossing, on.close) {
     if not @is_mistaken { visit.mark_read(crossing) }
   }
 
+  lettering = lettering_of(crossing, visit.sheets) else return
+
   <dialog.Dialog class="lens" aria-label="A crossing, close up" on.close={on.close()}>
     <h2>"Which groove was cut later?"</h2>
-    <CloseUp crossing={crossing}/>
+    <CloseUp crossing={crossing} labels={lettering.labels()}/>
     <p role="status">
       if visit.is_read(crossing) {
-        "Yes. {visit.verdict_on(crossing)}"
+        "Yes. {lettering.verdict()}"
       } else if @is_mistaken {
         "Look again. That groove stops where the other goes through it."
       } else {
@@ -59,13 +62,13 @@ view Lens(crossing: Crossing, on.close) {
     </p>
     if not visit.is_read(crossing) {
       <div class="answers">
-        for sheet in visit.sheets {
-          if sheet.animal == crossing.older.animal or sheet.animal == crossing.newer.animal {
-            <button on.click={answer(sheet.animal)}>
-              <Drawing sheet={sheet} color={crayon_for(sheet.kind).chalk}/>
-              {sheet.kind.title}
-            </button>
-          }
+        for label in lettering.labels() {
+          chalk = crayon_for(label.sheet.kind).chalk
+          <button on.click={answer(label.sheet.animal)}>
+            <span class="letter" style.background-color={chalk}>{label.letter.text}</span>
+            <Drawing sheet={label.sheet} color={chalk}/>
+            " {label.sheet.kind.title}"
+          </button>
         }
       </div>
     }
@@ -79,7 +82,7 @@ view Lens(crossing: Crossing, on.close) {
   </dialog.Dialog>
 }
 
-view CloseUp(crossing: Crossing) {
+view CloseUp(crossing: Crossing, labels: [Label]) {
   // The light starts halfway between the two grooves, where it shows them both.
   var degrees = degrees_of(crossing.older.heading + crossing.newer.heading)
 
@@ -99,8 +102,7 @@ view CloseUp(crossing: Crossing) {
     }
   >
     <canvas role="img" aria-label="Two grooves that cross" on.mount={await show(element)}></canvas>
-    <Tags strand={crossing.older} middle={crossing.at}/>
-    <Tags strand={crossing.newer} middle={crossing.at}/>
+    for label in labels { <Tags label={label} middle={crossing.at}/> }
   </div>
   <label class="slant">
     <span>"Turn the light"</span>
@@ -108,18 +110,18 @@ view CloseUp(crossing: Crossing) {
   </label>
 }
 
-// A dot of the animal's color at each end of its groove.
-view Tags(strand: Strand, middle: Point) {
-  sheet = visit.sheet_of(strand.animal) else return
-
-  for i, tag in magnified(strand.tags, middle) key i {
+// A dot with the animal's letter and color at each end of its groove.
+view Tags(label: Label, middle: Point) {
+  for i, tag in magnified(label.tags, middle) key i {
     <span
-      class="tag"
-      title={sheet.kind.title}
+      class="tag letter"
+      title={label.sheet.kind.title}
       style.left="{tag.x / F64(close_up_size) * 100.0}%"
       style.top="{tag.y / F64(close_up_size) * 100.0}%"
-      style.background-color={crayon_for(sheet.kind).chalk}
-    ></span>
+      style.background-color={crayon_for(label.sheet.kind).chalk}
+    >
+      {label.letter.text}
+    </span>
   }
 }
 

@@ -30,15 +30,18 @@ test "she untangles two animals, and reads which was cut later" {
   expect distance(middle, player.on_screen(crossing.at)) < 2.0
 
   tab.click("Examine crossing 1")
-  tab.click(css(".answers button", text: "Grazing mare"))
-  expect tab.has_text(css(".lens p"), "Look again.")
+  expect tab.texts(css(".answers button")) == ["A Grazing mare", "B Watchful hind"]
+  tab.click(css(".answers button", text: "A Grazing mare"))
+  expect tab.texts(css(".lens p"))
+    == ["Look again. That groove stops where the other goes through it."]
   tab.press("escape")
   expect player.hint().starts_with("Which animal came first?")
 
   tab.click("Examine crossing 1")
   expect tab.has_text(css(".lens p"), "The later groove runs straight through")
-  tab.click(css(".answers button", text: "Watchful hind"))
-  expect tab.texts(css(".lens p")) == ["Yes. The watchful hind was cut over the grazing mare."]
+  tab.click(css(".answers button", text: "B Watchful hind"))
+  expect tab.texts(css(".lens p"))
+    == ["Yes. The watchful hind (B) was cut over the grazing mare (A)."]
   tab.click("Back to the wall")
   expect player.hint().starts_with("You have drawn every animal here.")
 
@@ -216,4 +219,25 @@ test "cave 3's first ring can be read by its letters, which are the same after a
   expect tab.texts(css(`.tag[title="Grazing mare"]`)) == ["A", "A"]
   expect tab.texts(css(`.tag[title="Red deer stag"]`)) == ["B", "B"]
   expect tab.texts(css(".lens p")) == [verdict]
+}
+
+test "the stag is A at both of its rings, though it's the newer at one and the older at the other" {
+  set_time_limit(120s)
+  cave = Cave(1)
+  var player = arrive_with_traced(cave, [3])
+  tab = copy player.tab
+  for (ring, other, right) in [(2, "B Walking horse", "A"), (3, "B Steppe bison", "B")] {
+    open_ring(edit player, cave, ring)
+    expect tab.texts(css(".answers button")) == ["A Red deer stag", other]
+    tab.click(css(".answers .letter", text: right))
+    expect tab.has_text(css(".lens p"), "Yes.")
+    tab.click("Back to the wall")
+  }
+}
+
+test "an animal with no clear crossing has no ring" {
+  set_time_limit(120s)
+  var player = arrive_with_traced(Cave(19), [4])
+  player.walk_to_panel(4)
+  expect player.captions(4).size == 4 and player.tab.count(css(".ring")) == 2
 }

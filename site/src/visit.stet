@@ -103,8 +103,4 @@ pub fn mark_read(crossing: Crossing) {
   save()
 }
 
-pub fn verdict_on(crossing: Crossing) -> Text {
-  "The {name_of(crossing.newer.animal)} was cut over the {name_of(crossing.older.animal)}."
-}
-
 pub fn name_of(animal: Int) -> Text { sheet_of(animal)?.kind.title.lower_ascii() else "animal" }

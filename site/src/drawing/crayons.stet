@@ -13,7 +13,7 @@ pub table crayon_for(kind: Kind) -> Crayon {
   :bison           => Crayon { chalk: "#ff7a6b", ink: "#9c2f1c" }
 }
 
-// The lens tells two grooves apart by these colors alone.
+// On the wall, only these colors tell one animal's tracing from another's.
 test "no two kinds have the same chalk" (one: Kind, other: Kind) {
   expect one == other or crayon_for(one).chalk != crayon_for(other).chalk
 }

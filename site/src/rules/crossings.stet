@@ -9,7 +9,7 @@ import ./rock { magnified_rock }
 import ./surface { Surface }
 
 // One animal's groove, and the way that it runs through a crossing. The lens puts that animal's
-// color at each of its `tags`, which are points of the wall.
+// letter and color at each of its `tags`, which are points of the wall.
 pub data Strand { animal: Int, heading: Point, tags: List<Point> }
 
 pub data Crossing { panel: Int, at: Point, older: Strand, newer: Strand }
