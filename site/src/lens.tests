@@ -1,6 +1,6 @@
 import codec
 import json
-import test_tabs { BrowserTab, css, wait }
+import test_tabs { BoundingBox, BrowserTab, css, wait }
 import ./drawing/crayons { crayon_for }
 import ./playing { Player, arrive, journal_with }
 import ./rules/bestiary { Kind }
@@ -240,4 +240,44 @@ test "an animal with no clear crossing has no ring" {
   var player = arrive_with_traced(Cave(19), [4])
   player.walk_to_panel(4)
   expect player.captions(4).size == 4 and player.tab.count(css(".ring")) == 2
+}
+
+fn is_within(inner: BoundingBox, outer: BoundingBox) -> Bool {
+  outer.x <= inner.x
+    and inner.x + inner.width <= outer.x + outer.width
+    and outer.y <= inner.y
+    and inner.y + inner.height <= outer.y + outer.height
+}
+
+// Whether all that's in the lens shows together in this window, at a size that can be used.
+fn lens_fits(tab: BrowserTab, window: (Int, Int)) -> Bool {
+  tab.resize(window.0, window.1)
+  screen = BoundingBox { x: 0, y: 0, width: F64(window.0), height: F64(window.1) }
+  lens = tab.bounding_box(css(".lens"))
+  parts = tab.bounding_boxes(css(".lens :is(h2, .glass, .slant, p, button)"))
+  is_within(lens, screen)
+    and parts.all(part => is_within(part, lens) and parts.count(it => it.overlaps(part)) == 1)
+    and not tab.overflows_horizontally(css(".lens, .lens .slant, .lens button"))
+    and tab.bounding_box(css(".glass")).width >= 176.0
+    and tab.bounding_box("Turn the light").width >= 60.0
+    and tab.bounding_boxes(css(".letter")).all(dot => dot.width >= 20.0)
+}
+
+// Tries each window before an answer, after the wrong one and after the right one.
+fn expect_lens_to_fit(tab: BrowserTab, windows: [(Int, Int)], wrong: Str, right: Str) {
+  expect windows.filter(window => not lens_fits(tab, window)) == []
+  for (letter, reply) in [(wrong, "Look again."), (right, "Yes.")] {
+    tab.click(css(".answers .letter", text: letter))
+    expect tab.has_text(css(".lens p"), reply)
+    expect windows.filter(window => not lens_fits(tab, window)) == []
+  }
+}
+
+test "on a small phone, either way up, all of the lens is in view" {
+  set_time_limit(120s)
+  cave = Cave(1)
+  var player = arrive_with_traced(cave, [2])
+  open_ring(edit player, cave, 1)
+  windows = [(568, 320), (667, 375), (800, 390), (320, 568)]
+  expect_lens_to_fit(player.tab, windows, "A", "B")
 }
