@@ -115,13 +115,13 @@ test "each tag in the lens is on a groove of its own animal" {
   }
 }
 
-fn arrive_with_traced(cave: Cave, panels: [Int]) -> Player {
+fn arrive_with_traced(cave: Cave, panels: [Int], has_touch_screen: Bool = false) -> Player {
   var journal = Journal { cave: cave.number }
   for i, spot in cave.spots {
     if panels.has(cave.animals[spot.animal].panel + 1) { journal.tracing.spots.add(i) }
   }
 
-  player = arrive(json.encode(journal))
+  player = arrive(json.encode(journal), has_touch_screen)
   player.tab.click("Hold the torch to one side")
   player
 }
@@ -279,5 +279,20 @@ test "on a small phone, either way up, all of the lens is in view" {
   var player = arrive_with_traced(cave, [2])
   open_ring(edit player, cave, 1)
   windows = [(568, 320), (667, 375), (800, 390), (320, 568)]
+  expect_lens_to_fit(player.tab, windows, "A", "B")
+}
+
+// A touch screen has larger words and buttons, and this ring has the longest name.
+test "all of the lens is in view in any window that's at least as large as a small phone" {
+  set_time_limit(300s)
+  cave = Cave(3)
+  var player = arrive_with_traced(cave, [4], has_touch_screen: each(false, true))
+  open_ring(edit player, cave, 4)
+  expect player.tab.texts(css(".answers button")) == ["A Galloping horse", "B Grazing mare"]
+  windows = [320, 390, 479, 480, 568, 767, 1280]
+    .flat_map(
+      width => [320, 390, 511, 512, 567, 568, 640, 720, 1024].map(height => (width, height))
+    )
+    .filter(((width, height)) => max(width, height) >= 568)
   expect_lens_to_fit(player.tab, windows, "A", "B")
 }

@@ -153,10 +153,7 @@ test "on a phone, a second press in the same place doesn't leave, and a press on
 // Leave has to keep clear of where the button was in an emptier notebook too.
 test "Leave never overlaps the button that asks, whatever the window and the notebook" {
   set_time_limit(300s)
-  tab = open_blank_tab()
-  if each(false, true) { tab.add_touch_screen() }
-  tab.visit("/")
-  tab.set_frame_rate(2)
+  tab = arrive(has_touch_screen: each(false, true)).tab
   tab.click(css("#notebook"))
   var seen = Map<(Int, Int), List<BoundingBox>>()
   for animals in [0, 1, 3, 10] {

@@ -9,8 +9,9 @@ import ./rules/journal { Journal, journal_key }
 pub data Player { tab: BrowserTab, place: F64 = panels[0].middle.x }
 
 // Lighting a frame is slow in a test, so the window is small and has few of them.
-pub fn arrive(saved: Str? = none) -> Player {
+pub fn arrive(saved: Str? = none, has_touch_screen: Bool = false) -> Player {
   tab = open_blank_tab()
+  if has_touch_screen { tab.add_touch_screen() }
   tab.resize(900, 700)
   if saved is not none { tab.store(:local, journal_key, saved) }
   tab.visit("/")
