@@ -57,6 +57,7 @@ A ring is offered only where the crossing is clear enough to read, so some newer
 - Proved: if the two animals are of different kinds, the labels and their order would be just the same had the other been cut later.
 - Only tested: that no panel has a kind twice, and the words of a right answer.
 - Only tested, at every ring of two caves: that each dot shows the letter and color of the animal whose groove it's on, that so does that animal's answer, and that the answers are drawn in that order.
+- Only tested, in 63 windows from 568 by 320 and 320 by 568 upward: all of the lens is in view without scrolling, before and after an answer, and the glass is at least 176 pixels wide. A smaller window may have to be scrolled.
 
 **She leaves with a clean drawing of each animal.**
 

@@ -211,15 +211,23 @@ h1, h2, h3 { font-family: var(--font-heading); font-weight: 400; letter-spacing:
 .ring.read { box-shadow: none; opacity: 0.7; scale: 0.7 }
 
 dialog.lens { width: min(28rem, 100vw - 1rem); text-align: center }
-dialog.lens[open] { display: grid; justify-items: center; gap: 0.8rem }
+
+dialog.lens[open] {
+  display: grid;
+  grid-template-columns: minmax(0, 1fr);
+  place-items: center;
+  gap: 0.8rem;
+}
+
 .lens > * { margin: 0 }
 .lens h2 { color: var(--ember); font-size: 1.5rem }
 .lens p { min-height: 2.6em; color: #f3dfc1; font: italic 1.1rem/1.3 var(--font-heading) }
 
+/* It leaves 25rem of the window's height for the rest of the lens. */
 .glass {
   position: relative;
-  width: clamp(11rem, 42dvh, 76vw);
-  max-width: 22rem;
+  width: clamp(11rem, min(42dvh, 100dvh - 25rem), 22rem);
+  max-width: 100%;
   aspect-ratio: 1;
   touch-action: none;
 }
@@ -249,6 +257,25 @@ dialog.lens[open] { display: grid; justify-items: center; gap: 0.8rem }
 .answers { display: grid; grid-template-columns: 1fr 1fr; gap: 0.6rem; width: 100% }
 .answers button { height: auto; padding: 0.3rem 0.5rem; white-space: normal }
 .answers .drawing { flex: none; width: 3.8rem; height: 3.2rem; stroke-width: 12 }
+
+@media (width < 30rem), (height < 37rem) {
+  dialog.lens { max-width: none; max-height: calc(100dvh - 1rem); padding: 0.75rem }
+  dialog.lens[open] { gap: 0.5rem }
+  .lens h2 { font-size: 1.25rem }
+  .lens p { font-size: 1rem }
+  .answers button { flex-wrap: wrap; gap: 0 0.5rem; padding-inline: 0.2rem }
+  .answers .name { width: 100% }
+}
+
+/* In a window that's short and wide, the glass and its slider go beside the rest. */
+@media (width >= 35rem) and (height < 37rem) {
+  dialog.lens { width: min(42rem, 100vw - 1rem) }
+  dialog.lens[open] { grid-template: auto 1fr auto auto / auto minmax(0, 1fr); column-gap: 1rem }
+  .lens > * { grid-column: 2 }
+  .lens .glass { grid-area: 1 / 1 / 4; width: clamp(11rem, min(100dvh - 7rem, 40vw), 20rem) }
+  .lens .slant { grid-area: 4 / 1 }
+  .lens > button { grid-row: 4 }
+}
 
 /* The notebook */
 

@@ -67,7 +67,7 @@ view Lens(crossing: Crossing, on.close) {
           <button on.click={answer(label.sheet.animal)}>
             <span class="letter" style.background-color={chalk}>{label.letter.text}</span>
             <Drawing sheet={label.sheet} color={chalk}/>
-            " {label.sheet.kind.title}"
+            <span class="name">{label.sheet.kind.title}</span>
           </button>
         }
       </div>

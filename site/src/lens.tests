@@ -289,9 +289,11 @@ test "all of the lens is in view in any window that's at least as large as a sma
   var player = arrive_with_traced(cave, [4], has_touch_screen: each(false, true))
   open_ring(edit player, cave, 4)
   expect player.tab.texts(css(".answers button")) == ["A Galloping horse", "B Grazing mare"]
-  windows = [320, 390, 479, 480, 568, 767, 1280]
+  windows = [320, 390, 479, 480, 560, 568, 767, 1280]
     .flat_map(
-      width => [320, 390, 511, 512, 567, 568, 640, 720, 1024].map(height => (width, height))
+      width => [320, 390, 511, 512, 567, 568, 591, 592, 640, 720, 1024].map(
+        height => (width, height)
+      )
     )
     .filter(((width, height)) => max(width, height) >= 568)
   expect_lens_to_fit(player.tab, windows, "A", "B")
