@@ -24,7 +24,8 @@ test "she untangles two animals, and reads which was cut later" {
 
   player.trace_all(cave.animals[1..3])
   expect player.captions(2) == ["Grazing mare", "Watchful hind"]
-  expect player.hint().starts_with("Which animal came first?")
+  expect player.hint()
+    == "Which groove was cut later? Put the lens to a ring, where two grooves cross."
   (ring, wall) = (tab.bounding_box("Examine crossing 1"), tab.bounding_box(css(".wall")))
   middle = point(ring.x - wall.x, ring.y - wall.y) + ring.width / 2.0
   expect distance(middle, player.on_screen(crossing.at)) < 2.0
@@ -35,7 +36,7 @@ test "she untangles two animals, and reads which was cut later" {
   expect tab.texts(css(".lens p"))
     == ["Look again. That groove stops where the other goes through it."]
   tab.press("escape")
-  expect player.hint().starts_with("Which animal came first?")
+  expect player.hint().starts_with("Which groove was cut later?")
 
   tab.click("Examine crossing 1")
   expect tab.has_text(css(".lens p"), "The later groove runs straight through")
