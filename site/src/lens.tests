@@ -299,3 +299,15 @@ test "all of the lens is in view in any window that's at least as large as a sma
     .filter(((width, height)) => max(width, height) >= 568)
   expect_lens_to_fit(player.tab, windows, "A", "B")
 }
+
+test "wherever the hint sends her to a ring, it asks the question that the lens does" {
+  set_time_limit(120s)
+  cave = Cave(1)
+  var player = arrive_with_traced(cave, [2, 3, 4])
+  for ring in [1, 2, 4] {
+    open_ring(edit player, cave, ring)
+    [question] = player.tab.texts(css(".lens h2")) else panic("there should be just one")
+    player.tab.click("Back to the wall")
+    expect player.hint().starts_with(question)
+  }
+}
