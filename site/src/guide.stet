@@ -43,7 +43,7 @@ fn advice() -> Str {
   } else if visit.crossings.any(
     crossing => crossing.panel == panel and not visit.is_read(crossing)
   ) {
-    "Which animal came first? Put the lens to a ring, where two grooves cross."
+    "Which groove was cut later? Put the lens to a ring, where two grooves cross."
   } else if visit.sheets.any(sheet => not sheet.is_finished()) {
     "You have drawn every animal here. Walk along the wall to find more."
   } else {
