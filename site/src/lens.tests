@@ -32,6 +32,9 @@ test "she untangles two animals, and reads which was cut later" {
 
   tab.click("Examine crossing 1")
   expect tab.texts(css(".answers button")) == ["A Grazing mare", "B Watchful hind"]
+  (lilac, green) = ("rgb(230, 179, 255)", "rgb(159, 240, 184)")
+  expect tab.texts(css(".tag[style*='{lilac}']")) == ["A", "A"]
+  expect tab.texts(css(".tag[style*='{green}']")) == ["B", "B"]
   tab.click(css(".answers button", text: "A Grazing mare"))
   expect tab.texts(css(".lens p"))
     == ["Look again. That groove stops where the other goes through it."]
