@@ -51,7 +51,7 @@ A ring is offered only where the crossing is clear enough to read, so some newer
 - Proved: each of a crossing's colored dots is on a point of its own animal that no later one has cut away.
 - Only tested: that the flint digs all along a line, and how deeply; that a crossing is where two grooves meet; that both grooves get a dot; and that the lens shows that place, with the dots where they belong.
 
-**The lens can be read without seeing color, and gives nothing away.** Its two animals are A and B, in the alphabetical order of their names, and A's answer comes first. A right answer names both letters. The notebook and the saved file have none.
+**The lens can be read without seeing color, and its letters give nothing away.** Its two animals are A and B, in the alphabetical order of their names, and A's answer comes first. A right answer names both letters. The notebook and the saved file have none.
 
 - Proved: each of a crossing's two grooves gets a label, with that groove's dots, its own animal's sheet and a letter. The labels come A and then B, in the order of their names.
 - Proved: if the two animals are of different kinds, the labels and their order would be just the same had the other been cut later.
