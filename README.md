@@ -14,7 +14,8 @@ It's a web page that draws on 2D canvases, written in Stet. Stet's pages are exp
 - **Trace.** Draw along any groove that you can see. A stroke keeps to one animal, and each animal's lines gather on its own sheet under the wall. Trace four fifths of one, and you get its whole, clean drawing.
 - **Walk.** Use the arrows at the sides, the wheel or the sheets, or hold the flame at the edge of the view.
 - **Look closer.** Once a panel is traced, rings mark its clearest crossings. Open one, and work out which groove was cut later. The two animals are lettered A and B, on their grooves' dots and on the answers.
-- **Leave.** The notebook has your drawings, saves them as an SVG file, and leads on to a new cave. The browser keeps your tracing as you draw, and between visits.
+- **Take it apart.** A finished panel has a Layers button. Once its rings are read, lift its animals off one by one, to see what lies under each and the rock that it was fitted to.
+- **Leave.** The notebook has your drawings and a plan of each finished tangle, saves them as an SVG file, and leads on to a new cave. The browser keeps your tracing as you draw, and between visits.
 
 With the keyboard's focus on the wall, the arrow keys move a cursor and Space is its button.
 
@@ -58,6 +59,18 @@ A ring is offered only where the crossing is clear enough to read, so some newer
 - Only tested: that no panel has a kind twice, and the words of a right answer.
 - Only tested, at every ring of two caves: that each dot shows the letter and color of the animal whose groove it's on, that so does that animal's answer, and that the answers are drawn in that order.
 - Only tested, in 63 windows from 568 by 320 and 320 by 568 upward: all of the lens is in view without scrolling, before and after an answer, and the glass is at least 176 pixels wide. A smaller window may have to be scrolled.
+
+**Layers and the plans tell all that her read rings show about the order, and nothing more.** Whatever they list goes alphabetically, apart from "Oldest first".
+
+Lift is refused while the panel has an unread ring, and then while a ring shows an animal that's still on the wall cut over this one. Where the rings leave two animals' order open, either may go first. "Put one back" restores the one that was lifted last.
+
+Each finished panel of two or more animals has a plan, in the notebook and in the saved file. Under it is a sentence for each ring that she has read. Then comes the number of rings still to read, or else the whole order, or else each pair that the rings leave open. Where two inks cross they mix, so that neither seems to lie on top.
+
+**Whatever is lifted, the rock is as if only the remaining animals had been cut, in their true order.** That goes for the lens too. A lifted animal's chalk and rings go with it, and the one lifted last leaves dashes along its back and round its shoulder, which the Tracing switch hides.
+
+**Lifting and putting back never change her saved work.** Nothing is traced while the list is open. Closing it, walking to another panel, reloading or changing caves puts everything back.
+
+The list goes beside the wall, or under it in an upright window, so that it hides no ring. The wall keeps at least half of its room, and she steps to the middle of the panel. The list takes the hint's place, and opening it lowers the torch if she hasn't yet.
 
 **She leaves with a clean drawing of each animal.**
 
