@@ -12,6 +12,9 @@ pub table Kind    | title: Str        | back_height: F64 {
   bison           | "Steppe bison"    | 23.0
 }
 
+// Its name in the middle of a sentence.
+pub fn Kind.noun(self) -> Text { @title.lower_ascii() }
+
 // Its points are measured from the middle of the sheet. The back is also the first of the lines.
 pub data Sketch { back: Line, shoulder: Point, lines: List<Line> }
 

@@ -1,7 +1,11 @@
+import ./bestiary { Kind }
 import ./cave { Animal, Cave, engrave }
+import ./crossings { Crossing, Strand, crossings_in }
+import ./evidence { Evidence, evidence_at }
 import ./fitting { Figure, Pose }
 import ./geometry { Point, curve_through, point }
 import ./surface { Side, Surface, to_steps }
+import ./tracing { Sheet, Tracing }
 
 // Stone of one color, with the height in cells that `height_at` gives.
 pub fn slab(width: Side, height: Side, height_at: fn(Point) -> F64) -> Surface {
@@ -23,4 +27,49 @@ pub fn cave_of_lines(lines: [(Point, Point)]) -> Cave {
   })
 
   engrave(1, slab(200, 200, _ => 0.0), animals)
+}
+
+// What these rings show of a panel that's all traced. Panels are numbered from 1, and a ring goes by
+// its newer animal.
+pub fn evidence_in(cave: Cave, panel: Int, read: [Int] = List.filled_by(10, i => i)) -> Evidence {
+  tracing = Tracing { spots: Set.of(List.filled_by(cave.spots.size, i => i)) }
+  evidence_at(panel - 1, tracing.sheets(cave), crossings_in(cave), Set.of(read))
+    else panic("it's finished")
+}
+
+// A made-up panel. Its kinds go from oldest to newest, and each ring has the positions in that list
+// of its newer animal and its older one.
+pub data Tangle { kinds: List<Kind>, rings: List<(Int, Int)> }
+
+pub fn Tangle.evidence(self, read: [Int] = [0, 1, 2, 3]) -> Evidence {
+  sheets = List.filled_by(
+    @kinds.size,
+    animal => Sheet { animal, kind: @kinds[animal], panel: 0, percent: 100, lines: [] },
+  )
+  crossings = @rings.map(((newer, older)) => Crossing {
+    panel: 0,
+    at: point(0, 0),
+    older: Strand { animal: older, heading: point(1, 0), tags: [] },
+    newer: Strand { animal: newer, heading: point(0, 1), tags: [] },
+  })
+
+  evidence_at(0, sheets, crossings, Set.of(read)) else panic("it's finished")
+}
+
+// These are in alphabetical order, which isn't the order of `Kind.all`.
+pub const four_kinds = [Kind.grazing_horse, :stag, :bison, :horse]
+
+pub fn orders_of(kinds: [Kind]) -> List<List<Kind>> {
+  if kinds.is_empty() { return [[]] }
+  kinds.flat_map(first => orders_of(kinds.filter(it => it != first)).map(rest => [first] + rest))
+}
+
+// Every order of these kinds, with every way for each to have a ring with an older one, or none.
+pub fn tangles_of(kinds: [Kind]) -> List<Tangle> {
+  var ways: List<List<(Int, Int)>> = [[]]
+  for newer in 1..kinds.size {
+    ways = ways + ways.flat_map(rings => List.filled_by(newer, older => rings + [(newer, older)]))
+  }
+
+  orders_of(kinds).flat_map(order => ways.map(rings => Tangle { kinds: order, rings }))
 }
