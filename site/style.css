@@ -295,8 +295,29 @@ dialog.notebook {
 .plates { display: flex; flex-wrap: wrap; justify-content: center; gap: 1rem 0.5rem }
 .plates figure { flex: 1 1 13rem; max-width: 22rem; margin: 0 }
 .plates .drawing { stroke-width: 4.5 }
-.plates h3 { margin: 0; color: #33261c; font-size: 1.2rem }
+.notebook h3 { margin: 0; color: #33261c; font-size: 1.2rem }
 .plates small { font-size: 0.9rem }
+
+.plans { display: flex; flex-wrap: wrap; justify-content: center; gap: 0 1.5rem }
+.plans:empty { display: none }
+
+.plan {
+  flex: 1 1 21rem;
+  min-width: 0;
+  max-width: 36rem;
+  padding: 1rem 0;
+  border-top: 1px solid #d8c8a8;
+  font: 1rem/1.35 var(--font-heading);
+}
+
+/* Inks mix where they cross, so neither seems to lie over the other. */
+.plan .drawing { aspect-ratio: 4 / 3; max-height: 60dvh; isolation: isolate; stroke-width: 1.75px }
+.plan path { mix-blend-mode: multiply; vector-effect: non-scaling-stroke }
+
+.plan ul { display: flex; flex-wrap: wrap; justify-content: center; gap: 0 1rem; padding: 0 }
+.plan li { display: flex; align-items: center; gap: 0.4rem; margin: 0 }
+.plan li span { width: 1.4rem; border-top: 0.4rem solid }
+.plan p { margin: 0.3rem 0 0; font-style: italic }
 
 .notebook footer {
   position: sticky;

@@ -3,7 +3,10 @@ import browser
 import icons { Icon }
 import widgets/dialog
 import ./drawing/crayons { crayon_for }
+import ./drawing/outline { group_of }
 import ./drawing/poster { poster }
+import ./rules/cave { panels }
+import ./rules/plan { Plan, plan_of }
 import ./rules/tracing { Sheet }
 import ./sheets { Drawing }
 import ./visit
@@ -11,6 +14,10 @@ import ./visit
 live finished = visit.sheets.filter(sheet => sheet.is_finished())
 live left_to_draw = visit.sheets.size - @finished.size
 live is_full = @finished.size > 0 and @left_to_draw == 0
+
+live plans = List
+  .filled_by(panels.size, panel => panel)
+  .filter_map(panel => plan_of(try visit.evidence(panel), visit.sheets))
 
 pub view NotebookButton() {
   var is_open = false
@@ -37,6 +44,9 @@ view Notebook(on.close) {
     <div class="plates">
       for sheet in @finished { <Plate sheet={sheet}/> }
     </div>
+    <div class="plans">
+      for plan in @plans { <PanelPlan plan={plan}/> }
+    </div>
     <footer>
       <button class="ghost" on.click={on.close()}>"Back to the wall"</button>
       <button class="ghost" on.click={leave()}>"Leave for a new cave"</button>
@@ -60,6 +70,30 @@ view Plate(sheet: Sheet) {
       }
     </figcaption>
   </figure>
+}
+
+view PanelPlan(plan: Plan) {
+  group = group_of(plan.sheets)
+
+  <section class="plan">
+    <h3>{plan.title}</h3>
+    <svg
+      class="drawing"
+      viewBox="0 0 {group.size.x} {group.size.y}"
+      role="img"
+      aria-label="The animals of {plan.title}, as they lie on the wall"
+    >
+      for i, sheet in plan.sheets {
+        <path d={group.paths[i]} stroke={crayon_for(sheet.kind).ink}/>
+      }
+    </svg>
+    <ul aria-label="Key">
+      for sheet in plan.sheets {
+        <li><span style.border-color={crayon_for(sheet.kind).ink}></span>{sheet.kind.title}</li>
+      }
+    </ul>
+    for note in plan.notes { <p>{note}</p> }
+  </section>
 }
 
 fn summary() -> Text {

@@ -3,7 +3,7 @@ import json
 import test_tabs { BrowserTab, css, open_blank_tab, wait }
 import ./rules/cave { Animal, Cave, panels, wall_height }
 import ./rules/geometry { Point, point }
-import ./rules/journal { Journal, journal_key }
+import ./rules/journal { CaveNumber, Journal, journal_key }
 
 // A tab, and the column of the wall that should be in the middle of it.
 pub data Player { tab: BrowserTab, place: F64 = panels[0].middle.x }
@@ -20,10 +20,13 @@ pub fn arrive(saved: Str? = none, has_touch_screen: Bool = false) -> Player {
   Player { tab }
 }
 
-// What's saved once these animals of the first cave are traced, and these crossings are read.
-pub fn journal_with(animals: [Int], crossings: [Int] = []) -> Text {
-  var journal = Journal { read: Set.of(crossings) }
-  for i, spot in Cave(1).spots {
+// A ring goes by its newer animal, so this stands for all of a cave's rings too.
+pub const all_ten = List.filled_by(10, i => i)
+
+// What's saved once these animals of a cave are traced, and these crossings are read.
+pub fn journal_with(animals: [Int], crossings: [Int] = [], cave: CaveNumber = 1) -> Text {
+  var journal = Journal { cave, read: Set.of(crossings) }
+  for i, spot in Cave(cave).spots {
     if animals.has(spot.animal) { journal.tracing.spots.add(i) }
   }
 

@@ -3,6 +3,7 @@ import storage
 import widgets/toasts
 import ./rules/cave { Cave }
 import ./rules/crossings { Crossing, close_up, crossings_in }
+import ./rules/evidence { Evidence, evidence_at }
 import ./rules/geometry { Point }
 import ./rules/journal { Journal, journal_key }
 import ./rules/surface { Surface }
@@ -97,6 +98,8 @@ pub fn is_ready(crossing: Crossing) -> Bool {
 }
 
 pub fn is_read(crossing: Crossing) -> Bool { @journal.read.has(crossing.newer.animal) }
+
+pub fn evidence(panel: Int) -> Evidence? { evidence_at(panel, @sheets, @crossings, @journal.read) }
 
 pub fn mark_read(crossing: Crossing) {
   @journal.read.add(crossing.newer.animal)

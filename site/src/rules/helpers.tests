@@ -29,8 +29,8 @@ pub fn cave_of_lines(lines: [(Point, Point)]) -> Cave {
   engrave(1, slab(200, 200, _ => 0.0), animals)
 }
 
-// What these rings show of a panel that's all traced. Panels are numbered from 1, and a ring goes by
-// its newer animal.
+// What these rings show of a panel that's all traced. Panels are numbered from 1, and a ring goes
+// by its newer animal.
 pub fn evidence_in(cave: Cave, panel: Int, read: [Int] = List.filled_by(10, i => i)) -> Evidence {
   tracing = Tracing { spots: Set.of(List.filled_by(cave.spots.size, i => i)) }
   evidence_at(panel - 1, tracing.sheets(cave), crossings_in(cave), Set.of(read))
@@ -42,10 +42,14 @@ pub fn evidence_in(cave: Cave, panel: Int, read: [Int] = List.filled_by(10, i =>
 pub data Tangle { kinds: List<Kind>, rings: List<(Int, Int)> }
 
 pub fn Tangle.evidence(self, read: [Int] = [0, 1, 2, 3]) -> Evidence {
-  sheets = List.filled_by(
-    @kinds.size,
-    animal => Sheet { animal, kind: @kinds[animal], panel: 0, percent: 100, lines: [] },
-  )
+  sheets = List.filled_by(@kinds.size, animal => Sheet {
+    animal,
+    kind: @kinds[animal],
+    panel: 0,
+    percent: 100,
+    lines: [],
+  })
+
   crossings = @rings.map(((newer, older)) => Crossing {
     panel: 0,
     at: point(0, 0),
