@@ -123,5 +123,7 @@ fn leave_or_stay() -> Bool {
 }
 
 fn download() {
-  Files.download(File([poster(@finished)], "cave-{visit.cave_number}.svg", type: "image/svg+xml"))
+  Files.download(
+    File([poster(@finished, @plans)], "cave-{visit.cave_number}.svg", type: "image/svg+xml")
+  )
 }

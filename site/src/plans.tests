@@ -2,7 +2,8 @@ import test_tabs { BrowserTab, css, wait }
 import ./drawing/crayons { crayon_for }
 import ./playing { all_ten, arrive, journal_with }
 import ./rules/cave { Cave }
-import ./rules/geometry { Point, distance, point }
+import ./rules/geometry { Point, distance }
+import ./rules/helpers { points_of }
 import ./rules/journal { journal_key }
 
 with test_tabs
@@ -21,10 +22,20 @@ fn go_on_to(tab: BrowserTab, journal: Str) {
   wait(1s)
 }
 
+fn saved_file(tab: BrowserTab) -> Text {
+  tab.click("Save the drawings")
+  tab.downloads().last()?.text() else panic("nothing was saved")
+}
+
+fn words_in(file: Str) -> List<Text> {
+  file.split_text("<text").list()[1..].map(rest => "{rest.cut('>').1?.cut('<').0 else ""}")
+}
+
 test "a panel has a plan once it's finished, unless it has only one animal" {
   set_time_limit(120s)
   tab = open_notebook(journal_with([0, 1]))
   expect tab.count(css(".plates figure")) == 2 and tab.count(css(".plan")) == 0
+  expect words_in(saved_file(tab)) == ["Galloping horse", "Grazing mare"]
   go_on_to(tab, journal_with([0, 1, 2]))
   expect tab.texts(css(".plan h3")) == ["Panel 2"]
   expect tab.texts(css(".plan li")) == ["Grazing mare", "Watchful hind"]
@@ -44,6 +55,8 @@ test "a plan has a sentence for each ring that she has read, and then the order"
     "Oldest first: grazing mare, walking horse, watchful hind, steppe bison.",
   ]
   expect tab.texts(css(".plan p")) == notes
+  key: List<Text> = ["Grazing mare", "Steppe bison", "Walking horse", "Watchful hind"]
+  expect words_in(saved_file(tab))[4..] == ["Panel 4"] + key + notes
 }
 
 test "a plan names the pairs that the rings leave open" {
@@ -56,13 +69,6 @@ test "a plan names the pairs that the rings leave open" {
     "Not settled: red deer stag and steppe bison.",
     "Not settled: steppe bison and watchful hind.",
   ]
-}
-
-fn points_of(path: Str) -> List<Point> {
-  path.replace("M", " ").words().list().map(pair => {
-    [x, y] = pair.split(',').list().filter_map(it => it.to_float()) else panic("it's x,y")
-    point(x, y)
-  })
 }
 
 test "a plan's animals are whole, lie as on the wall, and are drawn alphabetically in their inks" {
@@ -90,6 +96,15 @@ test "a plan's animals are whole, lie as on the wall, and are drawn alphabetical
   }
 
   expect shifts.all(shift => distance(shift, shifts[0]) < 0.2)
+
+  // After its four drawings, the saved file has the very same paths.
+  saved = saved_file(tab).split_text("<path ").list()[5..].map(rest => "{rest}")
+  expect saved.size == 4
+  for i, rest in saved {
+    path = css(".plan path:nth-child({i + 1})")
+    (lines, ink) = (tab.attribute(path, "d") else "", tab.attribute(path, "stroke") else "")
+    expect rest.starts_with("d=\"{lines}\" fill=\"none\" stroke=\"{ink}\"")
+  }
 }
 
 test "on a small phone, the three plans go under the drawings with no sideways scrolling" {

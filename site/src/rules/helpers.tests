@@ -77,3 +77,11 @@ pub fn tangles_of(kinds: [Kind]) -> List<Tangle> {
 
   orders_of(kinds).flat_map(order => ways.map(rings => Tangle { kinds: order, rings }))
 }
+
+// The points in the `d` of an SVG path.
+pub fn points_of(path: Str) -> List<Point> {
+  path.replace("M", " ").words().list().map(pair => {
+    [x, y] = pair.split(',').list().filter_map(it => it.to_float()) else panic("it's x,y")
+    point(x, y)
+  })
+}
