@@ -6,6 +6,7 @@ import ./rules/crossings { Crossing, close_up, crossings_in }
 import ./rules/evidence { Evidence, evidence_at }
 import ./rules/geometry { Point }
 import ./rules/journal { Journal, journal_key }
+import ./rules/layers { Layers }
 import ./rules/surface { Surface }
 import ./rules/tracing { Contact, Sheet, Stroke }
 import ./walking
@@ -67,7 +68,7 @@ task make_cave {
 
 pub fn wall() -> Surface? { @cave?.wall }
 
-pub fn rock_around(crossing: Crossing) -> Surface? { close_up(try @cave, crossing.at) }
+pub fn rock_around(crossing: Crossing) -> Surface? { close_up(try @cave, Layers(), crossing.at) }
 
 pub fn sheets_of(panel: Int) -> List<Sheet> { @sheets.filter(sheet => sheet.panel == panel) }
 

@@ -32,8 +32,14 @@ pub data Animal { kind: Kind, panel: Int, pose: Pose, lines: List<Line> }
 // A point of an animal's line that no later groove has cut away. It's `lines[line][index]`.
 pub data Spot { animal: Int, line: Int, index: Int, at: Point, heading: Point }
 
-// The animals go from oldest to newest.
-pub data Cave { number: Int, wall: Surface, animals: List<Animal>, spots: List<Spot> }
+// The animals go from oldest to newest. `rock` is the wall as it was before any of them was cut.
+pub data Cave {
+  number: Int,
+  rock: Surface,
+  wall: Surface,
+  animals: List<Animal>,
+  spots: List<Spot>,
+}
 
 pub fn Cave.new(number: Int) -> Cave {
   claim result.number == number
@@ -45,7 +51,7 @@ pub fn Cave.new(number: Int) -> Cave {
   }
 
   // Those animals, and nothing else, are cut into that same rock.
-  claim is_engraved(result, uncarved(number))
+  claim identical(result.rock, uncarved(number)) and is_engraved(result, uncarved(number))
 
   var rng = random.new(number)
   rock = bare_rock(wall_width, wall_height, edit rng)
@@ -102,11 +108,11 @@ spec fn is_drawn_in_pose(animal: Animal) -> Bool {
 
 pub fn engrave(number: Int, take rock: Surface, take animals: List<Animal>) -> Cave {
   claim result.number == number and identical(result.animals, old animals)
-  claim is_engraved(result, old rock)
+  claim identical(result.rock, old rock) and is_engraved(result, old rock)
 
   carving = layer(animals.map(animal => flint.follow(animal.lines, rock.width, rock.height)))
   spots = surviving_spots(animals, rock, carving)
-  Cave { number, wall: carve(rock, carving), animals, spots }
+  Cave { number, rock, wall: carve(rock, carving), animals, spots }
 }
 
 // The wall is the rock with the animals' lines cut into it, oldest first. The spots are just those

@@ -5,6 +5,7 @@ import ./carving { carve, is_carved, layer }
 import ./cave { Animal, Cave, Spot, flint }
 import ./chisel { Chisel, Grooves }
 import ./geometry { Point, distance, heading_at }
+import ./layers { Layers }
 import ./rock { magnified_rock }
 import ./surface { Surface }
 
@@ -153,15 +154,17 @@ const lens_radius = F64(close_up_size) / magnification / 2.0
 // A tag that's no further than this from the middle stays inside the glass.
 const tag_reach = lens_radius - 3.0
 
-// The rock round a crossing, carved again by the same rules on a finer grid.
-pub fn close_up(cave: Cave, at: Point) -> Surface {
+// The rock round a crossing, carved again by the same rules on a finer grid, without the animals
+// that are lifted.
+pub fn close_up(cave: Cave, layers: Layers, at: Point) -> Surface {
   claim is_carved(
     result,
     patch_at(cave.wall, at),
-    cave.animals.map(animal => magnified_grooves(animal, at)),
+    layers.remaining(cave).map(animal => magnified_grooves(animal, at)),
   )
 
-  carve(patch_at(cave.wall, at), layer(cave.animals.map(animal => magnified_grooves(animal, at))))
+  grooves = layers.remaining(cave).map(animal => magnified_grooves(animal, at))
+  carve(patch_at(cave.wall, at), layer(grooves))
 }
 
 fn patch_at(wall: Surface, at: Point) -> Surface {

@@ -31,7 +31,7 @@ test "close up, the newer groove's floor is unbroken, and the older's is blocked
   newer: List<Int> = if cave.number == 19 { [2, 4, 5, 8, 9] } else { [2, 4, 5, 7, 8, 9] }
   expect crossings.map(crossing => crossing.newer.animal) == newer
   for crossing in crossings {
-    surface = close_up(cave, crossing.at)
+    surface = close_up(cave, Layers(), crossing.at)
     expect highest_step(surface, crossing.newer) < 1.5
     expect highest_step(surface, crossing.older) > 3.0
   }

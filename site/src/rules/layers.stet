@@ -1,6 +1,9 @@
 // Lifts animals off the wall, as far as the rings allow, and puts them back.
 import ./bestiary { Kind }
+import ./carving { carve, is_carved, layer }
+import ./cave { Animal, Cave, flint }
 import ./evidence { Evidence, Overlap }
+import ./surface { Surface }
 
 // No panel has a kind twice, so this picks out one animal without giving its age.
 pub data Name { panel: Int, kind: Kind }
@@ -81,4 +84,26 @@ spec fn Layers.is_from_the_top(self, evidence: Evidence) -> Bool {
         or @lifted[..i].has(Name { panel: evidence.panel, kind: overlap.over })
     }
   }
+}
+
+// The animals that are still on the wall, from oldest to newest.
+pub fn Layers.remaining(self, cave: Cave) -> List<Animal> {
+  claim identical(result[..], cave.animals.filter(it => not @lifted.has(Name {
+    panel: it.panel,
+    kind: it.kind,
+  })))
+
+  cave.animals.filter(animal => not @has_lifted(animal.panel, animal.kind))
+}
+
+// Cutting the bare rock afresh makes whole each groove that a lifted animal had cut through.
+pub fn Layers.wall(self, cave: Cave) -> Surface {
+  claim is_carved(
+    result,
+    cave.rock,
+    @remaining(cave).map(animal => flint.follow(animal.lines, cave.rock.width, cave.rock.height)),
+  )
+
+  (width, height) = (cave.rock.width, cave.rock.height)
+  carve(cave.rock, layer(@remaining(cave).map(animal => flint.follow(animal.lines, width, height))))
 }

@@ -1,5 +1,8 @@
-import ./cave { Cave }
+import random
+import ./cave { engrave, wall_height, wall_width }
+import ./crossings { close_up, crossings_in }
 import ./helpers { Tangle, evidence_in, four_kinds, orders_of, tangles_of }
+import ./rock { bare_rock }
 
 // What the list would say to a press of Lift.
 fn Layers.press(edit self, evidence: Evidence, kind: Kind) -> Text {
@@ -47,4 +50,40 @@ test "for any rings, a panel can be cleared in just those orders that they leave
       expect (layers.lifted.size == 4) == is_possible
     }
   }
+}
+
+// A cave in which only these of its animals were ever cut, on rock that's made afresh.
+fn cut_only(cave: Cave, animals: [Int]) -> Cave {
+  var rng = random.new(cave.number)
+  engrave(
+    cave.number,
+    bare_rock(wall_width, wall_height, edit rng),
+    animals.map(i => cave.animals[i]),
+  )
+}
+
+test "as the last panel comes apart, the wall is as if only the rest had been cut" {
+  set_time_limit(120s)
+  cave = Cave(19)
+  evidence = evidence_in(cave, 4)
+  var layers = Layers(), left = List.filled_by(10, i => i)
+  expect layers.wall(cave) == cave.wall
+
+  // The bison is the oldest, but has no ring. Other panels have each of these kinds too.
+  for (kind, animal) in [(Kind.bison, 6), (:grazing_horse, 9), (:hind, 8), (:stag, 7)] {
+    expect layers.lift(evidence, kind)
+    left.retain(it => it != animal)
+    expect layers.wall(cave) == cut_only(cave, left).wall
+  }
+}
+
+test "the lens loses a lifted animal's groove too" {
+  set_time_limit(120s)
+  cave = Cave(1)
+  at = crossings_in(cave)[4].at
+  var layers = Layers()
+  expect layers.lift(evidence_in(cave, 4), :bison)
+  expect close_up(cave, layers, at) != close_up(cave, Layers(), at)
+  expect close_up(cave, layers, at)
+    == close_up(cut_only(cave, List.filled_by(9, i => i)), Layers(), at)
 }
