@@ -37,7 +37,8 @@ h1, h2, h3 { font-family: var(--font-heading); font-weight: 400; letter-spacing:
 
 /* The wall */
 
-.stage { position: relative; overflow: hidden; container-type: size }
+.scene { display: flex }
+.stage { position: relative; flex: 1; overflow: hidden; container-type: size }
 
 .wall, .wall canvas { position: absolute; inset: 0; width: 100%; height: 100% }
 
@@ -276,6 +277,42 @@ dialog.lens[open] {
   .lens .slant { grid-area: 4 / 1 }
   .lens > button { grid-row: 4 }
 }
+
+/* The layers */
+
+#layers {
+  position: absolute;
+  top: 0.4rem;
+  left: 0.6rem;
+  z-index: 3;
+  border: 1px solid #f0b56c50;
+  background: #000000c0;
+  color: var(--ember);
+}
+
+#layers:hover, #layers[aria-expanded="true"] { border-color: var(--ember); background: #3a2410 }
+
+/* The list takes its room from the wall instead of lying over it, so it never hides a ring. */
+.layers {
+  display: grid;
+  flex: none;
+  align-content: safe center;
+  gap: 0.6rem;
+  width: min(17rem, 50%);
+  padding: 0.5rem 1rem;
+  overflow-y: auto;
+}
+
+.layers ul { display: grid; gap: 0.4rem; margin: 0; padding: 0 }
+.layers li { display: flex; align-items: center; gap: 0.25rem; margin: 0; border-radius: 0.4rem }
+.layers li.refused { background: #3a2410 }
+.layers li span { flex: 1; padding-left: 0.4rem; border-left: 4px solid; line-height: 1.15 }
+.layers li button { flex: none; width: 4.2rem; padding-inline: 0 }
+.layers li [aria-disabled="true"] { opacity: 1; background: none; color: var(--ember) }
+.layers footer { display: flex; justify-content: space-between; gap: 0.4rem }
+
+/* It keeps its height whatever it says, so that no button moves under her finger. */
+.layers p { min-height: 2.6em; margin: 0; color: #f3dfc1; font: italic 1.1rem/1.3 var(--font-heading) }
 
 /* The notebook */
 

@@ -6,6 +6,7 @@ import ./drawing/marks { draw_cursor, draw_flare, draw_sheet, draw_trail }
 import ./drawing/torch { draw_torch, flickering }
 import ./hands
 import ./keys
+import ./lifting
 import ./rules/cave { wall_height }
 import ./visit
 import ./walking
@@ -13,9 +14,14 @@ import ./walking
 pub fn animate_rock(canvas: HTMLCanvasElement) {
   pen = canvas.get_context("2d") else return
   await until visit.is_cave_made
-  var rock = LitRock(pen, visit.wall() else return)
+  var rock = LitRock(pen, visit.wall() else return), shown = lifting.layers
   loop {
     now = await Window.next_frame()
+    if shown != lifting.layers {
+      rock = LitRock(pen, visit.wall() else return)
+      shown = lifting.layers
+    }
+
     light = flickering(walking.explorer.light(), flame_time(now))
     rock.show(light, walking.explorer.left(), walking.explorer.view_width)
   }
@@ -43,11 +49,13 @@ pub fn animate_overlay(canvas: HTMLCanvasElement) {
 fn draw_overlay(pen: CanvasRenderingContext2D, dripstones: Dripstones, seconds: F64) {
   explorer = walking.explorer
   if visit.shows_tracing {
-    for sheet in visit.sheets { draw_sheet(pen, sheet) }
+    for sheet in visit.sheets {
+      if not lifting.is_lifted(sheet.animal) { draw_sheet(pen, sheet) }
+    }
   }
 
   if visit.flare.strength > 0.0 and visit.sheet_of(visit.flare.animal) is some(sheet) {
-    draw_flare(pen, sheet, visit.flare.strength)
+    if not lifting.is_lifted(sheet.animal) { draw_flare(pen, sheet, visit.flare.strength) }
   }
 
   dripstones.draw(pen, explorer.now.place)

@@ -1,4 +1,5 @@
 // What the pointer does on the wall. Its points are all in the wall's own cells.
+import ./lifting
 import ./rules/geometry { Point, distance, point }
 import ./rules/tracing { Contact, Stroke }
 import ./visit
@@ -46,6 +47,12 @@ pub fn move_to(at: Point) {
 }
 
 fn draw(take stroke: Stroke, to: Point) {
+  // Nothing is traced while the list of layers is open, even by a stroke that began before.
+  if lifting.is_open {
+    let_go()
+    return
+  }
+
   if @trail.is_empty() { @trail.push(stroke.at) }
   @trail.push(to)
   if @trail.size > trail_length { _ = @trail.remove(0) }

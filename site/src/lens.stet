@@ -4,6 +4,7 @@ import icons { Icon }
 import widgets/dialog
 import ./drawing/crayons { crayon_for }
 import ./drawing/lit_rock { LitRock }
+import ./lifting
 import ./rules/cave { wall_height }
 import ./rules/crossings { Crossing, close_up_size, magnified }
 import ./rules/geometry { Point, point }
@@ -13,14 +14,16 @@ import ./sheets { Drawing }
 import ./visit
 import ./walking
 
-// A crossing gets its ring once its panel is traced, since before that it would be in the way.
+// A crossing gets its ring once its panel is traced, since before that it would be in the way. The
+// ring goes with its newer animal, which is always lifted before its older one.
 pub view Rings() {
   var examined: Crossing? = none
   live left = F64(walking.explorer.left())
   live width = F64(walking.explorer.view_width)
 
   for i, crossing in visit.crossings key i {
-    if visit.is_ready(crossing) and @left < crossing.at.x < @left + @width {
+    is_there = visit.is_ready(crossing) and not lifting.is_lifted(crossing.newer.animal)
+    if is_there and @left < crossing.at.x < @left + @width {
       is_read = visit.is_read(crossing)
       <button
         class="ring plain"

@@ -1,14 +1,12 @@
 import test_tabs { BrowserTab, css, wait }
 import ./drawing/crayons { crayon_for }
-import ./playing { all_ten, arrive, journal_with }
+import ./playing { all_ten, arrive, fourth_panel, journal_with }
 import ./rules/cave { Cave }
 import ./rules/geometry { Point, distance }
 import ./rules/helpers { points_of }
 import ./rules/journal { journal_key }
 
 with test_tabs
-
-const fourth_panel = [6, 7, 8, 9]
 
 fn open_notebook(journal: Str, has_touch_screen: Bool = false) -> BrowserTab {
   tab = arrive(journal, has_touch_screen).tab

@@ -23,6 +23,8 @@ pub fn arrive(saved: Str? = none, has_touch_screen: Bool = false) -> Player {
 // A ring goes by its newer animal, so this stands for all of a cave's rings too.
 pub const all_ten = List.filled_by(10, i => i)
 
+pub const fourth_panel = [6, 7, 8, 9]
+
 // What's saved once these animals of a cave are traced, and these crossings are read.
 pub fn journal_with(animals: [Int], crossings: [Int] = [], cave: CaveNumber = 1) -> Text {
   var journal = Journal { cave, read: Set.of(crossings) }
@@ -106,4 +108,27 @@ pub fn Player.contrast_of_back(self, cave: Cave, animal: Int) -> Int {
   back = cave.animals[animal].lines[0][40..60]
   step = point(0, 1.8)
   back.sum(at => @red_of_rock(at + 0.5 + step) - @red_of_rock(at + 0.5 - step)) / 20
+}
+
+// Walks to a panel of a saved journal, with the torch held to one side, and opens its layers.
+pub fn open_layers(journal: Str, panel: Int, has_touch_screen: Bool = false) -> Player {
+  var player = arrive(journal, has_touch_screen)
+  player.tab.set_reduced_motion(true)
+  player.tab.click("Hold the torch to one side")
+  player.walk_to_panel(panel)
+  player.tab.click("Layers")
+  wait(4s)
+  player
+}
+
+// Presses an animal's Lift, and returns what the list then says.
+pub fn Player.lift(self, name: Str) -> Text {
+  @tab.click("Lift the {name}")
+  wait(1s)
+  if @tab.is_visible("Lifted: {name}") { "Lifted" } else { @tab.texts(css(".layers p")).join("") }
+}
+
+pub fn Player.put_one_back(self) {
+  @tab.click("Put one back")
+  wait(1s)
 }

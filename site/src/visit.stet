@@ -1,12 +1,12 @@
 // The cave that's being explored, and what has been found in it.
 import storage
 import widgets/toasts
+import ./lifting
 import ./rules/cave { Cave }
 import ./rules/crossings { Crossing, close_up, crossings_in }
 import ./rules/evidence { Evidence, evidence_at }
 import ./rules/geometry { Point }
 import ./rules/journal { Journal, journal_key }
-import ./rules/layers { Layers }
 import ./rules/surface { Surface }
 import ./rules/tracing { Contact, Sheet, Stroke }
 import ./walking
@@ -66,9 +66,13 @@ task make_cave {
   @cave = Cave(@cave_number)
 }
 
-pub fn wall() -> Surface? { @cave?.wall }
+pub fn wall() -> Surface? {
+  if lifting.layers.lifted.is_empty() { @cave?.wall } else { lifting.layers.wall(try @cave) }
+}
 
-pub fn rock_around(crossing: Crossing) -> Surface? { close_up(try @cave, Layers(), crossing.at) }
+pub fn rock_around(crossing: Crossing) -> Surface? {
+  close_up(try @cave, lifting.layers, crossing.at)
+}
 
 pub fn sheets_of(panel: Int) -> List<Sheet> { @sheets.filter(sheet => sheet.panel == panel) }
 

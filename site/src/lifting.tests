@@ -1,0 +1,219 @@
+import json
+import test_tabs { TestColor, css, wait }
+import ./drawing/torch { flickering }
+import ./playing { Player, all_ten, arrive, fourth_panel, journal_with, open_layers }
+import ./rules/cave { Cave, engrave, wall_height }
+import ./rules/crossings { crossings_in, magnified }
+import ./rules/explorer { Explorer }
+import ./rules/geometry { Point, distance, point }
+import ./rules/journal { Journal, journal_key }
+import ./rules/light { picture }
+import ./rules/surface { Side }
+import ./rules/tracing { Tracing }
+
+with test_tabs
+
+// Whether the rock's canvas shows a cave in which only these animals were ever cut. It looks along
+// every animal of the panel and round each ring, in the light that `open_layers` leaves.
+fn Player.shows_only(self, cave: Cave, animals: [Int]) -> Bool {
+  wall = engrave(cave.number, cave.rock, animals.map(i => cave.animals[i])).wall
+  box = @tab.bounding_box(css("#rock"))
+  width = Side(@tab.attribute(css("#rock"), "width")?.to_int() else panic("it has a width"))
+  var explorer = Explorer()
+  explorer.set_slant(1.0)
+  explorer.reach_to(point(440, 130))
+  explorer.fit_view(F64(width) / F64(wall_height))
+  explorer.walk_to(@place)
+  for _ in 0..20 { explorer.advance(1.0) }
+  pixels = picture(wall, flickering(explorer.light(), 0.0), u16(explorer.left()), width)
+
+  spots = cave.spots.filter(spot => cave.animals[spot.animal].panel == explorer.panel())
+  rings = crossings_in(cave).filter(ring => ring.panel == explorer.panel())
+  points = spots.chunks(80).list().map(it => it[0].at + it[0].heading.perpendicular() * 2.0)
+    + rings.flat_map(ring => [-2.0, 2.0].map(step => ring.at + ring.older.heading * step).list())
+  points.all(at => {
+    cell = wall.cell_at(at)
+    (x, y) = (cell % wall.width - explorer.left(), cell / wall.width)
+    on_canvas =
+      (point(F64(x), F64(y)) + 0.5) * point(box.width / F64(width), box.height / F64(wall_height))
+    shown = @tab.color_at(css("#rock"), on_canvas.x, on_canvas.y)
+    [shown.r, shown.g, shown.b] == pixels[(y * width + x) * 4..][..3].map(byte => Int(byte))
+  })
+}
+
+fn Player.chalk_at(self, at: Point) -> TestColor {
+  spot = @on_screen(at + 0.5)
+  @tab.color_at(css("#overlay"), spot.x, spot.y)
+}
+
+// It looks at the legs and belly, which are out of the torch's glow, where no other animal is.
+fn Player.has_chalk_on(self, cave: Cave, animal: Int) -> Bool {
+  clear = cave.spots.filter(spot => {
+    spot.animal == animal
+      and 4 <= spot.line <= 7
+      and spot.index == 10
+      and cave.spots.all(it => it.animal == animal or distance(it.at, spot.at) > 8.0)
+  })
+
+  marked = clear.count(spot => @chalk_at(spot.at).a > 0)
+  expect clear.size >= 2 and (marked == 0 or marked == clear.size)
+  marked > 0
+}
+
+test "an animal's grooves, chalk and ring go as it's lifted, and come back with it" {
+  set_time_limit(180s)
+  (cave, player) = (Cave(1), open_layers(journal_with([1, 2], crossings: [2]), 2))
+  expect player.shows_only(cave, [1, 2]) and not player.shows_only(cave, [1])
+
+  expect player.lift("watchful hind") == "Lifted"
+  expect player.shows_only(cave, [1]) and player.tab.count(css(".ring")) == 0
+  expect player.has_chalk_on(cave, 1) and not player.has_chalk_on(cave, 2)
+
+  expect player.lift("grazing mare") == "Lifted"
+  expect player.shows_only(cave, []) and not player.has_chalk_on(cave, 1)
+
+  player.put_one_back()
+  expect player.shows_only(cave, [1]) and player.tab.count(css(".ring")) == 0
+  expect player.has_chalk_on(cave, 1) and not player.has_chalk_on(cave, 2)
+
+  player.put_one_back()
+  expect player.shows_only(cave, [1, 2]) and player.tab.count(css(".ring")) == 1
+  expect player.has_chalk_on(cave, 1) and player.has_chalk_on(cave, 2)
+}
+
+test "the oldest animal can be lifted first if it has no ring, and the rest stay as they were cut" {
+  set_time_limit(120s)
+  player = open_layers(journal_with(fourth_panel, crossings: all_ten, cave: 19), 4)
+  expect player.lift("steppe bison") == "Lifted"
+  expect player.shows_only(Cave(19), [7, 8, 9]) and player.tab.count(css(".ring")) == 2
+}
+
+// The colors in the glass at these points of the wall, and all that the lens says.
+fn Player.look_in_ring(self, ring: Int, points: [Point]) -> (List<TestColor>, List<Text>) {
+  @tab.click("Examine crossing {ring}")
+  wait(1s)
+  scale = @tab.bounding_box(css(".glass")).width / 400.0
+  colors = points.map(at => @tab.color_at(css(".glass canvas"), at.x * scale, at.y * scale))
+  words = @tab.texts(css(".lens :is(.tag, p)"))
+  @tab.click("Back to the wall")
+  (colors, words)
+}
+
+test "a lifted animal's groove is gone from the lens, and the rest of the lens is as before" {
+  set_time_limit(120s)
+  (cave, player) = (Cave(1), open_layers(journal_with(fourth_panel, crossings: all_ten), 4))
+  middle = crossings_in(cave)[4].at
+  bison = cave.spots.filter(spot => spot.animal == 9).min_by(spot => distance(spot.at, middle))
+    else panic("it has spots")
+  side = bison.heading.perpendicular() * 1.8
+  points = magnified([middle, bison.at + side, bison.at - side], middle)
+  (before, words) = player.look_in_ring(5, points)
+  expect words.last() == "Yes. The watchful hind (B) was cut over the walking horse (A)."
+
+  expect player.lift("steppe bison") == "Lifted" and not player.tab.is_visible("Examine crossing 6")
+  (after, words_after) = player.look_in_ring(5, points)
+  expect words_after == words and after[0] == before[0]
+  expect (before[1].r - before[2].r).abs() > 60 and (after[1].r - after[2].r).abs() < 20
+}
+
+type Exit = close | toggle | walk_away | reload
+
+test "closing the list, walking away or reloading puts everything back, and nothing was saved" {
+  set_time_limit(240s)
+  journal = journal_with(fourth_panel, crossings: all_ten)
+  var player = open_layers(journal, 4)
+  tab = copy player.tab
+  expect player.lift("steppe bison") == "Lifted"
+  match each(Exit.close, :toggle, :walk_away, :reload) {
+    :close => tab.click("Close")
+    :toggle => tab.click("Layers")
+    :walk_away => tab.click(css("#panel-3"))
+    :reload => {
+      tab.reload()
+      wait(1s)
+      tab.click("Hold the torch to one side")
+    }
+  }
+
+  player.walk_to_panel(4)
+  wait(4s)
+  expect tab.count(css(".layers")) == 0 and tab.count(css(".ring")) == 3
+  expect player.shows_only(Cave(1), fourth_panel) and tab.stored(:local, journal_key) == journal
+  tab.click("Layers")
+  expect tab.is_visible("Lift the steppe bison")
+}
+
+test "when another tab goes on to the next cave, the list closes and that cave is whole" {
+  set_time_limit(120s)
+  player = open_layers(journal_with([0]), 1)
+  expect player.lift("galloping horse") == "Lifted"
+
+  // Cave 2 begins with a galloping horse too.
+  cave = Cave(2)
+  expect cave.animals[0].kind == :galloping_horse
+  player.tab.store(:local, journal_key, journal_with([0], cave: 2))
+  wait(4s)
+  expect player.tab.count(css(".layers")) == 0 and player.shows_only(cave, [0])
+}
+
+test "the sheets, the notebook and the saved file stay as they were while animals are lifted" {
+  set_time_limit(120s)
+  player = open_layers(journal_with([1, 2], crossings: [2]), 2)
+  var seen = List<(List<Text>, Int, Text)>()
+  for lifted in [none, some("watchful hind"), some("grazing mare")] {
+    if lifted is some(name) { expect player.lift(name) == "Lifted" }
+    player.tab.click("Notebook (2)")
+    player.tab.click("Save the drawings")
+    file = player.tab.downloads().last()?.text() else panic("nothing was saved")
+    seen.push(
+      (player.tab.texts(css(".panels, .notebook")), player.tab.count(css(".drawing path")), file)
+    )
+    player.tab.press("escape")
+  }
+
+  expect seen.all(it => it == seen[0])
+}
+
+// The first horse is finished, though none of its back has been traced.
+fn journal_with_bare_back(spots_short: Int = 0) -> Text {
+  count = Cave(1).spots.count(spot => spot.animal == 0)
+  first = count / 5 + spots_short
+  json.encode(Journal {
+    tracing: Tracing { spots: Set.of(List.filled_by(count - first, i => first + i)) },
+  })
+}
+
+test "while the list is open the flame moves, but a drag along a groove adds no point" {
+  set_time_limit(120s)
+  (journal, back) = (journal_with_bare_back(), Cave(1).animals[0].lines[0])
+  player = open_layers(journal, 1)
+  player.tab.click("Tracing")
+  player.hold_torch_at(point(700, 60))
+  player.drag([point(700, 60), point(650, 80)])
+  wait(1s)
+  expect player.is_flame_at(point(650, 80))
+  player.trace(back[35..55])
+  expect player.tab.stored(:local, journal_key) == journal and not player.tab.is_checked("Tracing")
+
+  player.tab.click("Close")
+  wait(1s)
+  expect not player.hint().starts_with("No groove shows")
+  player.trace(back[35..55])
+  expect player.tab.stored(:local, journal_key) != journal
+}
+
+test "an animal that's lifted as soon as it's finished takes its flare with it, and ends the stroke" {
+  set_time_limit(120s)
+  cave = Cave(1)
+  (player, back) = (arrive(journal_with_bare_back(spots_short: 5)), cave.animals[0].lines[0])
+  player.hold_torch_at(point(700, 60))
+  player.point_at(back[35])
+  player.tab.pointer_down()
+  player.point_at(back[50])
+  journal = player.tab.stored(:local, journal_key)
+  player.tab.press_in("Layers", "enter")
+  player.tab.press_in("Lift the galloping horse", "enter")
+  wait(600ms)
+  player.point_at(back[65])
+  expect not player.has_chalk_on(cave, 0) and player.tab.stored(:local, journal_key) == journal
+}
