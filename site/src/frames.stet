@@ -2,7 +2,7 @@
 import browser
 import ./drawing/dripstones { Dripstones }
 import ./drawing/lit_rock { LitRock }
-import ./drawing/marks { draw_cursor, draw_flare, draw_sheet, draw_trail }
+import ./drawing/marks { draw_cursor, draw_flare, draw_imprint, draw_sheet, draw_trail }
 import ./drawing/torch { draw_torch, flickering }
 import ./hands
 import ./keys
@@ -52,6 +52,8 @@ fn draw_overlay(pen: CanvasRenderingContext2D, dripstones: Dripstones, seconds: 
     for sheet in visit.sheets {
       if not lifting.is_lifted(sheet.animal) { draw_sheet(pen, sheet) }
     }
+
+    if visit.imprint is some(imprint) { draw_imprint(pen, imprint) }
   }
 
   if visit.flare.strength > 0.0 and visit.sheet_of(visit.flare.animal) is some(sheet) {

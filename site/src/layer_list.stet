@@ -6,6 +6,7 @@ import ./lifting
 import ./rules/bestiary { Kind }
 import ./rules/evidence { Evidence }
 import ./rules/layers { Refusal }
+import ./visit
 
 pub view LayersButton() {
   if lifting.evidence is not none {
@@ -66,6 +67,8 @@ pub view LayerList(evidence: Evidence) {
     <p role="status">
       if @standing is some((kind, refusal)) {
         <span key={kind}>{refusal.words()}</span>
+      } else if visit.imprint is not none and visit.shows_tracing {
+        "Dashes mark the rock that it was fitted to."
       } else {
         "Lift one to see what lies under it."
       }

@@ -32,7 +32,8 @@ test "a panel has Layers once it's finished, and nothing lifts until its rings a
   tab.press("escape")
   expect player.status() == invitation
   expect player.lift("grazing mare") == "The watchful hind was cut over it."
-  expect player.lift("watchful hind") == "Lifted" and player.status() == invitation
+  expect player.lift("watchful hind") == "Lifted"
+  expect player.status() == "Dashes mark the rock that it was fitted to."
   expect player.lift("grazing mare") == "Lifted"
   expect player.rows() == ["Grazing mare Lifted", "Watchful hind Lifted"]
   player.put_one_back()

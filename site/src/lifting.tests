@@ -1,8 +1,10 @@
 import json
+import math { tau }
 import test_tabs { TestColor, css, wait }
 import ./drawing/torch { flickering }
 import ./playing { Player, all_ten, arrive, fourth_panel, journal_with, open_layers }
-import ./rules/cave { Cave, engrave, wall_height }
+import ./rules/bestiary { sketch_of }
+import ./rules/cave { Animal, Cave, engrave, wall_height }
 import ./rules/crossings { crossings_in, magnified }
 import ./rules/explorer { Explorer }
 import ./rules/geometry { Point, distance, point }
@@ -79,6 +81,44 @@ test "an animal's grooves, chalk and ring go as it's lifted, and come back with 
   player.put_one_back()
   expect player.shows_only(cave, [1, 2]) and player.tab.count(css(".ring")) == 1
   expect player.has_chalk_on(cave, 1) and player.has_chalk_on(cave, 2)
+}
+
+// How much of an animal's back is marked, and how much of a circle round its shoulder, in tenths.
+fn Player.tenths_marked(self, cave: Cave, animal: Int) -> List<Int> {
+  Animal { kind, pose, lines, .. } = cave.animals[animal]
+  shoulder = pose.place(sketch_of(kind).shoulder)
+  radius = 7.5 * (pose.figure.size.x + pose.figure.size.y)
+  circle = List.filled_by(30, i => shoulder + point(radius, 0).rotate(turn(F64(i) / 30.0)))
+  back = List.filled_by(30, i => lines[0][i * lines[0].size / 30])
+  [back, circle].map(points => points.count(at => @chalk_at(at).a > 100) / 3)
+}
+
+fn turn(share: F64) -> Point { point((tau * share).cos(), (tau * share).sin()) }
+
+// Another animal's chalk may cross a line here and there.
+fn Player.has_dashes_on(self, cave: Cave, animal: Int) -> Bool {
+  tenths = @tenths_marked(cave, animal)
+  expect tenths.all(it => it <= 2) or tenths.all(it => 4 <= it <= 8)
+  tenths[0] >= 4
+}
+
+test "only the animal that was lifted last leaves dashes, and the Tracing switch hides them" {
+  set_time_limit(180s)
+  (cave, player) = (Cave(1), open_layers(journal_with([1, 2], crossings: [2]), 2))
+  expect player.lift("watchful hind") == "Lifted" and player.has_dashes_on(cave, 2)
+  expect player.lift("grazing mare") == "Lifted"
+  expect player.has_dashes_on(cave, 1) and not player.has_dashes_on(cave, 2)
+
+  player.tab.click("Tracing")
+  wait(1s)
+  expect player.tenths_marked(cave, 1) == [0, 0]
+  player.tab.click("Tracing")
+
+  player.put_one_back()
+  expect player.has_dashes_on(cave, 2) and player.tenths_marked(cave, 1)[0] == 10
+  player.put_one_back()
+  [back, circle] = player.tenths_marked(cave, 2) else panic("there are two")
+  expect back == 10 and circle <= 2
 }
 
 test "the oldest animal can be lifted first if it has no ring, and the rest stay as they were cut" {

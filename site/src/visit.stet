@@ -7,12 +7,14 @@ import ./rules/crossings { Crossing, close_up, crossings_in }
 import ./rules/evidence { Evidence, evidence_at }
 import ./rules/geometry { Point }
 import ./rules/journal { Journal, journal_key }
+import ./rules/layers { Imprint }
 import ./rules/surface { Surface }
 import ./rules/tracing { Contact, Sheet, Stroke }
 import ./walking
 
 // It's none while the cave is being made. It's private so that nothing can draw a line that she
-// hasn't traced: other files get only the rock, her sheets and the crossings.
+// hasn't traced: other files get only the rock, her sheets, the crossings and the imprint of a
+// finished animal.
 var cave: Cave? = none
 pub var shows_tracing = true
 
@@ -32,6 +34,7 @@ pub live cave_number = @journal.cave
 pub live is_cave_made = @cave?.number == @cave_number
 pub live sheets: List<Sheet> = if @cave is some(cave) { @journal.tracing.sheets(cave) } else { [] }
 pub live crossings: List<Crossing> = if @cave is some(cave) { crossings_in(cave) } else { [] }
+pub live imprint: Imprint? = if @cave is some(cave) { lifting.layers.imprint(cave) } else { none }
 
 task load {
   restart on @saved.value

@@ -3,6 +3,7 @@ import browser
 import math { tau }
 import ./crayons { crayon_for }
 import ../rules/geometry { Line, Point }
+import ../rules/layers { Imprint }
 import ../rules/tracing { Sheet }
 
 // A finished animal is drawn more lightly, so that it doesn't hide those that are tangled with it.
@@ -23,6 +24,18 @@ pub fn draw_flare(pen: CanvasRenderingContext2D, sheet: Sheet, strength: F64) {
     stroke(pen, crayon_for(sheet.kind).chalk, width)
   }
 
+  pen.restore()
+}
+
+pub fn draw_imprint(pen: CanvasRenderingContext2D, imprint: Imprint) {
+  Imprint { kind, back, shoulder, radius } = imprint
+  pen.save()
+  pen.set_line_dash([13.0, 13.0])
+  follow(pen, [back])
+  pen.move_to(shoulder.x + radius, shoulder.y)
+  pen.arc(shoulder.x, shoulder.y, radius, 0, tau)
+  stroke(pen, "#140a0460", 5.6)
+  stroke(pen, crayon_for(kind).chalk, 3.6)
   pen.restore()
 }
 

@@ -69,6 +69,9 @@ pub data Probe { high: Point, low: Point }
 
 const probes_per_part = 12
 
+// The shoulder is compared with a ring of rock this far from it, in the sketch's units.
+pub const shoulder_radius = 15.0
+
 // The body stands out from the air above the back, and the shoulder from all that's round it.
 pub fn probes_of(sketch: Sketch) -> List<Probe> {
   var probes = List<Probe>()
@@ -79,7 +82,7 @@ pub fn probes_of(sketch: Sketch) -> List<Probe> {
     probes.push(Probe { high: sketch.back[index] + inward, low: sketch.back[index] - inward })
 
     angle = tau * F64(i) / F64(probes_per_part)
-    outward = point(angle.cos(), angle.sin()) * 15.0
+    outward = point(angle.cos(), angle.sin()) * shoulder_radius
     probes.push(Probe { high: sketch.shoulder, low: sketch.shoulder + outward })
   }
 

@@ -1,8 +1,10 @@
 // Lifts animals off the wall, as far as the rings allow, and puts them back.
-import ./bestiary { Kind }
+import ./bestiary { Kind, sketch_of }
 import ./carving { carve, is_carved, layer }
 import ./cave { Animal, Cave, flint }
 import ./evidence { Evidence, Overlap }
+import ./fitting { shoulder_radius }
+import ./geometry { Line, Point }
 import ./surface { Surface }
 
 // No panel has a kind twice, so this picks out one animal without giving its age.
@@ -106,4 +108,20 @@ pub fn Layers.wall(self, cave: Cave) -> Surface {
 
   (width, height) = (cave.rock.width, cave.rock.height)
   carve(cave.rock, layer(@remaining(cave).map(animal => flint.follow(animal.lines, width, height))))
+}
+
+// The parts of an animal that were fitted to the rock, where they lay on the wall.
+pub data Imprint { kind: Kind, back: Line, shoulder: Point, radius: F64 }
+
+// Only the animal that was lifted last leaves one.
+pub fn Layers.imprint(self, cave: Cave) -> Imprint? {
+  last = try @lifted.last()
+  Animal { kind, pose, lines, .. } =
+    try cave.animals.first_where(it => it.panel == last.panel and it.kind == last.kind)
+  Imprint {
+    kind,
+    back: lines[0],
+    shoulder: pose.place(sketch_of(kind).shoulder),
+    radius: shoulder_radius * (pose.figure.size.x + pose.figure.size.y) / 2.0,
+  }
 }
