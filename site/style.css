@@ -290,7 +290,7 @@ dialog.lens[open] {
   color: var(--ember);
 }
 
-#layers:hover, #layers[aria-expanded="true"] { border-color: var(--ember); background: #3a2410 }
+#layers:hover { background: #3a2410 }
 
 /* The list takes its room from the wall instead of lying over it, so it never hides a ring. */
 .layers {
@@ -298,14 +298,16 @@ dialog.lens[open] {
   flex: none;
   align-content: safe center;
   gap: 0.6rem;
-  width: min(17rem, 50%);
+  width: min(17rem, 48%);
   padding: 0.5rem 1rem;
   overflow-y: auto;
+  outline: none;
 }
 
+.layers h2 { margin: 0; color: var(--ember); font-size: 1.25rem }
 .layers ul { display: grid; gap: 0.4rem; margin: 0; padding: 0 }
-.layers li { display: flex; align-items: center; gap: 0.25rem; margin: 0; border-radius: 0.4rem }
-.layers li.refused { background: #3a2410 }
+.layers li { display: flex; align-items: center; margin: 0; border-radius: 0.4rem; background: #1a110a }
+.layers li.refused { background: #5a3410 }
 .layers li span { flex: 1; padding-left: 0.4rem; border-left: 4px solid; line-height: 1.15 }
 .layers li button { flex: none; width: 4.2rem; padding-inline: 0 }
 .layers li [aria-disabled="true"] { opacity: 1; background: none; color: var(--ember) }
@@ -313,6 +315,24 @@ dialog.lens[open] {
 
 /* It keeps its height whatever it says, so that no button moves under her finger. */
 .layers p { min-height: 2.6em; margin: 0; color: #f3dfc1; font: italic 1.1rem/1.3 var(--font-heading) }
+
+@media (orientation: portrait), (height < 37rem) {
+  .layers { gap: 0.2rem; padding: 0.2rem 0.4rem }
+  .layers h2 { display: none }
+  .layers ul { grid-template-columns: 1fr 1fr; gap: 0.2rem 0.4rem }
+  .layers li { font-size: 0.85rem }
+  .layers li button { width: 3.2rem }
+  .layers p { font-size: 0.95rem }
+
+  /* What's left of the wall may be narrow, and rings keep away from its bottom corners. */
+  .opened .walk { top: auto; bottom: 0.6rem }
+}
+
+@media (orientation: portrait) {
+  .scene { flex-direction: column }
+  .layers { align-self: center; width: min(30rem, 100%); max-height: 50% }
+  .layers p { min-height: 1.3em; text-align: center }
+}
 
 /* The notebook */
 
@@ -394,6 +414,7 @@ dialog.confirm { inset-block: 0 50%; max-height: calc(50% - 0.5rem) }
 @media (width < 48rem) and (orientation: portrait) {
   /* The wall is kept wide enough for a whole animal, and what lay over it moves underneath. */
   .wall, .rings { bottom: 3.6rem; height: auto; max-height: 125cqw }
+  .opened :is(.wall, .rings) { bottom: 0 }
   .walk { top: auto; bottom: 0.6rem }
   .hint { inset-inline: 3.5rem; padding-inline: 0.3rem; font-size: 0.95rem }
   .welcome { bottom: 0.5rem; z-index: 4; padding: 1rem }

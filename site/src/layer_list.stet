@@ -8,16 +8,10 @@ import ./rules/evidence { Evidence }
 import ./rules/layers { Refusal }
 import ./visit
 
+// It goes while the list is open, since on a phone it would hide much of what's left of the wall.
 pub view LayersButton() {
-  if lifting.evidence is not none {
-    <button
-      id="layers"
-      aria-expanded={lifting.is_open}
-      on.click={if lifting.is_open { lifting.close() } else { lifting.open() }}
-    >
-      <Icon name={icons.layers}/>
-      "Layers"
-    </button>
+  if lifting.evidence is not none and not lifting.is_open {
+    <button id="layers" on.click={lifting.open()}><Icon name={icons.layers}/>"Layers"</button>
   }
 }
 
@@ -48,7 +42,8 @@ pub view LayerList(evidence: Evidence) {
     lifting.put_one_back()
   }
 
-  <section class="layers" aria-label="The layers of panel {evidence.panel + 1}">
+  <section class="layers" aria-labelledby="layers-title" tabindex="-1" autofocus>
+    <h2 id="layers-title">"The layers of panel {evidence.panel + 1}"</h2>
     <ul>
       for kind in evidence.kinds {
         is_lifted = lifting.layers.has_lifted(evidence.panel, kind)

@@ -36,6 +36,14 @@ task close_on_leaving {
   close()
 }
 
+// The list takes some of the wall's room, which could leave part of the panel out of view.
+task face_the_panel {
+  run while @is_open
+  restart on walking.explorer.view_width
+
+  walking.walk_to_panel(@panel)
+}
+
 pub fn lift(kind: Kind) {
   claim never uses Storage
 

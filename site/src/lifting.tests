@@ -156,7 +156,7 @@ test "a lifted animal's groove is gone from the lens, and the rest of the lens i
   expect (before[1].r - before[2].r).abs() > 60 and (after[1].r - after[2].r).abs() < 20
 }
 
-type Exit = close | toggle | walk_away | reload
+type Exit = close | escape | walk_away | reload
 
 test "closing the list, walking away or reloading puts everything back, and nothing was saved" {
   set_time_limit(240s)
@@ -164,9 +164,9 @@ test "closing the list, walking away or reloading puts everything back, and noth
   var player = open_layers(journal, 4)
   tab = copy player.tab
   expect player.lift("steppe bison") == "Lifted"
-  match each(Exit.close, :toggle, :walk_away, :reload) {
+  match each(Exit.close, :escape, :walk_away, :reload) {
     :close => tab.click("Close")
-    :toggle => tab.click("Layers")
+    :escape => tab.press("escape")
     :walk_away => tab.click(css("#panel-3"))
     :reload => {
       tab.reload()
