@@ -163,3 +163,12 @@ test "the list fits, and leaves half of the wall, in any window as large as a sm
     }
   }
 }
+
+test "opening the list on the way to a panel lowers the torch just where it would have at the panel" {
+  set_time_limit(120s)
+  tab = arrive(journal_with(fourth_panel)).tab
+  tab.click(css("#panel-4"))
+  tab.click("Layers")
+  wait(5s)
+  expect Player { tab, place: panels[3].middle.x }.is_flame_at(point(3200, 130))
+}

@@ -14,7 +14,10 @@ pub fn advance(seconds: F64, aspect: F64, is_carrying: Bool) {
 
 pub fn begin() {
   to_side = min(260.0, 0.3 * F64(@explorer.view_width))
-  reach_to(point(panels[@explorer.panel()].middle.x - to_side, 130))
+
+  // The flame comes along with her, if she's still on her way to the panel.
+  way_to_go = @explorer.goal.place - @explorer.now.place
+  reach_to(point(panels[@explorer.panel()].middle.x - to_side - way_to_go, 130))
 }
 
 // However she first moves the torch, she also lowers it, so that there's something to see.
