@@ -18,7 +18,7 @@ with test_tabs
 // Whether the rock's canvas shows a cave in which only these animals were ever cut. It looks along
 // every animal of the panel and round each ring, in the light that `open_layers` leaves.
 fn Player.shows_only(self, cave: Cave, animals: [Int]) -> Bool {
-  wall = engrave(cave.number, cave.rock, animals.map(i => cave.animals[i])).wall
+  wall = engrave(cave.number, cave.rock(), animals.map(i => cave.animals[i])).wall
   box = @tab.bounding_box(css("#rock"))
   width = Side(@tab.attribute(css("#rock"), "width")?.to_int() else panic("it has a width"))
   var explorer = Explorer()

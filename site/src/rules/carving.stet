@@ -63,6 +63,26 @@ pub fn carve(take rock: Surface, carving: Carving) -> Surface {
   rock
 }
 
+// Fills the grooves in again, which undoes `carve`.
+pub fn uncarve(take wall: Surface, carving: Carving) -> Surface {
+  claim result.width == old wall.width and result.height == old wall.height
+  claim result.tones == old wall.tones and result.stains == old wall.stains
+  claim every cell in 0..result.heights.size {
+    result.heights[cell] == (old wall.heights)[cell] + (carving.get(cell)?.depth else 0)
+  }
+
+  for cell, cut in carving {
+    invariant every other in 0..wall.heights.size {
+      filled = if _rest.has(other) { 0 } else { carving.get(other)?.depth else 0 }
+      wall.heights[other] == (old wall.heights)[other] + filled
+    }
+
+    wall.heights[cell] += cut.depth
+  }
+
+  wall
+}
+
 // Whether this animal dug the cell, and no later one did.
 pub spec fn is_last_to_dig(animals: [Grooves], animal: Int, cell: Int) -> Bool {
   0 <= animal < animals.size

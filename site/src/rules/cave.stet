@@ -2,7 +2,7 @@
 // grooves.
 import random { Rng }
 import ./bestiary { Kind, sketch_of }
-import ./carving { Carving, carve, is_carved, is_last_to_dig, layer }
+import ./carving { Carving, carve, is_carved, is_last_to_dig, layer, uncarve }
 import ./chisel { Chisel }
 import ./fitting { Figure, Panel, Pose, arrange, is_arranged }
 import ./geometry { Line, Point, heading_at, point }
@@ -32,11 +32,11 @@ pub data Animal { kind: Kind, panel: Int, pose: Pose, lines: List<Line> }
 // A point of an animal's line that no later groove has cut away. It's `lines[line][index]`.
 pub data Spot { animal: Int, line: Int, index: Int, at: Point, heading: Point }
 
-// The animals go from oldest to newest. `rock` is the wall as it was before any of them was cut.
+// The animals go from oldest to newest.
 pub data Cave {
   number: Int,
-  rock: Surface,
   wall: Surface,
+  carving: Carving,
   animals: List<Animal>,
   spots: List<Spot>,
 }
@@ -51,7 +51,8 @@ pub fn Cave.new(number: Int) -> Cave {
   }
 
   // Those animals, and nothing else, are cut into that same rock.
-  claim identical(result.rock, uncarved(number)) and is_engraved(result, uncarved(number))
+  claim is_engraved(result, uncarved(number))
+  claim if result.rock() returns bare { bare == uncarved(number) }
 
   var rng = random.new(number)
   rock = bare_rock(wall_width, wall_height, edit rng)
@@ -108,12 +109,16 @@ spec fn is_drawn_in_pose(animal: Animal) -> Bool {
 
 pub fn engrave(number: Int, take rock: Surface, take animals: List<Animal>) -> Cave {
   claim result.number == number and identical(result.animals, old animals)
-  claim identical(result.rock, old rock) and is_engraved(result, old rock)
+  claim is_engraved(result, old rock)
+  claim if result.rock() returns bare { bare == old rock }
 
   carving = layer(animals.map(animal => flint.follow(animal.lines, rock.width, rock.height)))
   spots = surviving_spots(animals, rock, carving)
-  Cave { number, rock, wall: carve(rock, carving), animals, spots }
+  Cave { number, wall: carve(rock, carving), carving, animals, spots }
 }
+
+// The wall as it was before any animal was cut. Making that again would take about a second.
+pub fn Cave.rock(self) -> Surface { uncarve(@wall, @carving) }
 
 // The wall is the rock with the animals' lines cut into it, oldest first. The spots are just those
 // points of the lines where no later animal has dug.

@@ -102,12 +102,15 @@ pub fn Layers.remaining(self, cave: Cave) -> List<Animal> {
 pub fn Layers.wall(self, cave: Cave) -> Surface {
   claim is_carved(
     result,
-    cave.rock,
-    @remaining(cave).map(animal => flint.follow(animal.lines, cave.rock.width, cave.rock.height)),
+    cave.rock(),
+    @remaining(cave).map(animal => flint.follow(animal.lines, cave.wall.width, cave.wall.height)),
   )
 
-  (width, height) = (cave.rock.width, cave.rock.height)
-  carve(cave.rock, layer(@remaining(cave).map(animal => flint.follow(animal.lines, width, height))))
+  (width, height) = (cave.wall.width, cave.wall.height)
+  carve(
+    cave.rock(),
+    layer(@remaining(cave).map(animal => flint.follow(animal.lines, width, height))),
+  )
 }
 
 // The parts of an animal that were fitted to the rock, where they lay on the wall.
