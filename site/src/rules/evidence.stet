@@ -123,28 +123,28 @@ spec fn agree(times: Map<Kind, Int>, overlaps: [Overlap]) -> Bool {
 
 // The pairs whose order the rings leave open. The pairs are alphabetical, and so is each one.
 fn Evidence.open_pairs(self) -> List<(Kind, Kind)> {
-  claim every one: Kind {
-    every other: Kind {
-      result.has((one, other))
-        == (@kinds.has(one)
-          and @kinds.has(other)
-          and one.title < other.title
-          and not @implied().has(Overlap { over: one, under: other })
-          and not @implied().has(Overlap { over: other, under: one }))
+  claim every (one, other) in result {
+    @kinds.has(one) and @kinds.has(other) and is_open(@implied(), one, other)
+  }
+
+  claim every one in @kinds {
+    every other in @kinds {
+      not is_open(@implied(), one, other) or result.has((one, other))
     }
   }
 
   known = @implied()
-  var pairs = List<(Kind, Kind)>()
-  for one in @kinds {
-    for other in @kinds {
-      is_settled = known.has(Overlap { over: one, under: other })
-        or known.has(Overlap { over: other, under: one })
-      if one.title < other.title and not is_settled { pairs.push((one, other)) }
-    }
-  }
+  @kinds.flat_map(one => @kinds.map(other => (one, other))).filter(((one, other)) => {
+    one.title < other.title
+      and not known.has(Overlap { over: one, under: other })
+      and not known.has(Overlap { over: other, under: one })
+  })
+}
 
-  pairs
+spec fn is_open(known: [Overlap], one: Kind, other: Kind) -> Bool {
+  one.title < other.title
+    and not known.has(Overlap { over: one, under: other })
+    and not known.has(Overlap { over: other, under: one })
 }
 
 // The sentences that go under the panel's plan.
