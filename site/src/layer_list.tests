@@ -1,5 +1,5 @@
 import test_tabs { BoundingBox, BrowserTab, css, wait }
-import ./playing { Player, all_ten, arrive, fourth_panel, journal_with, open_layers }
+import ./playing { Player, all_ten, arrive, fourth_panel, is_within, journal_with, open_layers }
 import ./rules/cave { Cave, panels }
 import ./rules/crossings { crossings_in }
 import ./rules/geometry { distance, point }
@@ -74,13 +74,6 @@ test "the keyboard alone opens the list, lifts, puts back and closes it, and kee
 }
 
 fn area(box: BoundingBox) -> F64 { box.width * box.height }
-
-fn is_within(inner: BoundingBox, outer: BoundingBox) -> Bool {
-  outer.x <= inner.x
-    and inner.x + inner.width <= outer.x + outer.width + 0.01
-    and outer.y <= inner.y
-    and inner.y + inner.height <= outer.y + outer.height + 0.01
-}
 
 // Whether all of the list is in view and off the wall, which has at least half of the room it had.
 fn list_fits(tab: BrowserTab, wall_before: BoundingBox) -> Bool {

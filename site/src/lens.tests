@@ -2,7 +2,7 @@ import codec
 import json
 import test_tabs { BoundingBox, BrowserTab, css, wait }
 import ./drawing/crayons { crayon_for }
-import ./playing { Player, arrive, journal_with }
+import ./playing { Player, arrive, is_within, journal_with }
 import ./rules/bestiary { Kind }
 import ./rules/cave { Cave }
 import ./rules/crossings { crossings_in }
@@ -244,13 +244,6 @@ test "an animal with no clear crossing has no ring" {
   var player = arrive_with_traced(Cave(19), [4])
   player.walk_to_panel(4)
   expect player.captions(4).size == 4 and player.tab.count(css(".ring")) == 2
-}
-
-fn is_within(inner: BoundingBox, outer: BoundingBox) -> Bool {
-  outer.x <= inner.x
-    and inner.x + inner.width <= outer.x + outer.width
-    and outer.y <= inner.y
-    and inner.y + inner.height <= outer.y + outer.height
 }
 
 // Whether all that's in the lens shows together in this window, at a size that can be used.

@@ -1,6 +1,6 @@
 // Steps that the page tests share. Their points are in the wall's own cells.
 import json
-import test_tabs { BrowserTab, css, open_blank_tab, wait }
+import test_tabs { BoundingBox, BrowserTab, css, open_blank_tab, wait }
 import ./rules/cave { Animal, Cave, panels, wall_height }
 import ./rules/geometry { Point, point }
 import ./rules/journal { CaveNumber, Journal, journal_key }
@@ -131,4 +131,11 @@ pub fn Player.lift(self, name: Str) -> Text {
 pub fn Player.put_one_back(self) {
   @tab.click("Put one back")
   wait(1s)
+}
+
+pub fn is_within(inner: BoundingBox, outer: BoundingBox) -> Bool {
+  outer.x <= inner.x
+    and inner.x + inner.width <= outer.x + outer.width
+    and outer.y <= inner.y
+    and inner.y + inner.height <= outer.y + outer.height
 }
