@@ -29,7 +29,7 @@ A groove can be traced only where it counts as showing, so a faint one may need 
 
 - Proved: a cave's wall has its bare rock's colors. It's lower only where an animal dug, by the depth of the groove there.
 - Proved: a stroke adds just the points of its own animal that it passes and that count as showing in that light. It takes up an animal as soon as it passes such a point, and keeps to it.
-- Checked by the compiler: only visit.stet can make a cave, and no file outside the rules can fetch a sketch. visit.stet gives the code that draws just the rock, your sheets and the crossings, but nothing stops it from giving more.
+- Checked by the compiler: only visit.stet can make a cave, and no file outside the rules can fetch a sketch. visit.stet gives the code that draws just the rock, your sheets, the crossings and a lifted animal's back and shoulder, but nothing stops it from giving more.
 - Only tested: the lighting, what counts as passing and as showing, and which animal a stroke takes in a tangle. In eight caves, with the flame in five places at each panel, no groove shows head on, and at least 97% of each animal shows in low light. In two caves, a picture taken head on is within 3 levels in 255 of the bare rock's, and what counts as showing stands out in the picture.
 - Only tested, at sample points in the first cave: the rock's canvas has exactly the lighting's picture, and nothing is drawn over a groove that hasn't been traced.
 
@@ -66,11 +66,27 @@ Lift is refused while the panel has an unread ring, and then while a ring shows 
 
 Each finished panel of two or more animals has a plan, in the notebook and in the saved file. Under it is a sentence for each ring that she has read. Then comes the number of rings still to read, or else the whole order, or else each pair that the rings leave open. Where two inks cross they mix, so that neither seems to lie on top.
 
+- Proved: the evidence that both work from exists once a panel is finished, and no sooner. It has the panel's kinds of animal, what each read ring there shows, and a count of the unread ones. Its lists are alphabetical, and it has no ages.
+- Proved: Lift is refused in just those two cases, and names the first in the alphabet of the animals that cover this one. Otherwise it lifts that animal alone. Putting one back undoes the latest lift. Neither leaves an animal lifted from under one that a read ring shows over it.
+- Proved: the pairs that are left open are just those that no chain of read rings connects, and what's inferred from a chain holds in any order that fits the rings.
+- Proved: a panel with evidence has a plan if it has two animals or more, and the plan has that panel's sheets, in alphabetical order.
+- Only tested: that no panel has a kind twice, which all of this relies on.
+- Only tested, for every order of up to four animals and every set of rings that they could have: the words under a plan, including "Oldest first", against a model that tries every order. A panel can be cleared in just the orders that its rings allow.
+- Only tested: that a plan's animals lie as on the wall, and that the notebook's plans fit a small phone. In 20 caves nothing in the saved file overlaps or is cut off, going by a generous guess at the width of its words. That inks mix was only judged from pictures.
+
 **Whatever is lifted, the rock is as if only the remaining animals had been cut, in their true order.** That goes for the lens too. A lifted animal's chalk and rings go with it, and the one lifted last leaves dashes along its back and round its shoulder, which the Tracing switch hides.
+
+- Proved: the wall with animals lifted is the cave's bare rock, with just the others cut into it, oldest first. The lens has just those others too. Both are lit like any other rock.
+- Only tested: that the page shows that wall and that lens, and the chalk, rings and dashes.
+- Measured by hand: a lift takes about a tenth of a second, and under half a second with the processor slowed four times.
 
 **Lifting and putting back never change her saved work.** Nothing is traced while the list is open. Closing it, walking to another panel, reloading or changing caves puts everything back.
 
-The list goes beside the wall, or under it in an upright window, so that it hides no ring. The wall keeps at least half of its room, and she steps to the middle of the panel. The list takes the hint's place, and opening it lowers the torch if she hasn't yet.
+The list goes beside the wall, or under it in an upright window, so that it hides no ring. The wall keeps at least half of its room, and she steps to the middle of the panel. The hint and the Layers button go while it's open, and opening it lowers the torch if she hasn't yet. Escape closes it.
+
+- Checked by the compiler: opening, lifting, putting back and closing never use the browser's storage.
+- Only tested: that nothing is traced, that everything goes back, and that the sheets, the notebook and the saved file stay as they were.
+- Only tested, in 51 windows from 568 by 320 and 320 by 568 upward, with and without a touch screen: all of the list is in view, and the wall keeps half of its room.
 
 **She leaves with a clean drawing of each animal.**
 
@@ -94,8 +110,8 @@ The light goes by each cell's slope, so a bulge darkens its own far side but thr
 
 ## The code
 
-- site/src/rules has the rules, with no vars or views. Start at cave.stet, and then read light.stet and tracing.stet. The lighting runs as Wasm.
+- site/src/rules has the rules, with no vars or views. Start at cave.stet, and then read light.stet and tracing.stet. evidence.stet has what the rings show, and layers.stet takes a panel apart. The lighting runs as Wasm.
 - site/src/drawing paints the canvases and writes SVG.
-- site/src has the state (visit, walking, hands and keys), the frame loops and the views.
+- site/src has the state (visit, walking, lifting, hands and keys), the frame loops and the views.
 
-It uses Stet's look, icons, dialogs and toasts. It leaves extra/zoomable and extra/gestures, because a drag here traces or carries the torch and never pans, and the lens carves the rock afresh instead of enlarging a picture. It leaves widgets/shortcuts, because its keys are held, and aren't commands.
+It uses Stet's look, icons, dialogs and toasts. It leaves extra/zoomable and extra/gestures, because a drag here traces or carries the torch and never pans, and the lens carves the rock afresh instead of enlarging a picture. It leaves widgets/shortcuts, because its keys are held, and aren't commands. The Layers list isn't a dialog's Sheet or a menu's Popover, because one would shut her off from the wall and the other would close when she touched it.
