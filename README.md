@@ -16,6 +16,7 @@ It's a web page that draws on 2D canvases, written in Stet. Stet's pages are exp
 - **Look closer.** Once a panel is traced, rings mark its clearest crossings. Open one, and work out which groove was cut later. The two animals are lettered A and B, on their grooves' dots and on the answers.
 - **Take it apart.** A finished panel has a Layers button. Once its rings are read, lift its animals off one by one, to see what lies under each and the rock that it was fitted to.
 - **Leave.** The notebook has your drawings and a plan of each finished tangle, saves them as an SVG file, and leads on to a new cave. The browser keeps your tracing as you draw, and between visits.
+- **Share.** Open the notebook, press "Copy a link to this cave", and send that to a friend. If the browser won't copy, the link is shown for you to select. It's the page's address with a query such as `?cave=19`, and any number from 1 to 1000000 leads to a cave.
 
 With the keyboard's focus on the wall, the arrow keys move a cursor and Space is its button.
 
@@ -94,7 +95,17 @@ The list goes beside the wall, or under it in an upright window, so that it hide
 - Proved: until then it has all that was traced of its own animal, and nothing else but a lead-in to each piece. It never bridges a gap.
 - Only tested: that a lead-in is short, the order of the sheets, and drawing them on the page, in the notebook and in the saved file.
 
+**A cave's link leads to the same rock and the same animals in every browser, and carries nothing of what its sender has traced or read.**
+
+A link opens its cave at the first panel. Its number is in the digits 0 to 9 alone, with any leading zeros. With any other value the page opens as it would without the link, and says so. The rest of the query is ignored, and so is a second `cave`. A copied link has no fragment.
+
+If the address has a `cave`, it follows her when she leaves, so that a reload stays in the new cave. A plain address stays plain, so that a bookmark of it finds her wherever she was last. That's the cave of the tab that she last opened, returned to or worked in.
+
 **Her work is kept until she chooses to leave its cave.**
+
+Following a link isn't leaving. Each cave has its own journal, so what she did in one is still there when a link brings her back, and two tabs can be in different caves.
+
+"Leave for a new cave" asks first if there's anything to lose, and wipes the journal of that cave alone. She goes on to the next number, and finds whatever she has already done there. Other tabs in the cave that she left go with her. Cave 1000000 has no such button.
 
 - Proved: joining two tabs' journals of a cave keeps every point that either traced and every crossing that either read, and adds none. Of two caves, the deeper one's journal is kept.
 - Proved: leaving loses no traced point and no crossing that was read, unless the page says that she has agreed.
