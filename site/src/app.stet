@@ -22,7 +22,7 @@ view Page() {
       <NotebookButton/>
     </header>
     <div class="scene" class.opened={lifting.is_open}>
-      <div class="stage" key={visit.cave_number}>
+      <div class="stage" key={visit.stay}>
         <Wall/>
         <div class="rings"><Rings/></div>
         <WalkButtons/>

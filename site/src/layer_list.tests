@@ -3,7 +3,7 @@ import ./playing { Player, all_ten, arrive, fourth_panel, is_within, journal_wit
 import ./rules/cave { Cave, panels }
 import ./rules/crossings { crossings_in }
 import ./rules/geometry { distance, point }
-import ./rules/journal { journal_key }
+import ./rules/journal { key_of }
 
 with test_tabs
 
@@ -19,7 +19,7 @@ test "a panel has Layers once it's finished, and nothing lifts until its rings a
   tab = copy player.tab
   player.walk_to_panel(2)
   expect not tab.is_visible("Layers")
-  tab.store(:local, journal_key, journal_with([1, 2]))
+  tab.store(:local, key_of(1), journal_with([1, 2]))
   wait(1s)
   tab.click("Layers")
   wait(2s)

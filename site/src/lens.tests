@@ -7,7 +7,7 @@ import ./rules/bestiary { Kind }
 import ./rules/cave { Cave }
 import ./rules/crossings { crossings_in }
 import ./rules/geometry { distance }
-import ./rules/journal { Journal, journal_key }
+import ./rules/journal { Journal, key_of }
 
 with test_tabs
 
@@ -89,7 +89,7 @@ test "a crossing has no ring while one of its animals is only begun" {
   var player = arrive(json.encode(journal))
   player.walk_to_panel(2)
   expect player.captions(2) == ["Grazing mare", "1%"] and player.tab.count(css(".ring")) == 0
-  player.tab.store(:local, journal_key, journal_with([1, 2]))
+  player.tab.store(:local, key_of(1), journal_with([1, 2]))
   wait(1s)
   expect player.tab.count(css(".ring")) == 1
 }

@@ -31,7 +31,7 @@ pub fn close() {
 }
 
 task close_on_leaving {
-  restart on @panel, visit.cave_number
+  restart on @panel, visit.stay
 
   close()
 }

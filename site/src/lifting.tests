@@ -8,7 +8,7 @@ import ./rules/cave { Animal, Cave, engrave, wall_height }
 import ./rules/crossings { crossings_in, magnified }
 import ./rules/explorer { Explorer }
 import ./rules/geometry { Point, distance, point }
-import ./rules/journal { Journal, journal_key }
+import ./rules/journal { Journal, key_of }
 import ./rules/light { picture }
 import ./rules/surface { Side }
 import ./rules/tracing { Tracing }
@@ -178,7 +178,7 @@ test "closing the list, walking away or reloading puts everything back, and noth
   player.walk_to_panel(4)
   wait(4s)
   expect tab.count(css(".layers")) == 0 and tab.count(css(".ring")) == 3
-  expect player.shows_only(Cave(1), fourth_panel) and tab.stored(:local, journal_key) == journal
+  expect player.shows_only(Cave(1), fourth_panel) and tab.stored(:local, key_of(1)) == journal
   tab.click("Layers")
   expect tab.is_visible("Lift the steppe bison")
 }
@@ -191,7 +191,8 @@ test "when another tab goes on to the next cave, the list closes and that cave i
   // Cave 2 begins with a galloping horse too.
   cave = Cave(2)
   expect cave.animals[0].kind == :galloping_horse
-  player.tab.store(:local, journal_key, journal_with([0], cave: 2))
+  player.tab.store(:local, key_of(2), journal_with([0], cave: 2))
+  player.leave_in_another_tab(2)
   wait(4s)
   expect player.tab.count(css(".layers")) == 0 and player.shows_only(cave, [0])
 }
@@ -233,13 +234,13 @@ test "while the list is open the flame moves, but a drag along a groove adds no 
   wait(1s)
   expect player.is_flame_at(point(650, 80))
   player.trace(back[35..55])
-  expect player.tab.stored(:local, journal_key) == journal and not player.tab.is_checked("Tracing")
+  expect player.tab.stored(:local, key_of(1)) == journal and not player.tab.is_checked("Tracing")
 
   player.tab.click("Close")
   wait(1s)
   expect not player.hint().starts_with("No groove shows")
   player.trace(back[35..55])
-  expect player.tab.stored(:local, journal_key) != journal
+  expect player.tab.stored(:local, key_of(1)) != journal
 }
 
 test "an animal that's lifted as soon as it's finished takes its flare with it, and ends the stroke" {
@@ -250,10 +251,10 @@ test "an animal that's lifted as soon as it's finished takes its flare with it, 
   player.point_at(back[35])
   player.tab.pointer_down()
   player.point_at(back[50])
-  journal = player.tab.stored(:local, journal_key)
+  journal = player.tab.stored(:local, key_of(1))
   player.tab.press_in("Layers", "enter")
   player.tab.press_in("Lift the galloping horse", "enter")
   wait(600ms)
   player.point_at(back[65])
-  expect not player.has_chalk_on(cave, 0) and player.tab.stored(:local, journal_key) == journal
+  expect not player.has_chalk_on(cave, 0) and player.tab.stored(:local, key_of(1)) == journal
 }

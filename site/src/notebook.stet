@@ -108,12 +108,12 @@ fn summary() -> Text {
 
 // Returns false if she stays. The journal refuses to leave unasked if there's anything in it.
 fn leave_or_stay() -> Bool {
-  from = visit.cave_number
+  from = visit.stay
   visit.leave_cave(from, has_agreed: false)
-  if visit.cave_number != from { return true }
+  if visit.stay != from { return true }
   has_agreed = await dialog.confirm(
     "Leave this cave?",
-    detail: "You'll start a blank notebook, and can't come back. Save any drawings that you want first.",
+    detail: "Your work in this cave will be wiped. Save any drawings that you want first.",
     accept: "Leave",
     decline: "Stay",
   )

@@ -3,7 +3,7 @@ import ./drawing/outline { path_of }
 import ./playing { arrive, journal_with }
 import ./rules/cave { Cave }
 import ./rules/geometry { point }
-import ./rules/journal { journal_key }
+import ./rules/journal { key_of }
 
 with test_tabs
 
@@ -76,7 +76,7 @@ test "leaving asks first even for one traced spot, and Escape is no answer" {
 test "leaving asks first even while the cave is still being made" {
   set_time_limit(120s)
   tab = open_blank_tab()
-  tab.store(:local, journal_key, journal_with([0]))
+  tab.store(:local, key_of(1), journal_with([0]))
   tab.visit("/")
   tab.set_frame_rate(2)
   tab.click("Notebook (0)")
@@ -90,7 +90,7 @@ test "leaving asks first even while the cave is still being made" {
 test "leaving asks first about another tab's tracing, even if this one hasn't heard of it" {
   set_time_limit(120s)
   tab = arrive().tab
-  tab.store(:local, journal_key, journal_with([0]), is_heard: false)
+  tab.store(:local, key_of(1), journal_with([0]), is_heard: false)
   tab.click("Notebook (0)")
   tab.click("Leave for a new cave")
   expect tab.is_visible("Leave this cave?")
@@ -137,7 +137,7 @@ test "on a phone, a second press in the same place doesn't leave, and a press on
   for (width, height) in [(390, 844), (360, 640), (414, 896)] {
     tab.resize(width, height)
     press_twice(tab)
-    expect tab.stored(:local, journal_key)?.starts_with(`{"cave":1,`) == true
+    expect tab.stored(:local, key_of(1))?.starts_with(`{"cave":1,`) == true
     tab.click("Stay")
     expect tab.is_visible("The animals of cave 1") and player.captions(1) == captions
   }
@@ -157,7 +157,7 @@ test "Leave never overlaps the button that asks, whatever the window and the not
   tab.click(css("#notebook"))
   var seen = Map<(Int, Int), List<BoundingBox>>()
   for animals in [0, 1, 3, 10] {
-    tab.store(:local, journal_key, journal_of_size(animals))
+    tab.store(:local, key_of(1), journal_of_size(animals))
     wait(1s)
     expect tab.count(css(".plates figure")) == animals
     tab.click("Leave for a new cave")

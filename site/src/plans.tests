@@ -4,7 +4,7 @@ import ./playing { all_ten, arrive, fourth_panel, journal_with }
 import ./rules/cave { Cave }
 import ./rules/geometry { Point, distance }
 import ./rules/helpers { points_of }
-import ./rules/journal { journal_key }
+import ./rules/journal { key_of }
 
 with test_tabs
 
@@ -16,7 +16,7 @@ fn open_notebook(journal: Str, has_touch_screen: Bool = false) -> BrowserTab {
 
 // Another tab does some more of the work.
 fn go_on_to(tab: BrowserTab, journal: Str) {
-  tab.store(:local, journal_key, journal)
+  tab.store(:local, key_of(1), journal)
   wait(1s)
 }
 

@@ -3,7 +3,7 @@ import json
 import test_tabs { BoundingBox, BrowserTab, css, open_blank_tab, wait }
 import ./rules/cave { Animal, Cave, panels, wall_height }
 import ./rules/geometry { Point, point }
-import ./rules/journal { CaveNumber, Journal, journal_key }
+import ./rules/journal { CaveNumber, Journal, key_of, last_visited_key }
 
 // A tab, and the column of the wall that should be in the middle of it.
 pub data Player { tab: BrowserTab, place: F64 = panels[0].middle.x }
@@ -13,7 +13,12 @@ pub fn arrive(saved: Str? = none, has_touch_screen: Bool = false) -> Player {
   tab = open_blank_tab()
   if has_touch_screen { tab.add_touch_screen() }
   tab.resize(900, 700)
-  if saved is not none { tab.store(:local, journal_key, saved) }
+  if saved is some(text) {
+    cave = json.try_decode<Journal>(text)?.cave else 1
+    tab.store(:local, key_of(cave), text)
+    tab.store(:local, last_visited_key, "{cave}")
+  }
+
   tab.visit("/")
   tab.set_frame_rate(2)
   wait(1s)
@@ -33,6 +38,19 @@ pub fn journal_with(animals: [Int], crossings: [Int] = [], cave: CaveNumber = 1)
   }
 
   json.encode(journal)
+}
+
+// Stores what another tab would, in leaving each cave from the first until it's in this one.
+pub fn Player.leave_in_another_tab(self, to: CaveNumber, is_heard: Bool = true) {
+  for cave in 1..to {
+    @tab.store(:local, last_visited_key, "{cave + 1}", is_heard: is_heard)
+    @tab.store(
+      :local,
+      key_of(cave),
+      json.encode(Journal { cave, times_left: 1 }),
+      is_heard: is_heard,
+    )
+  }
 }
 
 pub fn Player.on_screen(self, at: Point) -> Point {

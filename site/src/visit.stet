@@ -1,12 +1,14 @@
 // The cave that's being explored, and what has been found in it.
+import json
 import storage
+import tab
 import widgets/toasts
 import ./lifting
 import ./rules/cave { Cave }
 import ./rules/crossings { Crossing, close_up, crossings_in }
 import ./rules/evidence { Evidence, evidence_at }
 import ./rules/geometry { Point }
-import ./rules/journal { Journal, journal_key }
+import ./rules/journal { CaveNumber, Journal, Stay, journal_key, key_of, last_visited_key }
 import ./rules/layers { Imprint }
 import ./rules/surface { Surface }
 import ./rules/tracing { Contact, Sheet, Stroke }
@@ -23,44 +25,101 @@ pub data Flare { animal: Int = 0, strength: F64 = 0.0 }
 
 pub var flare = Flare {}
 
+// Before caves had links, the page kept just this one journal. It's still read, but never written.
+live sole_journal = storage.slot(journal_key, Journal {})
+
+live other_tabs = storage.watch(journal_key, on.outside_change: catch_up())
+
 // The journal runs ahead of what's saved if the browser's storage is full.
-live saved = storage.slot(journal_key, Journal {})
-var journal = Journal {}
+var saved = load(last_visited())
+var journal = @saved
+var has_save_failed = false
 
 // The page may be closed after any event, so by then all that she has done has to be saved.
-tested claim @saved.has_failed or @saved.value.covers(@journal)
+tested claim @has_save_failed or @saved.covers(@journal)
 
+pub live stay = @journal.stay()
 pub live cave_number = @journal.cave
 pub live is_cave_made = @cave?.number == @cave_number
 pub live sheets: List<Sheet> = if @cave is some(cave) { @journal.tracing.sheets(cave) } else { [] }
 pub live crossings: List<Crossing> = if @cave is some(cave) { crossings_in(cave) } else { [] }
 pub live imprint: Imprint? = if @cave is some(cave) { lifting.layers.imprint(cave) } else { none }
 
-task load {
-  restart on @saved.value
+fn last_visited() -> CaveNumber {
+  json.try_decode<CaveNumber>(Storage.get(:local, last_visited_key) else "")
+    else @sole_journal.value.cave
+}
 
-  @journal.merge(@saved.value)
+fn note_visit(number: CaveNumber) {
+  if number != last_visited() { _ = Storage.set(:local, last_visited_key, "{number}") }
+}
+
+fn load(number: CaveNumber) -> Journal {
+  var found = Journal { cave: number }
+  found.merge(@sole_journal.value)
+  text = Storage.get(:local, key_of(number)) else return found
+  match json.try_decode<Journal>(text) {
+    some(own) => found.merge(own)
+
+    // It may be a later version's, and the next stroke would be saved over it.
+    none => _ = Storage.set(:local, "{key_of(number)}.unread", text)
+  }
+
+  found
+}
+
+fn store() {
+  has_worked = Storage.set(:local, key_of(@cave_number), json.encode(@journal))
+  if has_worked {
+    @saved = @journal
+  } else if not @has_save_failed {
+    toasts.show("Your changes couldn't be saved on this device.", kind: :error, duration: 0s)
+  }
+
+  @has_save_failed = not has_worked
+}
+
+fn go_to(number: CaveNumber) {
+  @saved = load(number)
+  @journal = @saved
+  note_visit(number)
+}
+
+// Takes in what other tabs have done in this cave, and goes after them if they have left it.
+fn catch_up() {
+  before = @stay
+  @sole_journal.read_again()
+  @saved = load(@cave_number)
+  @journal.merge(@saved)
+  if @stay != before { go_to(last_visited()) }
 }
 
 fn save() {
-  ours = @journal
-  @saved.change(it => it.merge(ours))
+  catch_up()
+  if @journal != @saved { store() }
+  note_visit(@cave_number)
 }
 
-// It's the saved journal that leaves, since that may have work that this tab hasn't heard of.
-pub fn leave_cave(number: Int, has_agreed: Bool) {
-  ours = @journal
-  newest = @saved.change(it => {
-    it.merge(ours)
-    it.leave(number, has_agreed)
-    copy it
-  })
+// With tabs in different caves, she's in the one that she has opened or come back to.
+task come_back {
+  run while tab.visible
 
-  @journal.merge(newest)
+  save()
+}
+
+pub fn leave_cave(from: Stay, has_agreed: Bool) {
+  // What's saved may have work that this tab hasn't heard of.
+  catch_up()
+  next = @journal.leave(from, has_agreed) else return
+
+  // Other tabs look for her as soon as they hear that she has left, so this comes first.
+  note_visit(next)
+  store()
+  go_to(next)
 }
 
 task make_cave {
-  restart on @cave_number
+  restart on @stay
 
   // It takes about a second, so the page is shown first.
   @cave = none
@@ -88,7 +147,6 @@ pub fn draw(edit stroke: Stroke, to: Point) -> Contact {
   unfinished = @sheets.filter(sheet => not sheet.is_finished()).map(sheet => sheet.animal)
   contact =
     @journal.tracing.draw(@cave else return :nothing, walking.explorer.light(), edit stroke, to)
-  if @journal != @saved.value { save() }
   for sheet in @sheets {
     if sheet.is_finished() and unfinished.has(sheet.animal) {
       @flare = Flare { animal: sheet.animal, strength: 1.0 }
@@ -96,6 +154,7 @@ pub fn draw(edit stroke: Stroke, to: Point) -> Contact {
     }
   }
 
+  if @journal != @saved { save() }
   contact
 }
 

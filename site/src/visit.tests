@@ -1,5 +1,5 @@
-import test_tabs { wait }
-import ./playing { arrive, journal_with }
+import test_tabs { css, open_blank_tab, wait }
+import ./playing { Player, arrive, journal_with }
 import ./rules/geometry { point }
 
 with test_tabs
@@ -64,9 +64,10 @@ test "a tab that's slow to agree to leave doesn't leave the cave that another ha
 test "a tab that hasn't heard that the others have moved on can't bring them back" {
   set_time_limit(120s)
   player = arrive()
+  player.leave_in_another_tab(3, is_heard: false)
   player.tab.store(
     :local,
-    journal_key,
+    key_of(3),
     `{"cave":3,"tracing":{"spots":[7]},"read":[]}`,
     is_heard: false,
   )
@@ -88,7 +89,7 @@ test "a stroke ends when another tab leaves its cave, and puts nothing in the ne
   player.point_at(back[50])
   expect player.captions(1)[0].ends_with("%")
 
-  player.tab.store(:local, journal_key, `{"cave":2}`)
+  player.leave_in_another_tab(2)
   player.point_at(back[60])
   wait(1s)
   for at in Cave(2).animals[0].lines[0][40..45] { player.point_at(at) }
@@ -109,4 +110,67 @@ test "a stroke is kept even if the page goes before the crayon is lifted" {
   player.tab.reload()
   wait(1s)
   expect player.captions(1) == traced
+}
+
+// Opens the page in a browser that has what was saved before each cave had its own journal.
+fn arrive_with_sole_journal(text: Str) -> Player {
+  tab = open_blank_tab()
+  tab.resize(900, 700)
+  tab.store(:local, "journal", text)
+  tab.visit("/")
+  tab.set_frame_rate(2)
+  wait(1s)
+  Player { tab }
+}
+
+test "the one journal that an earlier version saved still opens, and stays wiped once she leaves" {
+  set_time_limit(120s)
+  player = arrive_with_sole_journal(`{"cave":2,"tracing":{"spots":[7]},"read":[]}`)
+  tab = player.tab
+  expect player.captions(1) == ["1%"]
+  tab.click("Notebook (0)")
+  expect tab.is_visible("The animals of cave 2")
+  tab.click("Leave for a new cave")
+  tab.click("Leave")
+  tab.reload()
+  wait(1s)
+  tab.click("Notebook (0)")
+  expect tab.is_visible("The animals of cave 3")
+
+  tab.store(:local, last_visited_key, "2", is_heard: false)
+  tab.reload()
+  wait(1s)
+  tab.click("Notebook (0)")
+  expect tab.is_visible("The animals of cave 2") and player.captions(1) == ["Not found"]
+}
+
+test "an earlier version's journal that's damaged gives a fresh start" {
+  set_time_limit(120s)
+  player = arrive_with_sole_journal(`{"cave":0}`)
+  expect player.captions(1) == ["Not found"] and player.red_of_rock(point(700, 360)) > 100
+}
+
+test "a journal that can't be read is put aside, and isn't just saved over" {
+  set_time_limit(120s)
+  player = arrive(`{"cave":0}`)
+  player.hold_torch_at(point(700, 60))
+  player.trace(Cave(1).animals[0].lines[0][35..55])
+  expect player.tab.stored(:local, "journal/1")?.starts_with(`{"cave":1,`) == true
+  expect player.tab.stored(:local, "journal/1.unread") == `{"cave":0}`
+}
+
+test "she's told once if her work can't be saved, and it's saved when there's room again" {
+  set_time_limit(120s)
+  (player, back) = (arrive(), Cave(1).animals[0].lines[0])
+  player.tab.set_storage_full(true)
+  player.hold_torch_at(point(700, 60))
+  player.trace(back[35..55])
+  expect player.tab.texts(css(".toast span")) == ["Your changes couldn't be saved on this device."]
+
+  player.tab.set_storage_full(false)
+  player.trace(back[55..65])
+  traced = player.captions(1)
+  player.tab.reload()
+  wait(1s)
+  expect player.captions(1) == traced and player.is_marked_at(back[39])
 }

@@ -6,61 +6,96 @@ import ./tracing { Tracing }
 // own key. A test holds the two together.
 pub const journal_key = "journal"
 
-const last_cave = 1_000_000
+// Where the number of the cave that she was last in is kept.
+pub const last_visited_key = "{journal_key}/last"
+
+// Each cave's journal is kept by itself, so a stroke takes no longer to save for there being many.
+pub fn key_of(cave: CaveNumber) -> Text { "{journal_key}/{cave}" }
+
+pub const last_cave = 1_000_000
 
 pub type CaveNumber = Int where 1 <= it <= last_cave
 
-// `read` has the crossings that she has worked out, each by its newer animal.
-pub data Journal { cave: CaveNumber = 1, tracing: Tracing = Tracing {}, read: Set<Int> = Set() }
-pub Journal is Json
+// Her work in one cave. `read` has the crossings that she has worked out, each by its newer animal.
+// A link can bring her back to a cave that she has left, so `times_left` tells the work that she
+// gave up, which another tab may still hold, from what she has done since.
+pub data Journal {
+  cave: CaveNumber = 1,
+  tracing: Tracing = Tracing {},
+  read: Set<Int> = Set(),
+  times_left: Int = 0,
+}
+
+pub Journal is Json { is_saved = true }
+
+// A stay in a cave lasts until she chooses to leave it.
+pub data Stay { cave: CaveNumber, times_left: Int }
+
+pub fn Journal.stay(self) -> Stay { Stay { cave: @cave, times_left: @times_left } }
 
 fn Journal.is_blank(self) -> Bool { @tracing.spots.size == 0 and @read.size == 0 }
 
-// `from` is the cave that she chose to leave. Another tab may have moved on while she was deciding,
+// Wipes the journal and returns the cave that she goes on to, or returns none if she doesn't go.
+// `from` is the stay that she chose to end. Another tab may have ended it while she was deciding,
 // and then there's nothing more to do. `has_agreed` is whether she has agreed to lose her work.
-pub fn Journal.leave(edit self, from: Int, has_agreed: Bool) {
-  claim if from == old @cave and from < last_cave and (has_agreed or old @is_blank()) {
-    @cave == from + 1 and @tracing.spots.size == 0 and @read.size == 0
+pub fn Journal.leave(edit self, from: Stay, has_agreed: Bool) -> CaveNumber? {
+  claim (result is not none)
+    == (from == old @stay() and from.cave < last_cave and (has_agreed or old @is_blank()))
+  claim if result is some(next) {
+    next == from.cave + 1 and @cave == from.cave and @times_left == from.times_left + 1
   }
+
+  claim if result is not none { @tracing.spots.size == 0 and @read.size == 0 }
 
   // Unless she has agreed, no traced spot is lost, and no crossing that she has read.
   claim has_agreed or every spot in old @tracing.spots { @tracing.spots.has(spot) }
   claim has_agreed or every crossing in old @read { @read.has(crossing) }
 
-  // Nothing is wiped, except in going on from the very cave that she chose to leave.
-  claim identical(self, old self) or (from == old @cave and @cave > from)
+  // Nothing is wiped, except in going on from the very stay that she chose to end.
+  claim identical(self, old self)
+    or (result is not none and from.cave == old @cave and from.times_left == old @times_left)
 
-  if not has_agreed and not @is_blank() { return }
-  if from == @cave and @cave < last_cave { self = Journal { cave: @cave + 1 } }
+  if not has_agreed and not @is_blank() { return none }
+  if from != @stay() or @cave == last_cave { return none }
+  self = Journal { cave: @cave, times_left: @times_left + 1 }
+  @cave + 1
 }
 
-// Whether this has all of the other's work, or has gone on from its cave. Only a claim uses this.
+// Whether this has all of the other's work, or has ended its stay. Only a claim uses this.
 pub fn Journal.covers(self, other: Journal) -> Bool {
-  if @cave != other.cave { return @cave > other.cave }
+  if @stay() != other.stay() {
+    return @cave == other.cave and @times_left > other.times_left
+  }
+
   other.tracing.spots.all(spot => @tracing.spots.has(spot))
     and other.read.all(crossing => @read.has(crossing))
 }
 
-// Takes in what another tab has done. She only goes deeper, so a later cave replaces an earlier.
+// Takes in what another tab has done in this cave. A later stay replaces an earlier.
 pub fn Journal.merge(edit self, other: Journal) {
-  // Nothing that either traced in this cave is lost, and nothing comes from any other cave.
-  claim @cave == max(old @cave, other.cave)
+  // Whatever she does in one cave, her work in another is untouched.
+  claim @cave == old @cave
+  claim other.cave == @cave or identical(self, old self)
+
+  // Nothing that either traced in the latest stay is lost, and nothing comes from any other.
+  claim other.cave != @cave or @times_left == max(old @times_left, other.times_left)
   claim every spot: Int {
-    is_ours = old @cave == @cave and (old @tracing).spots.has(spot)
-    is_theirs = other.cave == @cave and other.tracing.spots.has(spot)
+    is_ours = old @times_left == @times_left and (old @tracing).spots.has(spot)
+    is_theirs = other.stay() == @stay() and other.tracing.spots.has(spot)
     @tracing.spots.has(spot) == (is_ours or is_theirs)
   }
 
   // The same goes for the crossings that have been read.
   claim every crossing: Int {
-    is_ours = old @cave == @cave and (old @read).has(crossing)
-    is_theirs = other.cave == @cave and other.read.has(crossing)
+    is_ours = old @times_left == @times_left and (old @read).has(crossing)
+    is_theirs = other.stay() == @stay() and other.read.has(crossing)
     @read.has(crossing) == (is_ours or is_theirs)
   }
 
-  if other.cave > @cave {
+  if other.cave != @cave { return }
+  if other.times_left > @times_left {
     self = other
-  } else if other.cave == @cave {
+  } else if other.times_left == @times_left {
     for spot in other.tracing.spots { @tracing.spots.add(spot) }
     for crossing in other.read { @read.add(crossing) }
   }

@@ -3,30 +3,34 @@ import sha256 { sha256 }
 import ./cave { Cave }
 import ./crossings { crossings_in }
 
-fn journal(cave: CaveNumber, spots: [Int], crossings: [Int]) -> Journal {
-  Journal { cave, tracing: Tracing { spots: Set.of(spots) }, read: Set.of(crossings) }
+fn journal(cave: CaveNumber, spots: [Int], crossings: [Int], times_left: Int = 0) -> Journal {
+  Journal { cave, tracing: Tracing { spots: Set.of(spots) }, read: Set.of(crossings), times_left }
 }
 
-test "journals of one cave are joined, and otherwise the deeper one is kept" {
+test "journals of one stay are joined, a later stay's replaces them, and another cave's is ignored" {
   var ours = journal(2, [1, 2], [4])
   ours.merge(journal(2, [2, 3], [5]))
   ours.merge(journal(1, [9], [9]))
+  ours.merge(journal(3, [7], [], times_left: 1))
   expect ours == journal(2, [1, 2, 3], [4, 5])
-  ours.merge(journal(3, [7], []))
-  expect ours == journal(3, [7], [])
+  ours.merge(journal(2, [7], [], times_left: 1))
+  ours.merge(journal(2, [1, 2, 3], [4, 5]))
+  expect ours == journal(2, [7], [], times_left: 1)
 }
 
-fn left(take before: Journal, from: Int, has_agreed: Bool) -> Journal {
-  before.leave(from, has_agreed)
-  before
+// She chooses to end her first stay in the cave `from`.
+fn left(take before: Journal, from: CaveNumber, has_agreed: Bool) -> (Journal, CaveNumber?) {
+  next = before.leave(Stay { cave: from, times_left: 0 }, has_agreed)
+  (before, next)
 }
 
 test left {
-  journal(2, [1], [4]), 2, true                 => journal(3, [], [])
-  journal(2, [1], [4]), 1, true                 => journal(2, [1], [4])
-  journal(last_cave, [1], [4]), last_cave, true => journal(last_cave, [1], [4])
-  journal(2, [1], []), 2, false                 => journal(2, [1], [])
-  journal(2, [], []), 2, false                  => journal(3, [], [])
+  journal(2, [1], [4]), 2, true                 => (journal(2, [], [], times_left: 1), 3)
+  journal(2, [1], [4]), 1, true                 => (journal(2, [1], [4]), none)
+  journal(2, [1], [4], times_left: 1), 2, true  => (journal(2, [1], [4], times_left: 1), none)
+  journal(last_cave, [1], [4]), last_cave, true => (journal(last_cave, [1], [4]), none)
+  journal(2, [1], []), 2, false                 => (journal(2, [1], []), none)
+  journal(2, [], []), 2, false                  => (journal(2, [], [], times_left: 1), 3)
 }
 
 // All that a journal's numbers stand for: each spot's animal and place, and each crossing's
