@@ -6,6 +6,7 @@ import ./drawing/crayons { crayon_for }
 import ./drawing/outline { group_of }
 import ./drawing/poster { poster }
 import ./rules/cave { panels }
+import ./rules/journal { last_cave }
 import ./rules/plan { Plan, plan_of }
 import ./rules/tracing { Sheet }
 import ./sheets { Drawing }
@@ -49,7 +50,9 @@ view Notebook(on.close) {
     </div>
     <footer>
       <button class="ghost" on.click={on.close()}>"Back to the wall"</button>
-      <button class="ghost" on.click={leave()}>"Leave for a new cave"</button>
+      if visit.cave_number < last_cave {
+        <button class="ghost" on.click={leave()}>"Leave for a new cave"</button>
+      }
       <button class="primary" disabled={@finished.is_empty()} on.click={download()}>
         <Icon name={icons.download}/>
         "Save the drawings"

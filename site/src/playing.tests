@@ -8,18 +8,22 @@ import ./rules/journal { CaveNumber, Journal, key_of, last_visited_key }
 // A tab, and the column of the wall that should be in the middle of it.
 pub data Player { tab: BrowserTab, place: F64 = panels[0].middle.x }
 
-// Lighting a frame is slow in a test, so the window is small and has few of them.
 pub fn arrive(saved: Str? = none, has_touch_screen: Bool = false) -> Player {
   tab = open_blank_tab()
   if has_touch_screen { tab.add_touch_screen() }
-  tab.resize(900, 700)
   if saved is some(text) {
     cave = json.try_decode<Journal>(text)?.cave else 1
     tab.store(:local, key_of(cave), text)
     tab.store(:local, last_visited_key, "{cave}")
   }
 
-  tab.visit("/")
+  arrive_at("/", tab)
+}
+
+// Lighting a frame is slow in a test, so the window is small and has few of them.
+pub fn arrive_at(address: Str, tab: BrowserTab) -> Player {
+  tab.resize(900, 700)
+  tab.visit(address)
   tab.set_frame_rate(2)
   wait(1s)
   Player { tab }

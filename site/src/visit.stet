@@ -3,6 +3,7 @@ import json
 import storage
 import tab
 import widgets/toasts
+import ./address
 import ./lifting
 import ./rules/cave { Cave }
 import ./rules/crossings { Crossing, close_up, crossings_in }
@@ -31,7 +32,7 @@ live sole_journal = storage.slot(journal_key, Journal {})
 live other_tabs = storage.watch(journal_key, on.outside_change: catch_up())
 
 // The journal runs ahead of what's saved if the browser's storage is full.
-var saved = load(last_visited())
+var saved = load(address.linked_cave() else last_visited())
 var journal = @saved
 var has_save_failed = false
 
@@ -83,6 +84,7 @@ fn go_to(number: CaveNumber) {
   @saved = load(number)
   @journal = @saved
   note_visit(number)
+  address.follow_to(number)
 }
 
 // Takes in what other tabs have done in this cave, and goes after them if they have left it.

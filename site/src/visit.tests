@@ -1,5 +1,5 @@
 import test_tabs { css, open_blank_tab, wait }
-import ./playing { Player, arrive, journal_with }
+import ./playing { Player, arrive, arrive_at, journal_with }
 import ./rules/geometry { point }
 
 with test_tabs
@@ -115,12 +115,8 @@ test "a stroke is kept even if the page goes before the crayon is lifted" {
 // Opens the page in a browser that has what was saved before each cave had its own journal.
 fn arrive_with_sole_journal(text: Str) -> Player {
   tab = open_blank_tab()
-  tab.resize(900, 700)
   tab.store(:local, "journal", text)
-  tab.visit("/")
-  tab.set_frame_rate(2)
-  wait(1s)
-  Player { tab }
+  arrive_at("/", tab)
 }
 
 test "the one journal that an earlier version saved still opens, and stays wiped once she leaves" {
