@@ -347,7 +347,21 @@ dialog.notebook {
 }
 
 .notebook h2 { font-size: 1.9rem; line-height: 1.2; outline: none }
-.notebook hgroup p, .notebook small { color: #6b5742; font: italic 1.05rem var(--font-heading) }
+.notebook hgroup p, .notebook small, .sharing p { color: #6b5742; font: italic 1.05rem var(--font-heading) }
+
+.notebook .sharing { margin-top: 0.5rem }
+
+/* In a short window it has to be scrolled clear of the footer, which may have three rows. */
+.sharing p { min-height: 1.3em; margin: 0.2rem 0 0; line-height: 1.3; scroll-margin-bottom: 12rem }
+
+.sharing .address {
+  display: block;
+  color: #33261c;
+  font: 1rem var(--font-sans);
+  overflow-wrap: anywhere;
+  user-select: all;
+  -webkit-user-select: all;
+}
 
 .plates { display: flex; flex-wrap: wrap; justify-content: center; gap: 1rem 0.5rem }
 .plates figure { flex: 1 1 13rem; max-width: 22rem; margin: 0 }

@@ -7,12 +7,15 @@ import ./layer_list { LayerList, LayersButton, close_list }
 import ./lens { Rings }
 import ./lifting
 import ./notebook { NotebookButton }
+import ./sharing { BrowserCopier, Copier }
 import ./sheets { SheetRow }
 import ./stage { Wall }
 import ./visit
 import ./walking
 
 const config = site.Config { base: "./", wasm: ["site/src/rules/camera"] }
+
+with Copier = BrowserCopier {}
 
 view Page() {
   <main class="cave dark" on.keydown.escape={close_list()}>

@@ -9,6 +9,7 @@ import ./rules/cave { panels }
 import ./rules/journal { last_cave }
 import ./rules/plan { Plan, plan_of }
 import ./rules/tracing { Sheet }
+import ./sharing { LinkButton }
 import ./sheets { Drawing }
 import ./visit
 
@@ -42,6 +43,7 @@ view Notebook(on.close) {
       <h2 tabindex="-1" autofocus>"The animals of cave {visit.cave_number}"</h2>
       <p>{summary()}</p>
     </hgroup>
+    <LinkButton key={visit.cave_number} cave={visit.cave_number}/>
     <div class="plates">
       for sheet in @finished { <Plate sheet={sheet}/> }
     </div>

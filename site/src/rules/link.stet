@@ -10,3 +10,13 @@ pub fn cave_of_link(value: Str) -> CaveNumber? {
 
   CaveNumber.of(try value.bytes.parse_digits(10))
 }
+
+// `page` is the page's address up to its query.
+pub fn link_to(page: Str, cave: CaveNumber) -> Text {
+  claim result == "{page}?cave={cave}"
+
+  // The number that it ends with leads back to this cave.
+  claim cave_of_link("{cave}") == cave
+
+  "{page}?cave={cave}"
+}
