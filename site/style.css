@@ -423,6 +423,10 @@ dialog.confirm { inset-block: 0 50%; max-height: calc(50% - 0.5rem) }
   .cave h1 { font-size: 1.25rem }
   .settings { order: 1; width: 100%; gap: 0.75rem }
   .slant input { width: 26vw }
+
+  /* The slider gives way, so that the words keep inside the window. */
+  .settings .slant { min-width: 0 }
+  .tracing { flex: none }
 }
 
 @media (width < 48rem) and (orientation: portrait) {
@@ -444,10 +448,28 @@ dialog.confirm { inset-block: 0 50%; max-height: calc(50% - 0.5rem) }
 }
 
 @media (height < 32rem) {
-  .cave > header { padding-block: 0.25rem }
-
-  /* The title gives way before the header takes a second row from the wall. */
-  .cave h1 { flex: 1; overflow: hidden; font-size: 1.05rem; text-overflow: ellipsis }
+  .cave > header { justify-content: space-between; padding-block: 0.25rem }
+  .cave h1 { font-size: 1.05rem }
   .slant input { width: 12vw }
   .hint { bottom: 0; padding-block: 0; font-size: 0.9rem }
+
+  /* This leaves room for the link's button above the footer. */
+  dialog.notebook { padding-top: 0.6rem }
+  .notebook h2 { font-size: 1.5rem }
+}
+
+/* The title goes before the header takes another row from the wall. */
+@media (height < 32rem) {
+  @media (width < 22rem),
+    (orientation: landscape) and (width < 43rem),
+    (orientation: landscape) and (width < 46rem) and (pointer: coarse) {
+    .cave h1 { display: none }
+  }
+}
+
+/* The welcome is as tall as the wall here, so it keeps to the side of the Layers button. */
+@media (height < 32rem) and (width >= 35rem) {
+  .welcome { inset-inline: 7.25rem; padding: 0.6rem 0.6rem 0.8rem }
+  .welcome h2 { font-size: 1.25rem }
+  .welcome p { margin: 0.3rem 0 0.6rem; font-size: 0.9rem; line-height: 1.3 }
 }

@@ -45,6 +45,8 @@ fn expect_answer_in_view(tab: BrowserTab) {
   for (width, height) in [(568, 320), (320, 568)] {
     tab.resize(width, height)
     tab.click(css("#notebook"))
+    wait(1s)
+    expect not tab.bounding_box(copy_link).overlaps(tab.bounding_box(css(".notebook footer")))
     tab.tap(copy_link)
     wait(1s)
     answer = tab.bounding_box(css(".sharing p"))
