@@ -1,8 +1,8 @@
 import json
 import math { tau }
-import test_tabs { TestColor, css, wait }
+import test_tabs { TestColor, css, open_blank_tab, wait }
 import ./drawing/torch { flickering }
-import ./playing { Player, all_ten, arrive, fourth_panel, journal_with, open_layers }
+import ./playing { Player, all_ten, arrive, arrive_at, fourth_panel, journal_with, open_layers }
 import ./rules/bestiary { sketch_of }
 import ./rules/cave { Animal, Cave, engrave, wall_height }
 import ./rules/crossings { crossings_in, magnified }
@@ -181,6 +181,15 @@ test "closing the list, walking away or reloading puts everything back, and noth
   expect player.shows_only(Cave(1), fourth_panel) and tab.stored(:local, key_of(1)) == journal
   tab.click("Layers")
   expect tab.is_visible("Lift the steppe bison")
+}
+
+test "a linked cave's rock is the same in the browser as when it's made outside one" {
+  set_time_limit(120s)
+  player = arrive_at("/?cave=19", open_blank_tab())
+  player.tab.set_reduced_motion(true)
+  player.tab.click("Hold the torch to one side")
+  wait(4s)
+  expect player.shows_only(Cave(19), [0]) and not player.shows_only(Cave(1), [0])
 }
 
 test "when another tab goes on to the next cave, the list closes and that cave is whole" {

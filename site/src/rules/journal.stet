@@ -12,6 +12,12 @@ pub const last_visited_key = "{journal_key}/last"
 // Each cave's journal is kept by itself, so a stroke takes no longer to save for there being many.
 pub fn key_of(cave: CaveNumber) -> Text { "{journal_key}/{cave}" }
 
+// Saving one cave's journal never overwrites another's, or anything else that's kept.
+pub proof fn keys_differ(cave: CaveNumber, other: CaveNumber) {
+  claim cave == other or key_of(cave) != key_of(other)
+  claim key_of(cave) != journal_key and key_of(cave) != last_visited_key
+}
+
 pub const last_cave = 1_000_000
 
 pub type CaveNumber = Int where 1 <= it <= last_cave

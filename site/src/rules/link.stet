@@ -15,8 +15,8 @@ pub fn cave_of_link(value: Str) -> CaveNumber? {
 pub fn link_to(page: Str, cave: CaveNumber) -> Text {
   claim result == "{page}?cave={cave}"
 
-  // The number that it ends with leads back to this cave.
-  claim cave_of_link("{cave}") == cave
+  // What it ends with leads back to this cave.
+  claim cave_of_link(result[page.size + "?cave=".size..]) == cave
 
   "{page}?cave={cave}"
 }

@@ -1,3 +1,7 @@
+import codec
+import sha256 { sha256 }
+import ./cave { Cave }
+
 test cave_of_link {
   "1"                              => 1
   "19"                             => 19
@@ -19,4 +23,19 @@ test cave_of_link {
   "0x10"                           => none
   "٣"                              => none
   "horse"                          => none
+}
+
+// Every cell of the wall, whose grooves are the animals.
+fn fingerprint_of_wall(number: Int) -> Text {
+  wall = Cave(number).wall
+  var bytes = concat([wall.tones, wall.stains])
+  for height in wall.heights { bytes.put_le32(u32.wrap(height)) }
+  codec.hex(sha256(bytes)[..8])
+}
+
+// People have sent links to these caves, so never edit a row.
+test "a link still leads to the wall that it did" {
+  set_time_limit(120s)
+  (number, fingerprint) = each((19, "b27766951422891e"), (1_000_000, "3d528c5a1051051b"))
+  expect fingerprint_of_wall(number) == fingerprint
 }
