@@ -35,6 +35,7 @@ live other_tabs = storage.watch(journal_key, on.outside_change: catch_up())
 var saved = load(address.linked_cave() else last_visited())
 var journal = @saved
 var has_save_failed = false
+var last_written = ""
 
 // The page may be closed after any event, so by then all that she has done has to be saved.
 tested claim @has_save_failed or @saved.covers(@journal)
@@ -70,9 +71,11 @@ fn load(number: CaveNumber) -> Journal {
 }
 
 fn store() {
-  has_worked = Storage.set(:local, key_of(@cave_number), json.encode(@journal))
+  text = json.encode(@journal)
+  has_worked = Storage.set(:local, key_of(@cave_number), text)
   if has_worked {
     @saved = @journal
+    @last_written = text
   } else if not @has_save_failed {
     toasts.show("Your changes couldn't be saved on this device.", kind: :error, duration: 0s)
   }
@@ -97,7 +100,8 @@ fn catch_up() {
 }
 
 fn save() {
-  catch_up()
+  // This runs at each move of a stroke, where reading back her own work would double its time.
+  if Storage.get(:local, key_of(@cave_number)) != @last_written { catch_up() }
   if @journal != @saved { store() }
   note_visit(@cave_number)
 }

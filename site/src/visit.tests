@@ -170,3 +170,16 @@ test "she's told once if her work can't be saved, and it's saved when there's ro
   wait(1s)
   expect player.captions(1) == traced and player.is_marked_at(back[39])
 }
+
+test "a stroke isn't saved over another tab's work that this one hasn't heard of" {
+  set_time_limit(120s)
+  (player, back) = (arrive(), Cave(1).animals[0].lines[0])
+  player.hold_torch_at(point(700, 60))
+  player.trace(back[35..45])
+  player.tab.store(:local, key_of(1), journal_with([5]), is_heard: false)
+  player.trace(back[55..65])
+  player.tab.reload()
+  wait(1s)
+  expect player.captions(3) == ["Steppe bison", "Not found", "Not found"]
+  expect player.is_marked_at(back[39]) and player.is_marked_at(back[60])
+}
