@@ -101,19 +101,29 @@ A link opens its cave at the first panel. Its number is in the digits 0 to 9 alo
 
 If the address has a `cave`, it follows her when she leaves, so that a reload stays in the new cave. A plain address stays plain, so that a bookmark of it finds her wherever she was last. That's the cave of the tab that she last opened, returned to or worked in.
 
+- Proved: the value of `cave` is accepted just when it's all digits and is from 1 to 1000000, and it then gives that number.
+- Proved: a link is the address that the page supplies, then `?cave=` and a number that's read back as the same cave, and nothing more.
+- Only tested: reading the query, the message, which cave she was last in, and that the address supplied has no query or fragment. A browser that won't copy is played by a fake in the tests, and was tried by hand in Chromium.
+- Only tested: that a cave is the same wherever it's made. Cave 19's first horse, and its rock at sample points, are the same in Chromium as outside a browser. A test in rules/link.tests holds two caves' walls to their fingerprints, since changing how caves are made would break every link that has been sent.
+- Checked by hand: the built page calls none of the browser's sines, powers or logarithms, whose last digits differ between browsers.
+- Only tested, at 568 by 320 and 320 by 568: the link's button and its answer are in view, and the notebook doesn't scroll sideways.
+- Only tested, in 46 windows from those sizes upward, with and without a touch screen: the title is whole or absent, Layers is clear of the welcome's words, and "Tracing" ends at least 8 pixels inside the window. The title goes only in a window that's short and narrow.
+
 **Her work is kept until she chooses to leave its cave.**
 
 Following a link isn't leaving. Each cave has its own journal, so what she did in one is still there when a link brings her back, and two tabs can be in different caves.
 
 "Leave for a new cave" asks first if there's anything to lose, and wipes the journal of that cave alone. She goes on to the next number, and finds whatever she has already done there. Other tabs in the cave that she left go with her. Cave 1000000 has no such button.
 
-- Proved: joining two tabs' journals of a cave keeps every point that either traced and every crossing that either read, and adds none. Of two caves, the deeper one's journal is kept.
+- Proved: no two caves' journals are saved under the same key, and one cave's journal takes in nothing from another's.
+- Proved: joining two tabs' journals of a cave keeps every point that either traced and every crossing that either read, and adds none. If she has left that cave in between, just the later journal is kept.
 - Proved: leaving loses no traced point and no crossing that was read, unless the page says that she has agreed.
-- Proved: if she has agreed, or has nothing to lose, leaving starts the next cave with a blank journal. It changes nothing if the journal has already gone on from the cave that she chose to leave, or is in cave 1,000,000, which is the last.
+- Proved: if she has agreed, or has nothing to lose, leaving wipes that cave's journal and names the next cave. It changes nothing if the journal shows that she has already left since she chose to, or is in cave 1000000, which is the last.
 - Checked by the compiler: only visit.stet uses the browser's storage, and only the notebook can call its `leave_cave`.
-- Only tested: that her work is saved after every event, unless the storage is full; loading it, with two tabs at once; and that the page says she has agreed only after she presses Leave.
+- Only tested: that her work is saved after every event, unless the storage is full; loading it, with two tabs at once, in one cave or in two; that following a link, or leaving for a cave that she has begun, wipes nothing there; that the one journal which earlier versions saved still opens; and that the page says she has agreed only after she presses Leave.
 - Only tested, in 54 windows with four sizes of notebook: the question's Leave button never overlaps "Leave for a new cave", so pressing that twice in one place loses nothing.
 - Only tested, in four caves: a saved journal still names the same points. It names them by their positions in a cave's list, so a change to how caves are made needs a new `journal_key`. A test in rules/journal.tests holds each key to its caves' fingerprints.
+- Measured by hand: a finished cave takes about 25 KB until she leaves it, so a browser has room for about 200. She's told if a save fails. Saving a stroke takes no longer with 190 of them kept.
 
 ## What's simplified
 
@@ -123,6 +133,6 @@ The light goes by each cell's slope, so a bulge darkens its own far side but thr
 
 - site/src/rules has the rules, with no vars or views. Start at cave.stet, and then read light.stet and tracing.stet. evidence.stet has what the rings show, and layers.stet takes a panel apart. The lighting runs as Wasm.
 - site/src/drawing paints the canvases and writes SVG.
-- site/src has the state (visit, walking, lifting, hands and keys), the frame loops and the views.
+- site/src has the state (visit, address, walking, lifting, hands and keys), the frame loops and the views.
 
 It uses Stet's look, icons, dialogs and toasts. It leaves extra/zoomable and extra/gestures, because a drag here traces or carries the torch and never pans, and the lens carves the rock afresh instead of enlarging a picture. It leaves widgets/shortcuts, because its keys are held, and aren't commands. The Layers list isn't a dialog's Sheet or a menu's Popover, because one would shut her off from the wall and the other would close when she touched it.
