@@ -1,7 +1,6 @@
 // The cave that's being explored, and what has been found in it.
 import json
 import storage
-import tab
 import widgets/toasts
 import ./address
 import ./lifting
@@ -108,9 +107,10 @@ fn save() {
 
 // With tabs in different caves, she's in the one that she has opened or come back to.
 task come_back {
-  run while tab.visible
-
-  save()
+  loop {
+    if Window.is_visible() { save() }
+    await Window.wait_for(["visibilitychange", "focus"])
+  }
 }
 
 pub fn leave_cave(from: Stay, has_agreed: Bool) {
