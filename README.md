@@ -22,7 +22,7 @@ With the keyboard's focus on the wall, the arrow keys move a cursor and Space is
 
 ## The rules that it keeps
 
-What's proved holds for every cave and every tracing, in each call that returns. The proofs are about the code in site/src/rules. How the page calls that code, and what it draws, are only tested.
+What's proved holds for every cave and every tracing, though the proofs don't rule out a panic. They're about the code in site/src/rules. How the page calls that code, and what it draws, are only tested. So is the fact that no panel has two animals of one kind, which the lens, Layers and the plans all rely on.
 
 **Grooves show only through the way light meets the carved surface.** The wall is a grid of heights and stone colors, and that's all that the lighting is given. Your tracing is on a second canvas, which you can hide.
 
@@ -50,14 +50,15 @@ A ring is offered only where the crossing is clear enough to read, so some newer
 - Proved: the points that can be traced are just those points of each animal's lines where it was the last to dig.
 - Proved: the flint digs no further from its lines than half its width.
 - Proved: the animal that a crossing calls newer really was cut later than the other, and both are on its panel.
-- Proved: each of a crossing's colored dots is on a point of its own animal that no later one has cut away.
-- Only tested: that the flint digs all along a line, and how deeply; that a crossing is where two grooves meet; that both grooves get a dot; and that the lens shows that place, with the dots where they belong.
+- Proved: any dot that a crossing has is on a point of its own animal's line that no later one has cut away.
+- Only tested: that the flint digs all along a line, and how deeply; that crossings are found, and are where two grooves meet; and that the lens shows that place, with the dots where they belong.
 
 **The lens can be read without seeing color, and its letters give nothing away.** Its two animals are A and B, in the alphabetical order of their names, and A's answer comes first. A right answer names both letters. The notebook and the saved file have none.
 
-- Proved: each of a crossing's two grooves gets a label, with that groove's dots, its own animal's sheet and a letter. The labels come A and then B, in the order of their names.
-- Proved: if the two animals are of different kinds, the labels and their order would be just the same had the other been cut later.
-- Only tested: that no panel has a kind twice, and the words of a right answer.
+- Proved: the two animals are lettered A and then B, in the order of their names. Each letter goes with its own animal's drawing, and with whatever dots its groove has.
+- Proved: the letters and their order would be just the same had the other animal been cut later.
+- Only tested, in 20 caves: that both grooves have a dot to carry their letter. That fails in about one cave in 2,000, where the glass shows only one of the two letters (see REVIEWS.md).
+- Only tested: the words of a right answer.
 - Only tested, at every ring of two caves: that each dot shows the letter and color of the animal whose groove it's on, that so does that animal's answer, and that the answers are drawn in that order.
 - Only tested, in 63 windows from 568 by 320 and 320 by 568 upward: all of the lens is in view without scrolling, before and after an answer, and the glass is at least 176 pixels wide. A smaller window may have to be scrolled.
 
@@ -67,18 +68,17 @@ Lift is refused while the panel has an unread ring, and then while a ring shows 
 
 Each finished panel of two or more animals has a plan, in the notebook and in the saved file. Under it is a sentence for each ring that she has read. Then comes the number of rings still to read, or else the whole order, or else each pair that the rings leave open. Where two inks cross they mix, so that neither seems to lie on top.
 
-- Proved: the evidence that both work from exists once a panel is finished, and no sooner. It has the panel's kinds of animal, what each read ring there shows, and a count of the unread ones. Its lists are alphabetical, and it has no ages.
+- Proved: what they know of a panel's order is just its kinds of animal, what each read ring there shows, and how many rings are unread. They get that once the panel is finished, and no sooner, in alphabetical order.
 - Proved: Lift is refused in just those two cases, and names the first in the alphabet of the animals that cover this one. Otherwise it lifts that animal alone. Putting one back undoes the latest lift. Neither leaves an animal lifted from under one that a read ring shows over it.
 - Proved: the pairs that are left open are just those that no chain of read rings connects, and what's inferred from a chain holds in any order that fits the rings.
-- Proved: a panel with evidence has a plan if it has two animals or more, and the plan has that panel's sheets, in alphabetical order.
-- Only tested: that no panel has a kind twice, which all of this relies on.
+- Proved: a finished panel has a plan if it has two animals or more, and the plan has that panel's drawings, in alphabetical order.
 - Only tested, for every order of up to four animals and every set of rings that they could have: the words under a plan, including "Oldest first", against a model that tries every order. A panel can be cleared in just the orders that its rings allow.
 - Only tested: that a plan's animals lie as on the wall, and that the notebook's plans fit a small phone. In 20 caves nothing in the saved file overlaps or is cut off, going by a generous guess at the width of its words. That inks mix was only judged from pictures.
 
 **Whatever is lifted, the rock is as if only the remaining animals had been cut, in their true order.** That goes for the lens too. A lifted animal's chalk and rings go with it, and the one lifted last leaves dashes along its back and round its shoulder, which the Tracing switch hides.
 
-- Proved: the wall with animals lifted is the cave's bare rock, with just the others cut into it, oldest first. The lens has just those others too. Both are lit like any other rock.
-- Only tested: that the page shows that wall and that lens, and the chalk, rings and dashes.
+- Proved: the wall with animals lifted is the cave's bare rock, with just the others cut into it, oldest first. The lens has just those others too.
+- Only tested: that the page shows that wall and that lens, lit like any other rock, and the chalk, rings and dashes.
 - Measured by hand: a lift takes about a tenth of a second, and under half a second with the processor slowed four times.
 
 **Lifting and putting back never change her saved work.** Nothing is traced while the list is open. Closing it, walking to another panel, reloading or changing caves puts everything back.
@@ -92,8 +92,8 @@ The list goes beside the wall, or under it in an upright window, so that it hide
 **She leaves with a clean drawing of each animal.**
 
 - Proved: there's one sheet for each animal. It has the whole drawing once four fifths of that animal's traceable points are traced, and no sooner.
-- Proved: until then it has all that was traced of its own animal, and nothing else but a lead-in to each piece. It never bridges a gap.
-- Only tested: that a lead-in is short, the order of the sheets, and drawing them on the page, in the notebook and in the saved file.
+- Proved: until then it has all that was traced of its own animal, and never bridges a gap. It adds only a tick at the start of each piece, so that a single point leaves a mark.
+- Only tested: that the tick is short, the order of the sheets, and drawing them on the page, in the notebook and in the saved file.
 
 **A cave's link leads to the same rock and the same animals in every browser, and carries nothing of what its sender has traced or read.**
 
@@ -118,12 +118,12 @@ Following a link isn't leaving. Each cave has its own journal, so what she did i
 - Proved: no two caves' journals are saved under the same key, and one cave's journal takes in nothing from another's.
 - Proved: joining two tabs' journals of a cave keeps every point that either traced and every crossing that either read, and adds none. If she has left that cave in between, just the later journal is kept.
 - Proved: leaving loses no traced point and no crossing that was read, unless the page says that she has agreed.
-- Proved: if she has agreed, or has nothing to lose, leaving wipes that cave's journal and names the next cave. It changes nothing if the journal shows that she has already left since she chose to, or is in cave 1000000, which is the last.
+- Proved: if she has agreed, or has nothing to lose, leaving wipes that cave's journal and gives the next number. It does nothing in cave 1000000, or if the journal shows that another tab left the cave while she was deciding.
 - Checked by the compiler: only visit.stet uses the browser's storage, and only the notebook can call its `leave_cave`.
 - Only tested: that her work is saved after every event, unless the storage is full; loading it, with two tabs at once, in one cave or in two; that following a link, or leaving for a cave that she has begun, wipes nothing there; that the one journal which earlier versions saved still opens; and that the page says she has agreed only after she presses Leave.
 - Only tested, in 54 windows with four sizes of notebook: the question's Leave button never overlaps "Leave for a new cave", so pressing that twice in one place loses nothing.
 - Only tested, in four caves: a saved journal still names the same points. It names them by their positions in a cave's list, so a change to how caves are made needs a new `journal_key`. A test in rules/journal.tests holds each key to its caves' fingerprints.
-- Measured by hand: a finished cave takes about 25 KB until she leaves it, so a browser has room for about 200. She's told if a save fails. Saving a stroke takes no longer with 190 of them kept.
+- Measured by hand: a finished cave takes about 25 KB until she leaves it, so a browser has room for about 200. She's told the first time that her work can't be saved, and not again until a save has worked. Saving a stroke takes no longer with 190 of them kept.
 
 ## What's simplified
 
