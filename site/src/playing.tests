@@ -1,11 +1,11 @@
 // Steps that the page tests share. Their points are in the wall's own cells.
 import json
 import test_tabs { BoundingBox, BrowserTab, css, open_blank_tab, wait }
-import ./rules/cave { Animal, Cave, panels, wall_height }
+import ./rules/cave { Animal, Cave, panels, wall_height, wall_width }
 import ./rules/geometry { Point, point }
 import ./rules/journal { CaveNumber, Journal, key_of, last_visited_key }
 
-// A tab, and the column of the wall that should be in the middle of it.
+// A tab, and the column of the wall that she should be facing.
 pub data Player { tab: BrowserTab, place: F64 = panels[0].middle.x }
 
 pub fn arrive(saved: Str? = none, has_touch_screen: Bool = false) -> Player {
@@ -57,9 +57,12 @@ pub fn Player.leave_in_another_tab(self, to: CaveNumber, is_heard: Bool = true) 
   }
 }
 
+// Her place is in the middle of the view, unless the view would then pass an end of the wall.
 pub fn Player.on_screen(self, at: Point) -> Point {
   box = @tab.bounding_box(css(".wall"))
-  (at - point(@place, 0)) * (box.height / F64(wall_height)) + point(box.width / 2.0, 0)
+  scale = box.height / F64(wall_height)
+  width = box.width / scale
+  (at - point((@place - width / 2.0).clamp(0.0, F64(wall_width) - width), 0)) * scale
 }
 
 pub fn Player.point_at(self, at: Point) {
