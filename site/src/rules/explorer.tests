@@ -1,4 +1,8 @@
+import ./cave { Cave }
 import ./geometry { distance }
+import ./helpers { slab }
+import ./light { picture }
+import ./surface { Surface }
 
 fn Explorer.settle(edit self) {
   for _ in 0..200 { @advance(0.05) }
@@ -21,17 +25,20 @@ test "she walks no faster than her pace" {
 
 type Move = walk(i16) | reach(i16, i16) | slant(i8) | resize(u8, u8) | pass(u8)
 
+fn Explorer.make(edit self, move: Move) {
+  match move {
+    :walk(x) => @walk_to(F64(x))
+    :reach(x, y) => @reach_to(point(F64(x), F64(y)))
+    :slant(tenths) => @set_slant(F64(tenths) / 10.0)
+    :resize(width, height) => @fit_view(F64(width) / F64(height))
+    :pass(hundredths) => @advance(F64(hundredths) / 100.0)
+  }
+}
+
 test "the view stays on the wall, and the flame stays in view" (moves: List<Move>) {
   var explorer = Explorer()
   for move in moves {
-    match move {
-      :walk(x) => explorer.walk_to(F64(x))
-      :reach(x, y) => explorer.reach_to(point(F64(x), F64(y)))
-      :slant(tenths) => explorer.set_slant(F64(tenths) / 10.0)
-      :resize(width, height) => explorer.fit_view(F64(width) / F64(height))
-      :pass(hundredths) => explorer.advance(F64(hundredths) / 100.0)
-    }
-
+    explorer.make(move)
     (left, light) = (explorer.left(), explorer.light())
     expect 0 <= left <= wall_width - explorer.view_width
     expect F64(left) < light.at.x < F64(left + explorer.view_width)
@@ -53,4 +60,63 @@ test "she stops at each panel, or on a narrow screen at its sides too" {
   expect explorer.next_stop(1.0) == 1600.0 and explorer.next_stop(-1.0) is none
   explorer.fit_view(0.8)
   expect explorer.next_stop(1.0) == 880.0 and explorer.next_stop(-1.0) == 520.0
+}
+
+// How much of the 500 by 420 cells round `middle` has a red level under 8.
+fn percent_black(rock: Surface, light: Light, middle: Point) -> F64 {
+  corner = rock.cell_at(middle - point(250, 210))
+  pixels = picture(rock, light, u16(corner % rock.width), 500)
+  reds = pixels[corner / rock.width * 2000..][..420 * 2000].chunks(4).list()
+  F64(reds.count(pixel => pixel[0] < 8)) / 2100.0
+}
+
+type PanelIndex = Int where 0 <= it < panels.size
+type Way = sheets(PanelIndex) | walk_on | walk_back
+
+test "whatever she did before, the panel that she walks to is lit" (moves: List<Move>, way: Way) {
+  set_time_limit(120s)
+  var explorer = Explorer()
+  for move in moves { explorer.make(move) }
+  explorer.walk_to(match way {
+    :sheets(panel) => panels[panel].middle.x
+    :walk_on => explorer.next_stop(1.0) else return
+    :walk_back => explorer.next_stop(-1.0) else return
+  })
+
+  explorer.settle()
+  panel = panels[explorer.panel()]
+
+  // A small slab stands for the panel, since a whole wall is slow to make.
+  middle = point(251, 211)
+  light = Light { ..explorer.light(), at: explorer.light().at - panel.middle + middle }
+  expect percent_black(slab(502, 422, _ => 0.0), light, middle) <= 5.0
+}
+
+test "on real rock too, from any corner of the view that she left the flame in" {
+  set_time_limit(120s)
+  wall = Cave(each(1, 2, 3)).wall
+  for aspect in [0.8, 1.2, 2.0, 3.0] {
+    for corner in [point(0, 0), point(0, 720), point(4160, 0), point(4160, 720)] {
+      var explorer = Explorer()
+      explorer.fit_view(aspect)
+      explorer.set_slant(1.0)
+      explorer.reach_to(corner)
+      for panel in panels {
+        explorer.walk_to(panel.middle.x)
+        explorer.settle()
+        expect percent_black(wall, explorer.light(), panel.middle) <= 5.0
+      }
+    }
+  }
+}
+
+test "at a panel, the flame stays where it is as the view widens" (panel: PanelIndex) {
+  var explorer = Explorer()
+  explorer.fit_view(0.8)
+  explorer.reach_to(point(500, 100))
+  explorer.walk_to(panels[panel].middle.x)
+  explorer.settle()
+  explorer.fit_view(3.0)
+  explorer.settle()
+  expect distance(explorer.light().at, point(panels[panel].middle.x - 200.0, 100)) < 0.01
 }
