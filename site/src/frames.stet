@@ -60,7 +60,7 @@ fn draw_overlay(pen: CanvasRenderingContext2D, dripstones: Dripstones, seconds: 
     if not lifting.is_lifted(sheet.animal) { draw_flare(pen, sheet, visit.flare.strength) }
   }
 
-  dripstones.draw(pen, explorer.now.place)
+  dripstones.draw(pen, explorer.view_middle(explorer.now.place))
   draw_trail(pen, hands.trail)
   if keys.cursor is some(cursor) { draw_cursor(pen, cursor, keys.reach) }
 

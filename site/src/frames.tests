@@ -24,11 +24,11 @@ test "nothing is drawn over a groove that hasn't been traced, head on or in low 
   set_time_limit(180s)
   cave = Cave(1)
   var player = arrive()
-  player.hold_torch_at(point(player.place, 0) + corner)
   for slant in ["0", "100"] {
     player.tab.type("Slant of the light", slant)
     for panel in 0..panels.size {
       player.walk_to_panel(panel + 1)
+      player.hold_torch_at(point(player.place, 0) + corner)
       for number, animal in cave.animals {
         if animal.panel != panel { continue }
         expect sample_of(cave, number).filter(spot => player.is_covered(spot)) == []
@@ -41,8 +41,8 @@ test "tracing one animal gives away nothing of the one that's tangled with it" {
   set_time_limit(120s)
   cave = Cave(1)
   var player = arrive(journal_with([1]))
-  player.hold_torch_at(point(player.place, 0) + corner)
   player.walk_to_panel(2)
+  player.hold_torch_at(point(player.place, 0) + corner)
   traced = cave.animals[1].lines.flat_map(line => copy line)
   apart = sample_of(cave, 2).filter(spot => traced.all(at => distance(at, spot.at) > 8.0))
   expect sample_of(cave, 1).all(spot => player.is_covered(spot))

@@ -33,6 +33,6 @@ pub fn set_slant(slant: F64) {
 
 pub fn walk_to(place: F64) { @explorer.walk_to(place) }
 
-pub fn walk_by(cells: F64) { @explorer.walk_to(@explorer.goal.place + cells) }
+pub fn walk_by(cells: F64) { @explorer.walk_by(cells) }
 
 pub fn walk_to_panel(panel: Int) { @explorer.walk_to(panels[panel].middle.x) }

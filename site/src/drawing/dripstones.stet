@@ -37,7 +37,7 @@ fn fringe(seed: Int, longest: F64, girth: F64, sharpness: F64) -> Line {
   outline + [point(x, -10)]
 }
 
-// `place` is the column of the wall that the explorer faces.
+// `place` is the column of the wall that's in the middle of the view.
 pub fn Dripstones.draw(self, pen: CanvasRenderingContext2D, place: F64) {
   pen.fill_style = "black"
   for outline in [@roof[..], @floor[..]] {

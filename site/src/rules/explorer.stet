@@ -18,6 +18,9 @@ const hand_margin = 30.0
 const widest_panel = 860
 const walking_speed = 1100.0
 
+// A flame that's no further than this from a panel's middle lights the panel.
+const lighting_distance = 420.0
+
 // The style sheet keeps the wall's shape within this.
 const widest_view = wall_height * 3
 
@@ -39,14 +42,27 @@ pub fn Explorer.fit_view(edit self, aspect: F64) {
   @goal = @within_bounds(@goal)
 }
 
-pub fn Explorer.walk_to(edit self, place: F64) { @goal = @within_bounds(Stance { ..@goal, place }) }
+// Walks to one of a panel's stops. She holds the flame as before, but draws it in toward the panel
+// if it would be too far off to light it.
+pub fn Explorer.walk_to(edit self, place: F64) {
+  @head_for(place)
+  middle = panels[@panel()].middle - point(@goal.place, 0)
+  away = @goal.hand - middle
+  if away.length() > lighting_distance {
+    hand = middle + away.normalize_or_zero() * lighting_distance
+    @goal = @within_bounds(Stance { ..@goal, hand })
+  }
+}
+
+pub fn Explorer.walk_by(edit self, cells: F64) { @head_for(@goal.place + cells) }
 
 // Carrying the flame to the very edge of the view leads her that way.
 pub fn Explorer.follow_flame(edit self) {
-  if @goal.hand.x.abs() >= F64(@view_width) / 2.0 - hand_margin {
-    @walk_to(@now.place + 90.0 * @goal.hand.x.sign())
-  }
+  (leftmost, rightmost) = @hand_range(@goal.place)
+  if not leftmost < @goal.hand.x < rightmost { @head_for(@now.place + 90.0 * @goal.hand.x.sign()) }
 }
+
+fn Explorer.head_for(edit self, place: F64) { @goal = @within_bounds(Stance { ..@goal, place }) }
 
 pub fn Explorer.set_slant(edit self, slant: F64) {
   @goal = @within_bounds(Stance { ..@goal, slant })
@@ -58,15 +74,34 @@ pub fn Explorer.reach_to(edit self, at: Point) {
 }
 
 fn Explorer.within_bounds(self, stance: Stance) -> Stance {
+  // A wide view stops at the end of the wall, and she goes on to the panel that's there.
   half = F64(@view_width) / 2.0
+  place = stance.place.clamp(
+    min(half, panels[0].middle.x),
+    max(F64(wall_width) - half, panels[panels.size - 1].middle.x),
+  )
+
+  (leftmost, rightmost) = @hand_range(place)
   Stance {
-    place: stance.place.clamp(half, F64(wall_width) - half),
+    place,
     hand: point(
-      stance.hand.x.clamp(hand_margin - half, half - hand_margin),
+      stance.hand.x.clamp(leftmost, rightmost),
       stance.hand.y.clamp(hand_margin, F64(wall_height) - hand_margin),
     ),
     slant: stance.slant.clamp(0.0, 1.0),
   }
+}
+
+// How far across she can hold the flame from a place, and still have it in view.
+fn Explorer.hand_range(self, place: F64) -> (F64, F64) {
+  (off_center, reach) = (@view_middle(place) - place, F64(@view_width) / 2.0 - hand_margin)
+  (off_center - reach, off_center + reach)
+}
+
+// The column of the wall that's in the middle of the view when she's at a place.
+pub fn Explorer.view_middle(self, place: F64) -> F64 {
+  half = F64(@view_width) / 2.0
+  place.clamp(half, F64(wall_width) - half)
 }
 
 pub fn Explorer.advance(edit self, seconds: F64) {

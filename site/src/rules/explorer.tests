@@ -16,6 +16,28 @@ test "she carries the flame with her as she walks" {
   expect explorer.left() == 1000 and distance(explorer.light().at, point(1500, 100)) < 0.01
 }
 
+test "the wheel carries the flame along however far out she holds it" {
+  var explorer = Explorer()
+  explorer.reach_to(point(100, 100))
+  explorer.walk_by(900.0)
+  explorer.settle()
+  expect distance(explorer.light().at, point(1000, 100)) < 0.01
+}
+
+test "a flame that's held at the edge leads her to each end of the wall, in any window" {
+  var explorer = Explorer()
+  explorer.fit_view(each(0.8, 2.0, 2.37, 3.0))
+  for (edge, panel) in [(4130.0, 3), (30.0, 0)] {
+    explorer.reach_to(point(edge, 100))
+    for _ in 0..200 {
+      explorer.follow_flame()
+      explorer.advance(0.05)
+    }
+
+    expect explorer.panel() == panel and distance(explorer.light().at, point(edge, 100)) < 0.01
+  }
+}
+
 test "she walks no faster than her pace" {
   var explorer = Explorer()
   explorer.walk_to(3000.0)
@@ -23,11 +45,13 @@ test "she walks no faster than her pace" {
   expect explorer.now.place.is_near(810.0, 0.01)
 }
 
-type Move = walk(i16) | reach(i16, i16) | slant(i8) | resize(u8, u8) | pass(u8)
+type Move = walk(i16) | wheel(i16) | carry | reach(i16, i16) | slant(i8) | resize(u8, u8) | pass(u8)
 
 fn Explorer.make(edit self, move: Move) {
   match move {
     :walk(x) => @walk_to(F64(x))
+    :wheel(cells) => @walk_by(F64(cells))
+    :carry => @follow_flame()
     :reach(x, y) => @reach_to(point(F64(x), F64(y)))
     :slant(tenths) => @set_slant(F64(tenths) / 10.0)
     :resize(width, height) => @fit_view(F64(width) / F64(height))
