@@ -7,6 +7,7 @@ import ./rules/bestiary { Kind }
 import ./rules/cave { Cave }
 import ./rules/crossings { crossings_in }
 import ./rules/geometry { distance }
+import ./rules/helpers { is_well_inside }
 import ./rules/journal { Journal, key_of }
 
 with test_tabs
@@ -146,7 +147,7 @@ fn dots_in_glass(tab: BrowserTab, cave: Cave, crossing: Crossing) -> List<(Text,
     offset = point(dot.x - glass.x, dot.y - glass.y) + (dot.width - glass.width) / 2.0
     at = crossing.at + offset * (50.0 / glass.width)
     spot = cave.spots.min_by(spot => distance(spot.at, at)) else panic("it has spots")
-    expect distance(spot.at, at) < 1.0
+    expect distance(spot.at, at) < 1.0 and is_well_inside(cave, spot.animal, spot.at)
     dots.push((css(".tag:nth-of-type({i + 1})"), cave.animals[spot.animal].kind))
   }
 
@@ -202,6 +203,21 @@ test "at every ring, dots and answers have their animal's letter and color, and 
 
   // Otherwise an order that went by age could pass for the alphabet's.
   expect right_answers.size == 2
+}
+
+test "in a crowded tangle, each glass still has an A and a B, well inside their own grooves" {
+  set_time_limit(240s)
+  cave = Cave(each(990, 1048, 1374, 999_683))
+  var player = arrive_with_traced(cave, [2, 3, 4])
+  tab = copy player.tab
+  for i, crossing in crossings_in(cave) {
+    open_ring(edit player, cave, i + 1)
+    named =
+      dots_in_glass(tab, cave, crossing).map(((dot, kind)) => "{tab.texts(dot)[0]} {kind.title}")
+    answers = tab.texts(css(".answers button"))
+    expect answers.all(it => named.has(it)) and named.all(it => answers.has(it))
+    tab.click("Back to the wall")
+  }
 }
 
 // Its dots are lilac and blue, which look alike to someone with red-green color blindness.

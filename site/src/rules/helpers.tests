@@ -3,7 +3,7 @@ import ./cave { Animal, Cave, engrave }
 import ./crossings { Crossing, Strand, crossings_in }
 import ./evidence { Evidence, evidence_at }
 import ./fitting { Figure, Pose }
-import ./geometry { Point, curve_through, point }
+import ./geometry { Point, curve_through, distance, point }
 import ./surface { Side, Surface, to_steps }
 import ./tracing { Sheet, Tracing }
 
@@ -27,6 +27,14 @@ pub fn cave_of_lines(lines: [(Point, Point)]) -> Cave {
   })
 
   engrave(1, slab(200, 200, _ => 0.0), animals)
+}
+
+// Whether all of the wall's cells round a point are in this animal's cut.
+pub fn is_well_inside(cave: Cave, animal: Int, at: Point) -> Bool {
+  List
+    .filled_by(25, i => point(at.x.round() + F64(i % 5 - 2), at.y.round() + F64(i / 5 - 2)))
+    .filter(cell => distance(cell, at) <= 1.25)
+    .all(cell => cave.carving.get(cave.wall.cell_at(cell))?.animal == animal)
 }
 
 // What these rings show of a panel that's all traced. Panels are numbered from 1, and a ring goes
