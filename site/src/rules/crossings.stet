@@ -4,7 +4,7 @@ import random
 import ./carving { carve, is_carved, layer }
 import ./cave { Animal, Cave, Spot, flint }
 import ./chisel { Chisel, Grooves }
-import ./geometry { Point, distance, heading_at }
+import ./geometry { Point, distance, distance_to_segment, heading_at }
 import ./layers { Layers }
 import ./rock { magnified_rock }
 import ./surface { Surface }
@@ -30,6 +30,11 @@ pub fn crossings_in(cave: Cave) -> List<Crossing> {
   // No groove is given another animal's color.
   claim every crossing in result {
     is_truly_tagged(cave, crossing.older) and is_truly_tagged(cave, crossing.newer)
+  }
+
+  // She can always tell which two grooves she's asked about.
+  claim every crossing in result {
+    is_plainly_tagged(cave, crossing.older) and is_plainly_tagged(cave, crossing.newer)
   }
 
   // A journal names a crossing by its newer animal, so no two may have the same one.
@@ -95,6 +100,20 @@ spec fn are_between(crossings: [Crossing], cave: Cave, older: Int, newer: Int) -
 spec fn is_truly_tagged(cave: Cave, strand: Strand) -> Bool {
   every tag in strand.tags {
     any spot in cave.spots { spot.animal == strand.animal and identical(spot.at, tag) }
+  }
+}
+
+// It has a tag, and the middle of each is more than a cell beyond the edge of any later cut. An
+// older one doesn't count, since the strand's own groove has wiped that out.
+spec fn is_plainly_tagged(cave: Cave, strand: Strand) -> Bool {
+  strand.tags.size > 0 and every tag in strand.tags {
+    every later in strand.animal + 1..cave.animals.size {
+      every line in cave.animals[later].lines {
+        every i in 1..line.size {
+          distance_to_segment(tag, line[i - 1], line[i]) > flint.half_width + 1.0
+        }
+      }
+    }
   }
 }
 

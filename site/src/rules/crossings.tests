@@ -1,5 +1,6 @@
+import math { tau }
 import ./geometry { point }
-import ./helpers { cave_of_lines }
+import ./helpers { cave_of_lines, is_well_inside }
 import ./surface { steps_per_cell }
 
 // The highest step, in cells, that's met in going along a groove's floor through a close-up's
@@ -51,6 +52,25 @@ test "close up, both grooves are tagged, and each tag is in the glass and in its
         // In the middle, where the grooves cross, it would hide what she's looking for.
         expect 40.0 < distance(tag, point(200, 200)) < 180.0
       }
+    }
+  }
+}
+
+// Real caves seldom crowd a crossing, so this draws grooves that pass close by one.
+test "however a crossing is crowded, its ring has a tag well inside each groove" (seed: u32) {
+  set_time_limit(120s)
+  var rng = random.new(seed)
+  for _ in 0..10 {
+    var lines = [(point(50, 100), point(150, 100)), (point(100, 50), point(100, 150))].list()
+    for _ in 0..rng.below(7) {
+      (near, angle) = (point(rng.float(), rng.float()) * 50.0 + 75.0, tau * rng.float())
+      lines.push((near, near + point(angle.cos(), angle.sin()) * (5.0 + 35.0 * rng.float())))
+    }
+
+    cave = cave_of_lines(lines)
+    for strand in crossings_in(cave).flat_map(it => [it.older, it.newer].list()) {
+      expect strand.tags.size > 0
+      expect strand.tags.all(tag => is_well_inside(cave, strand.animal, tag))
     }
   }
 }
