@@ -18,7 +18,9 @@ pub data Crossing { panel: Int, at: Point, older: Strand, newer: Strand }
 // Lines have a point every five cells or so, so two that cross have points as near as this.
 const meeting_distance = 4.5
 
-// The clearest crossing of each animal that has one, with the latest animal that it crosses.
+// Each animal's clearest crossing with the latest animal that it crosses, of those that can carry a
+// tag on both grooves. If none can, it has no ring. One with a still older animal won't do, since a
+// journal that has this animal's ring as read would then tell her something that she never read.
 pub fn crossings_in(cave: Cave) -> List<Crossing> {
   // The one that it calls newer really was cut later, and both are on the crossing's panel.
   claim every crossing in result {
@@ -34,6 +36,10 @@ pub fn crossings_in(cave: Cave) -> List<Crossing> {
 
   // She can always tell which two grooves she's asked about.
   claim every crossing in result {
+    crossing.older.tags.size > 0 and crossing.newer.tags.size > 0
+  }
+
+  claim every crossing in result {
     is_plainly_tagged(cave, crossing.older) and is_plainly_tagged(cave, crossing.newer)
   }
 
@@ -46,8 +52,10 @@ pub fn crossings_in(cave: Cave) -> List<Crossing> {
   for newer in 0..cave.animals.size {
     for older in reverse 0..newer {
       if cave.animals[older].panel != cave.animals[newer].panel { break }
-      clearest = crossings_of(cave, older, newer).max_by(it => clarity(cave, it)) else continue
-      crossings.push(clearest)
+      found = crossings_of(cave, older, newer)
+      if found.is_empty() { continue }
+      tagged = found.filter(it => not it.older.tags.is_empty() and not it.newer.tags.is_empty())
+      if tagged.max_by(it => clarity(cave, it)) is some(clearest) { crossings.push(clearest) }
       break
     }
   }
@@ -93,6 +101,8 @@ spec fn are_between(crossings: [Crossing], cave: Cave, older: Int, newer: Int) -
       and crossing.panel == cave.animals[newer].panel
       and is_truly_tagged(cave, crossing.older)
       and is_truly_tagged(cave, crossing.newer)
+      and is_plainly_tagged(cave, crossing.older)
+      and is_plainly_tagged(cave, crossing.newer)
   }
 }
 
@@ -103,15 +113,17 @@ spec fn is_truly_tagged(cave: Cave, strand: Strand) -> Bool {
   }
 }
 
-// It has a tag, and the middle of each is more than a cell beyond the edge of any later cut. An
-// older one doesn't count, since the strand's own groove has wiped that out.
 spec fn is_plainly_tagged(cave: Cave, strand: Strand) -> Bool {
-  strand.tags.size > 0 and every tag in strand.tags {
-    every later in strand.animal + 1..cave.animals.size {
-      every line in cave.animals[later].lines {
-        every i in 1..line.size {
-          distance_to_segment(tag, line[i - 1], line[i]) > flint.half_width + 1.0
-        }
+  every tag in strand.tags { is_beyond_later_cuts(cave, strand.animal, tag) }
+}
+
+// A point is more than a cell beyond the edge of each. An older cut doesn't count, since this
+// animal's own groove has wiped that out.
+spec fn is_beyond_later_cuts(cave: Cave, animal: Int, at: Point) -> Bool {
+  every number, other in cave.animals {
+    number <= animal or every line in other.lines {
+      every i in 1..line.size {
+        distance_to_segment(at, line[i - 1], line[i]) > flint.half_width + 1.0
       }
     }
   }
@@ -122,6 +134,7 @@ spec fn is_plainly_tagged(cave: Cave, strand: Strand) -> Bool {
 // tag.
 fn strand_through(cave: Cave, middle: Point, animal: Int, heading: Point) -> Strand {
   claim result.animal == animal and is_truly_tagged(cave, result)
+  claim is_plainly_tagged(cave, result)
 
   var strand = Strand { animal, heading, tags: [] }
   near = cave.spots.filter(spot => distance(spot.at, middle) < tag_reach + meeting_distance)
@@ -129,6 +142,7 @@ fn strand_through(cave: Cave, middle: Point, animal: Int, heading: Point) -> Str
     strand.has(middle, spot)
       and 2.0 * flint.half_width < distance(spot.at, middle) < tag_reach
       and near.all(it => it.animal == animal or distance(it.at, spot.at) > meeting_distance)
+      and is_clear_of_later(cave, animal, spot.at)
   })
 
   for way in [heading, -heading] {
@@ -138,6 +152,21 @@ fn strand_through(cave: Cave, middle: Point, animal: Int, heading: Point) -> Str
   }
 
   strand
+}
+
+// It goes by their lines, since a cut runs on between its spots, and where they've been cut away.
+fn is_clear_of_later(cave: Cave, animal: Int, at: Point) -> Bool {
+  claim if result { is_beyond_later_cuts(cave, animal, at) }
+
+  for later in animal + 1..cave.animals.size {
+    for line in cave.animals[later].lines {
+      for i in 1..line.size {
+        if not distance_to_segment(at, line[i - 1], line[i]) > meeting_distance { return false }
+      }
+    }
+  }
+
+  true
 }
 
 // A groove that ends or turns at a crossing can't be told from one that's been cut off there.

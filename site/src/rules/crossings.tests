@@ -74,3 +74,59 @@ test "however a crossing is crowded, its ring has a tag well inside each groove"
     }
   }
 }
+
+// Each ring's older animal, its newer one and its place, in the order of the newer.
+fn rings_of(number: Int) -> List<(Int, Int, Text)> {
+  crossings_in(Cave(number))
+    .map(it => (it.older.animal, it.newer.animal, "{it.at.x.to_fixed(1)},{it.at.y.to_fixed(1)}"))
+    .sorted_by(ring => ring.1)
+}
+
+test "a ring that can't carry both tags gives way to another of the same two animals, or to none" {
+  set_time_limit(120s)
+  expect rings_of(990) == [
+    (1, 2, "1715.3,462.6"),
+    (3, 4, "2409.4,277.4"),
+    (4, 5, "2387.4,367.4"),
+    (6, 7, "3259.1,258.2"),
+    (7, 8, "3460.9,301.2"),
+    (8, 9, "3385.5,385.7"),
+  ]
+  expect rings_of(1048) == [
+    (1, 2, "1498.9,209.8"),
+    (3, 4, "2747.2,305.0"),
+    (4, 5, "2509.5,342.1"),
+    (7, 8, "3324.2,485.5"),
+    (8, 9, "3528.4,308.7"),
+  ]
+  expect rings_of(999_683) == [
+    (1, 2, "1665.2,302.4"),
+    (3, 4, "2397.4,243.4"),
+    (4, 5, "2732.7,381.7"),
+    (6, 7, "3617.4,356.6"),
+    (8, 9, "3728.8,393.6"),
+  ]
+}
+
+test "a ring stays where it is if its tag can be moved off another animal's cut" {
+  set_time_limit(120s)
+  expect rings_of(1374) == [
+    (1, 2, "1505.9,374.7"),
+    (3, 4, "2746.0,395.4"),
+    (4, 5, "2491.1,294.2"),
+    (6, 7, "3390.2,418.3"),
+    (7, 8, "3437.3,303.9"),
+    (8, 9, "3477.9,384.0"),
+  ]
+}
+
+test "an animal's ring never passes to an older partner, which a saved journal would take as read" {
+  oldest = (point(50, 30), point(150, 30))
+  crossed = (point(50, 100), point(150, 100))
+  newest = (point(100, 5), point(100, 195))
+  expect crossings_in(cave_of_lines([oldest, crossed, newest])).map(it => it.older.animal) == [1]
+
+  // These cut away the middle animal's groove on both sides of its crossing.
+  spoilers = [(point(60, 100), point(90, 100)), (point(110, 100), point(140, 100))]
+  expect crossings_in(cave_of_lines([oldest, crossed, newest].list() + spoilers.list())) == []
+}
