@@ -2,7 +2,7 @@ import codec
 import json
 import test_tabs { BoundingBox, BrowserTab, css, wait }
 import ./drawing/crayons { crayon_for }
-import ./playing { Player, arrive, is_within, journal_with }
+import ./playing { Player, all_ten, arrive, is_within, journal_with }
 import ./rules/bestiary { Kind }
 import ./rules/cave { Cave }
 import ./rules/crossings { crossings_in }
@@ -253,6 +253,49 @@ test "the stag is A at both of its rings, though it's the newer at one and the o
     expect tab.has_text(css(".lens p"), "Yes.")
     tab.click("Back to the wall")
   }
+}
+
+test "rings are numbered, and reached by Tab, panel by panel from left to right" {
+  set_time_limit(180s)
+  var player = arrive(journal_with(all_ten))
+  tab = copy player.tab
+  for (panel, rings) in [
+    (2, [(1, "Grazing mare", "Watchful hind")][..]),
+    (3, [(2, "Red deer stag", "Steppe bison"), (3, "Red deer stag", "Walking horse")][..]),
+    (
+      4,
+      [
+        (4, "Walking horse", "Watchful hind"), (5, "Steppe bison", "Watchful hind"),
+        (6, "Grazing mare", "Walking horse"),
+      ][..],
+    ),
+  ] {
+    player.walk_to_panel(panel)
+    tab.focus("The cave wall")
+    for (ring, a, b) in rings {
+      tab.press("tab")
+      expect tab.is_focused("Examine crossing {ring}")
+      tab.press("enter")
+      expect tab.texts(css(".answers .name")) == [a, b]
+      tab.press("escape")
+    }
+
+    lefts = tab.bounding_boxes(css(".ring")).map(ring => ring.x)
+    expect lefts.size == rings.size and lefts == lefts.sorted()
+  }
+}
+
+test "a ring that was read when rings went by age is still the one that's read" {
+  set_time_limit(120s)
+
+  // A journal has the ring of the stag and the bison as 5.
+  var player = arrive(journal_with(all_ten, crossings: [5]))
+  for panel in [2, 4, 3] {
+    player.walk_to_panel(panel)
+    expect player.tab.count(css(".ring.read")) == if panel == 3 { 1 } else { 0 }
+  }
+
+  expect player.tab.name_of(css(".ring.read")) == "Examine crossing 2"
 }
 
 test "an animal with no clear crossing has no ring" {

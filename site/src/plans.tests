@@ -119,3 +119,16 @@ test "on a small phone, the three plans go under the drawings with no sideways s
     expect tab.bounding_boxes(css(".plan svg")).all(drawing => drawing.width >= 230.0)
   }
 }
+
+test "animals that are equally far along go alphabetically, on the sheets and in the drawings" {
+  set_time_limit(120s)
+  (cave, order) = each(
+    (10, "Red deer stag, Grazing mare, Galloping horse, Steppe bison"),
+    (30, "Red deer stag, Galloping horse, Grazing mare, Steppe bison"),
+  )
+
+  tab = open_notebook(journal_with(fourth_panel, cave: cave))
+  expect tab.texts(css("#panel-4 small")).join(", ") == order
+  expect tab.texts(css(".plates h3")).join(", ") == order
+  expect words_in(saved_file(tab))[..4].join(", ") == order
+}
