@@ -45,7 +45,16 @@ pub fn crossings_in(cave: Cave) -> List<Crossing> {
 
   // A journal names a crossing by its newer animal, so no two may have the same one.
   claim every later in 0..result.size {
-    every earlier in 0..later { result[earlier].newer.animal < result[later].newer.animal }
+    every earlier in 0..later { result[earlier].newer.animal != result[later].newer.animal }
+  }
+
+  // They go panel by panel, from left to right, and then downward. None of that goes by age.
+  claim every later in 0..result.size {
+    every earlier in 0..later {
+      (a, b) = (result[earlier], result[later])
+      (a.panel, a.at.x.ordered_bits(), a.at.y.ordered_bits())
+        <= (b.panel, b.at.x.ordered_bits(), b.at.y.ordered_bits())
+    }
   }
 
   var crossings = List<Crossing>()

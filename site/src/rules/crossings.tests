@@ -1,6 +1,6 @@
 import math { tau }
 import ./geometry { point }
-import ./helpers { cave_of_lines, is_well_inside }
+import ./helpers { cave_of_lines, is_well_inside, orders_of }
 import ./surface { steps_per_cell }
 
 // The highest step, in cells, that's met in going along a groove's floor through a close-up's
@@ -129,4 +129,20 @@ test "an animal's ring never passes to an older partner, which a saved journal w
   // These cut away the middle animal's groove on both sides of its crossing.
   spoilers = [(point(60, 100), point(90, 100)), (point(110, 100), point(140, 100))]
   expect crossings_in(cave_of_lines([oldest, crossed, newest].list() + spoilers.list())) == []
+}
+
+test "rings are in the same order whichever animals are older, and the higher is first on a tie" {
+  // These make three crossings, of which two are one above the other.
+  lines = [
+    (point(20, 50), point(180, 50)),
+    (point(100, 20), point(100, 180)),
+    (point(20, 150), point(120, 150)),
+    (point(150, 20), point(150, 80)),
+  ]
+
+  places = [point(100, 50), point(100, 150), point(150, 50)]
+  for by_age in orders_of(lines) {
+    rings = crossings_in(cave_of_lines(by_age)).map(ring => ring.at)
+    expect rings.size >= 2 and rings == places.filter(at => rings.has(at))
+  }
 }

@@ -19,14 +19,17 @@ pub fn slab(width: Side, height: Side, height_at: fn(Point) -> F64) -> Surface {
   }
 }
 
-// A flat wall, 200 cells each way, on which each animal is one straight line. The first is oldest.
-pub fn cave_of_lines(lines: [(Point, Point)]) -> Cave {
-  animals = lines.map(((from, to)) => {
-    pose = Pose { figure: Figure { kind: :horse, size: point(1, 1) }, center: from }
-    Animal { kind: :horse, panel: 0, pose, lines: [curve_through([from, to], 5.0)] }
-  })
+// An animal that's one straight line.
+pub fn animal_of_line(kind: Kind, from: Point, to: Point) -> Animal {
+  pose = Pose { figure: Figure { kind, size: point(1, 1) }, center: from }
+  Animal { kind, panel: 0, pose, lines: [curve_through([from, to], 5.0)] }
+}
 
-  engrave(1, slab(200, 200, _ => 0.0), animals)
+// A flat wall, 200 cells each way. The first animal is oldest.
+pub fn cave_of(animals: [Animal]) -> Cave { engrave(1, slab(200, 200, _ => 0.0), animals) }
+
+pub fn cave_of_lines(lines: [(Point, Point)]) -> Cave {
+  cave_of(lines.map(((from, to)) => animal_of_line(:horse, from, to)))
 }
 
 // Whether all of the wall's cells round a point are in this animal's cut.
@@ -71,9 +74,9 @@ pub fn Tangle.evidence(self, read: [Int] = [0, 1, 2, 3]) -> Evidence {
 // These are in alphabetical order, which isn't the order of `Kind.all`.
 pub const four_kinds = [Kind.grazing_horse, :stag, :bison, :horse]
 
-pub fn orders_of(kinds: [Kind]) -> List<List<Kind>> {
-  if kinds.is_empty() { return [[]] }
-  kinds.flat_map(first => orders_of(kinds.filter(it => it != first)).map(rest => [first] + rest))
+pub fn orders_of<T: Equal + Copy>(items: [T]) -> List<List<T>> {
+  if items.is_empty() { return [[]] }
+  items.flat_map(first => orders_of(items.filter(it => it != first)).map(rest => [first] + rest))
 }
 
 // Every order of these kinds, with every way for each to have a ring with an older one, or none.

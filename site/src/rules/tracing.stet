@@ -182,7 +182,6 @@ spec fn Tracing.is_true_sheet(self, cave: Cave, sheet: Sheet) -> Bool {
   }
 }
 
-// They go from left to right, which gives nothing away about their ages.
 pub fn Tracing.sheets(self, cave: Cave) -> List<Sheet> {
   claim result.size == cave.animals.size
   claim every animal in 0..cave.animals.size {
@@ -190,6 +189,12 @@ pub fn Tracing.sheets(self, cave: Cave) -> List<Sheet> {
   }
 
   claim every sheet in result { @is_true_sheet(cave, sheet) }
+
+  // They go from left to right, and alphabetically on a tie, which tells nothing of their ages.
+  claim every i in 1..result.size {
+    (a, b) = (cave.animals[result[i - 1].animal], cave.animals[result[i].animal])
+    (a.pose.center.x.ordered_bits(), a.kind.title) <= (b.pose.center.x.ordered_bits(), b.kind.title)
+  }
 
   List
     .filled_by(cave.animals.size, animal => @sheet(cave, animal))

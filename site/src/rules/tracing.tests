@@ -1,5 +1,5 @@
 import ./geometry { point }
-import ./helpers { cave_of_lines }
+import ./helpers { animal_of_line, cave_of, cave_of_lines, four_kinds, orders_of }
 
 // The older line runs across, and the newer one runs down through it. Each has 21 points.
 fn cross() -> Cave {
@@ -75,4 +75,21 @@ test "a stroke that starts on a crossing takes the groove that runs its way" {
   var tracing = Tracing {}, stroke = Stroke { at: point(100, 102), reach: 14.0 }
   _ = tracing.draw(cross(), from_corner, edit stroke, to)
   expect stroke.animal == animal
+}
+
+// With just three places for four animals, some always tie.
+type Column = Int where 0 <= it < 3
+
+test "sheets are in the same order whichever animals are older" (columns: [Column; 4]) {
+  set_time_limit(120s)
+  orders = orders_of(four_kinds).map(by_age => {
+    cave = cave_of(by_age.map(kind => {
+      x = 50.0 + 15.0 * F64(columns[four_kinds.find(kind) else panic("it's one of them")])
+      animal_of_line(kind, point(x, 50), point(x, 60))
+    }))
+
+    Tracing {}.sheets(cave).map(sheet => sheet.kind)
+  })
+
+  expect orders.all(order => order == orders[0])
 }
