@@ -246,7 +246,7 @@ test "the stag is A at both of its rings, though it's the newer at one and the o
   cave = Cave(1)
   var player = arrive_with_traced(cave, [3])
   tab = copy player.tab
-  for (ring, other, right) in [(2, "B Walking horse", "A"), (3, "B Steppe bison", "B")] {
+  for (ring, other, right) in [(2, "B Steppe bison", "B"), (3, "B Walking horse", "A")] {
     open_ring(edit player, cave, ring)
     expect tab.texts(css(".answers button")) == ["A Red deer stag", other]
     tab.click(css(".answers .letter", text: right))
@@ -343,7 +343,7 @@ test "all of the lens is in view in any window that's at least as large as a sma
   set_time_limit(300s)
   cave = Cave(3)
   var player = arrive_with_traced(cave, [4], has_touch_screen: each(false, true))
-  open_ring(edit player, cave, 4)
+  open_ring(edit player, cave, 5)
   expect player.tab.texts(css(".answers button")) == ["A Galloping horse", "B Grazing mare"]
   windows = [320, 390, 479, 480, 560, 568, 767, 1280]
     .flat_map(

@@ -142,16 +142,16 @@ fn Player.look_in_ring(self, ring: Int, points: [Point]) -> (List<TestColor>, Li
 test "a lifted animal's groove is gone from the lens, and the rest of the lens is as before" {
   set_time_limit(120s)
   (cave, player) = (Cave(1), open_layers(journal_with(fourth_panel, crossings: all_ten), 4))
-  middle = crossings_in(cave)[4].at
+  middle = crossings_in(cave)[3].at
   bison = cave.spots.filter(spot => spot.animal == 9).min_by(spot => distance(spot.at, middle))
     else panic("it has spots")
   side = bison.heading.perpendicular() * 1.8
   points = magnified([middle, bison.at + side, bison.at - side], middle)
-  (before, words) = player.look_in_ring(5, points)
+  (before, words) = player.look_in_ring(4, points)
   expect words.last() == "Yes. The watchful hind (B) was cut over the walking horse (A)."
 
-  expect player.lift("steppe bison") == "Lifted" and not player.tab.is_visible("Examine crossing 6")
-  (after, words_after) = player.look_in_ring(5, points)
+  expect player.lift("steppe bison") == "Lifted" and not player.tab.is_visible("Examine crossing 5")
+  (after, words_after) = player.look_in_ring(4, points)
   expect words_after == words and after[0] == before[0]
   expect (before[1].r - before[2].r).abs() > 60 and (after[1].r - after[2].r).abs() < 20
 }

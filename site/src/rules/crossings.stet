@@ -59,6 +59,13 @@ pub fn crossings_in(cave: Cave) -> List<Crossing> {
 
   var crossings = List<Crossing>()
   for newer in 0..cave.animals.size {
+    invariant every crossing in crossings { crossing.newer.animal < newer }
+    invariant every later in 0..crossings.size {
+      every earlier in 0..later {
+        crossings[earlier].newer.animal != crossings[later].newer.animal
+      }
+    }
+
     for older in reverse 0..newer {
       if cave.animals[older].panel != cave.animals[newer].panel { break }
       found = crossings_of(cave, older, newer)
@@ -69,7 +76,7 @@ pub fn crossings_in(cave: Cave) -> List<Crossing> {
     }
   }
 
-  crossings
+  crossings.sorted_by(it => (it.panel, it.at.x.ordered_bits(), it.at.y.ordered_bits()))
 }
 
 fn crossings_of(cave: Cave, older: Int, newer: Int) -> List<Crossing> {

@@ -30,7 +30,7 @@ test "close up, the newer groove's floor is unbroken, and the older's is blocked
 
   // Each animal but a panel's first has one, apart from one in cave 19 that has none that's clear.
   newer: List<Int> = if cave.number == 19 { [2, 4, 5, 8, 9] } else { [2, 4, 5, 7, 8, 9] }
-  expect crossings.map(crossing => crossing.newer.animal) == newer
+  expect crossings.map(crossing => crossing.newer.animal).sorted() == newer
   for crossing in crossings {
     surface = close_up(cave, Layers(), crossing.at)
     expect highest_step(surface, crossing.newer) < 1.5

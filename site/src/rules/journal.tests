@@ -42,7 +42,7 @@ fn fingerprint(cave: Cave) -> Text {
     meanings.add("{spot.at.x.to_fixed(1)},{spot.at.y.to_fixed(1)}\n")
   }
 
-  for crossing in crossings_in(cave) {
+  for crossing in crossings_in(cave).sorted_by(it => it.newer.animal) {
     meanings.add("{crossing.newer.animal} over {crossing.older.animal}\n")
   }
 

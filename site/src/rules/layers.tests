@@ -80,7 +80,7 @@ test "as the last panel comes apart, the wall is as if only the rest had been cu
 test "the lens loses a lifted animal's groove too" {
   set_time_limit(120s)
   cave = Cave(1)
-  at = crossings_in(cave)[4].at
+  at = crossings_in(cave)[3].at
   var layers = Layers()
   expect layers.lift(evidence_in(cave, 4), :bison)
   expect close_up(cave, layers, at) != close_up(cave, Layers(), at)

@@ -198,7 +198,7 @@ pub fn Tracing.sheets(self, cave: Cave) -> List<Sheet> {
 
   List
     .filled_by(cave.animals.size, animal => @sheet(cave, animal))
-    .sorted_by(sheet => cave.animals[sheet.animal].pose.center.x)
+    .sorted_by(it => (cave.animals[it.animal].pose.center.x.ordered_bits(), it.kind.title))
 }
 
 // Joins up the traced spots that follow one another along a line.
