@@ -177,7 +177,7 @@ fn is_clear_of_later(cave: Cave, animal: Int, at: Point) -> Bool {
   for later in animal + 1..cave.animals.size {
     for line in cave.animals[later].lines {
       for i in 1..line.size {
-        if not distance_to_segment(at, line[i - 1], line[i]) > meeting_distance { return false }
+        if not distance_to_segment(at, line[i - 1], line[i]) > tag_clearance { return false }
       }
     }
   }
@@ -217,6 +217,9 @@ const lens_radius = F64(close_up_size) / magnification / 2.0
 
 // A tag that's no further than this from the middle stays inside the glass.
 const tag_reach = lens_radius - 3.0
+
+// A tag that's any nearer than this to a later animal's line is on the edge of its cut.
+const tag_clearance = flint.half_width + 1.0
 
 // The rock round a crossing, carved again by the same rules on a finer grid, without the animals
 // that are lifted.

@@ -120,6 +120,11 @@ test "a ring stays where it is if its tag can be moved off another animal's cut"
   ]
 }
 
+test "a ring stays where it is if its one tag only just clears another animal's cut" {
+  set_time_limit(120s)
+  expect rings_of(2419).has((6, 7, "3463.4,377.5"))
+}
+
 test "an animal's ring never passes to an older partner, which a saved journal would take as read" {
   oldest = (point(50, 30), point(150, 30))
   crossed = (point(50, 100), point(150, 100))

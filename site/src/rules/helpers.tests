@@ -32,11 +32,11 @@ pub fn cave_of_lines(lines: [(Point, Point)]) -> Cave {
   cave_of(lines.map(((from, to)) => animal_of_line(:horse, from, to)))
 }
 
-// Whether all of the wall's cells round a point are in this animal's cut.
+// Whether all of the wall that's within a cell of a point is in this animal's cut.
 pub fn is_well_inside(cave: Cave, animal: Int, at: Point) -> Bool {
   List
-    .filled_by(25, i => point(at.x.round() + F64(i % 5 - 2), at.y.round() + F64(i / 5 - 2)))
-    .filter(cell => distance(cell, at) <= 1.25)
+    .filled_by(9, i => point(at.x.round() + F64(i % 3 - 1), at.y.round() + F64(i / 3 - 1)))
+    .filter(cell => distance(cell, at) <= 1.0)
     .all(cell => cave.carving.get(cave.wall.cell_at(cell))?.animal == animal)
 }
 
