@@ -1,8 +1,9 @@
 import json
-import test_tabs { css, wait }
-import ./playing { arrive }
+import test_tabs { css, open_blank_tab, wait }
+import ./playing { Player, arrive, arrive_at }
 import ./rules/cave { Cave }
-import ./rules/journal { Journal }
+import ./rules/geometry { Point }
+import ./rules/journal { Journal, key_of }
 
 with test_tabs
 
@@ -80,4 +81,86 @@ test "the stroke that finishes an animal makes all of it flare, and then that fa
   wait(3s)
   expect player.tab.color_at(css("#overlay"), beside.x, beside.y).a == 0
   expect player.is_marked_at(back[60]) and player.captions(1) == ["Galloping horse"]
+}
+
+// Each has its own browser, so that none takes in what another has traced.
+fn begin_in(browser: Str) -> Player {
+  player = arrive_at("/", open_blank_tab(browser: browser))
+  player.tab.click("Hold the torch to one side")
+  wait(4s)
+  player
+}
+
+fn Player.touch(self, at: Point, finger: Int = 1) {
+  spot = @on_screen(at)
+  @tab.finger_down(css(".wall"), spot.x, spot.y, finger: finger)
+}
+
+fn Player.slide(self, path: [Point], finger: Int = 1) {
+  for part in path.chunks(9) {
+    spot = @on_screen(part[0])
+    @tab.finger_move(css(".wall"), spot.x, spot.y, finger: finger)
+  }
+}
+
+const bare_rock = point(250, 560)
+const to_one_side = point(440, 130)
+
+test "a mouse traces as usual past a resting finger, which then does nothing" {
+  set_time_limit(180s)
+  lines = Cave(1).animals[0].lines
+  (back, belly) = (lines[0], lines[5])
+  unhindered = begin_in("with no finger down")
+  unhindered.trace(back)
+  traced = unhindered.captions(1)
+  expect traced[0].ends_with("%")
+  unhindered.tab.close()
+
+  player = begin_in("with a finger down")
+  player.touch(bare_rock)
+  player.trace(back)
+  expect player.captions(1) == traced
+  journal = player.tab.stored(:local, key_of(1))
+  if each(true, false) { player.slide(belly) }
+  player.tab.finger_up()
+  wait(2s)
+  expect player.tab.stored(:local, key_of(1)) == journal and player.is_flame_at(to_one_side)
+
+  player.touch(belly[0])
+  player.slide(belly)
+  player.tab.finger_up()
+  expect player.captions(1) != traced
+}
+
+test "what a finger had traced is kept, and its lifting doesn't end the mouse's stroke" {
+  set_time_limit(120s)
+  (player, back) = (begin_in("tab"), Cave(1).animals[0].lines[0])
+  player.touch(back[35])
+  player.slide(back[44..45])
+  player.point_at(back[55])
+  player.tab.pointer_down()
+  player.tab.finger_up()
+  player.point_at(back[65])
+  player.tab.pointer_up()
+  wait(1s)
+  expect player.is_marked_at(back[39]) and player.is_marked_at(back[60])
+  expect not player.is_marked_at(back[50])
+}
+
+test "more of a palm that lands between the mouse's strokes doesn't move the flame" {
+  set_time_limit(120s)
+  (player, back) = (begin_in("tab"), Cave(1).animals[0].lines[0])
+  player.touch(bare_rock)
+  player.trace(back[35..55])
+  player.touch(bare_rock + point(40, 0), finger: 2)
+  player.tab.finger_up(finger: 2)
+  wait(2s)
+  expect player.is_marked_at(back[45]) and player.is_flame_at(to_one_side)
+
+  // An interrupted touch is over too.
+  player.tab.cancel_touch()
+  player.touch(bare_rock)
+  player.tab.finger_up()
+  wait(2s)
+  expect player.is_flame_at(bare_rock)
 }
