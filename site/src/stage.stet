@@ -6,16 +6,16 @@ import ./hands
 import ./keys
 import ./rules/cave { wall_height }
 import ./rules/geometry { Point, point }
+import ./rules/pointers { Pointer, Pointers }
 import ./walking
 
 pub view Wall() {
-  // Only the first pointer counts, so a palm on the screen doesn't spoil a stroke.
-  var pointer: Int? = none
+  var pointers = Pointers()
 
   fn press(event: PointerEvent) {
-    if event.button != 0 or is_other(event) { return }
+    if event.button != 0 { return }
+    if not @pointers.press(Pointer { id: event.id, is_finger: event.touch }) { return }
     keys.put_down()
-    @pointer = event.id
 
     // A finger is less exact than a mouse, and hides what's under it.
     reach_in_pixels = if event.touch { 18.0 } else { 13.0 }
@@ -23,12 +23,9 @@ pub view Wall() {
   }
 
   fn lift(event: PointerEvent, is_canceled: Bool) {
-    if @pointer != event.id { return }
-    @pointer = none
+    if not @pointers.lift(event.id) { return }
     if is_canceled { hands.let_go() } else { hands.release() }
   }
-
-  fn is_other(event: PointerEvent) -> Bool { @pointer is some(id) and id != event.id }
 
   <div
     id="wall"
@@ -42,18 +39,18 @@ pub view Wall() {
     on.mount={hands.let_go()}
     on.pointerdown={press(event)}
     on.pointermove={
-      if not is_other(event) and not keys.is_pressing() { hands.move_to(on_wall(event)) }
+      if @pointers.follows(event.id) and not keys.is_pressing() { hands.move_to(on_wall(event)) }
     }
     on.pointerup={lift(event, is_canceled: false)}
     on.pointercancel={lift(event, is_canceled: true)}
-    on.keydown={if @pointer is none { keys.press(event) }}
+    on.keydown={if @pointers.active is none { keys.press(event) }}
     on.keyup={keys.release(event)}
     on.blur={keys.put_down()}
     on.wheel={
       // With Ctrl, the wheel is the browser's, for zooming.
       if event.ctrl { return }
       event.prevent_default()
-      if @pointer is none { walking.walk_by(event.dx + event.dy) }
+      if @pointers.active is none { walking.walk_by(event.dx + event.dy) }
     }
   >
     <canvas id="rock" aria-hidden="true" on.mount={await animate_rock(element)}></canvas>
