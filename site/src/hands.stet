@@ -27,7 +27,9 @@ pub var mishap: Contact? = none
 pub live is_carrying = @gesture is :carrying(_)
 pub live can_grab = @is_over_flame and @gesture is :idle
 
+// It takes over from any gesture that's under way.
 pub fn press(at: Point, reach: F64) {
+  let_go()
   @mishap = none
   @gesture = if is_on_flame(at) {
     :carrying(walking.explorer.light().at - at)

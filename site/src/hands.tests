@@ -164,3 +164,18 @@ test "more of a palm that lands between the mouse's strokes doesn't move the fla
   wait(2s)
   expect player.is_flame_at(bare_rock)
 }
+
+test "fingers that lift while the notebook is open don't shut out the next" {
+  set_time_limit(120s)
+  player = begin_in("tab")
+  player.touch(bare_rock)
+  player.touch(bare_rock + point(40, 0), finger: 2)
+  player.drag([to_one_side])
+  player.tab.click("Notebook (0)")
+  for finger in [1, 2] { player.tab.finger_up(finger: finger) }
+  player.tab.click("Back to the wall")
+  player.touch(bare_rock)
+  player.tab.finger_up()
+  wait(2s)
+  expect player.is_flame_at(bare_rock)
+}

@@ -23,7 +23,12 @@ pub fn Pointers.press(edit self, pointer: Pointer) -> Bool {
   claim @active == if result { some(pointer) } else { old @active }
   claim every id: Int { @down.has(id) == (id == pointer.id or (old @down).has(id)) }
 
-  counts = not (@active is some(it) and it.id != pointer.id)
+  counts = if pointer.is_finger {
+    @down.all(id => id == pointer.id)
+  } else {
+    @active.map(it => it.is_finger or it.id == pointer.id) else true
+  }
+
   @down.add(pointer.id)
   if counts { @active = pointer }
   counts
@@ -48,5 +53,5 @@ pub fn Pointers.follows(self, id: Int) -> Bool {
   // One that has been ignored or taken over from does nothing, for as long as it stays down.
   claim if result and @down.has(id) { @active?.id == id }
 
-  not (@active is some(it) and it.id != id)
+  if @active is some(it) { it.id == id } else { not @down.has(id) }
 }
