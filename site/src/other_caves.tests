@@ -1,4 +1,5 @@
 import json
+import random
 import test_tabs { BrowserTab, css, open_blank_tab, wait }
 import ./playing { Player, arrive, arrive_at, is_within }
 import ./rules/cave { Cave }
@@ -84,4 +85,51 @@ test "on a small phone, each of 40 links can be reached, and Leave keeps clear o
     tab.click("Stay")
     tab.click("Back to the wall")
   }
+}
+
+type Saved = nothing | blank | traced | wiped | traced_again | damaged
+
+fn text_of(saved: Saved, cave: CaveNumber) -> Text? {
+  match saved {
+    :nothing => none
+    :blank => "\{\"cave\":{cave}}"
+    :traced => "\{\"cave\":{cave},\"tracing\":\{\"spots\":[7]},\"read\":[]}"
+    :wiped => "\{\"cave\":{cave},\"times_left\":1}"
+    :traced_again => "\{\"cave\":{cave},\"tracing\":\{\"spots\":[7]},\"times_left\":1}"
+    :damaged => "horse"
+  }
+}
+
+// Another tab writes at random, here to a cave's own journal and there to the one that earlier
+// versions kept. She hears of it with the notebook open, or else opens that afterward.
+test "whatever has been saved, no tracing is left without a link, and no link leads to none" {
+  set_time_limit(240s)
+  (tab, caves) = (arrive_at("/?cave=19", open_blank_tab()).tab, [2, 10, 19, 100, 1_000_000])
+  var rng = random.new(1), own = List.filled(caves.size, Saved.nothing), sole = 0
+  tab.click(css("#notebook"))
+  for _ in 0..80 {
+    (i, is_heard) = (rng.below(caves.size), rng.below(2) == 0)
+    if not is_heard { tab.click("Back to the wall") }
+    if rng.below(4) == 0 {
+      sole = caves[i]
+      tab.store(:local, "journal", text_of(:traced, sole), is_heard: is_heard)
+    } else {
+      // Wiping the cave that she's in would take her out of it.
+      own[i] = if caves[i] == 19 { :traced } else { Saved.all[rng.below(Saved.all.size)] }
+      tab.store(:local, "journal/{caves[i]}", text_of(own[i], caves[i]), is_heard: is_heard)
+    }
+
+    if is_heard { wait(1s) } else { tab.click(css("#notebook")) }
+    var links = List<Text>()
+    for j, cave in caves {
+      has_tracing = own[j] is :traced | :traced_again or (cave == sole and own[j] != :wiped)
+      if has_tracing and cave != 19 { links.push("Cave {cave}") }
+    }
+
+    expect tab.texts(css(".notebook a")) == links
+    expect tab.is_visible("Your other caves") == not links.is_empty()
+  }
+
+  // Looking for them has put nothing aside.
+  expect not tab.stored_keys(:local).any(key => key.ends_with(".unread"))
 }
