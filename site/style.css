@@ -390,6 +390,19 @@ dialog.notebook {
 .plan li span { width: 1.4rem; border-top: 0.4rem solid }
 .plan p { margin: 0.3rem 0 0; font-style: italic }
 
+.other-caves { padding: 1rem 0; border-top: 1px solid #d8c8a8 }
+.other-caves ul { display: flex; flex-wrap: wrap; justify-content: center; margin: 0; padding: 0; list-style: none }
+.other-caves li { margin: 0 }
+
+/* One that gets the focus has to be scrolled clear of the footer too. */
+.other-caves a {
+  display: block;
+  padding: 0 0.7rem;
+  color: #7a3d0c;
+  font: 1.05rem/2.75rem var(--font-heading);
+  scroll-margin-bottom: 12rem;
+}
+
 .notebook footer {
   position: sticky;
   bottom: 0;

@@ -6,7 +6,7 @@ import ./drawing/crayons { crayon_for }
 import ./drawing/outline { group_of }
 import ./drawing/poster { poster }
 import ./rules/cave { panels }
-import ./rules/journal { last_cave }
+import ./rules/journal { CaveNumber, last_cave }
 import ./rules/plan { Plan, plan_of }
 import ./rules/tracing { Sheet }
 import ./sharing { LinkButton }
@@ -50,6 +50,7 @@ view Notebook(on.close) {
     <div class="plans">
       for plan in @plans { <PanelPlan plan={plan}/> }
     </div>
+    <OtherCaves/>
     <footer>
       <button class="ghost" on.click={on.close()}>"Back to the wall"</button>
       if visit.cave_number < last_cave {
@@ -99,6 +100,50 @@ view PanelPlan(plan: Plan) {
     </ul>
     for note in plan.notes { <p>{note}</p> }
   </section>
+}
+
+view OtherCaves() {
+  var caves: List<CaveNumber> = []
+
+  task keep_up {
+    restart on visit.cave_number
+
+    loop {
+      @caves = visit.find_other_caves()
+      await Window.wait_for(["storage", "visibilitychange", "focus"])
+
+      // Another tab saves at each move of a stroke, which is too often to read every journal.
+      await sleep(500ms)
+    }
+  }
+
+  if not @caves.is_empty() {
+    <nav class="other-caves" aria-labelledby="other-caves-title">
+      <h3 id="other-caves-title">"Your other caves"</h3>
+      <ul>
+        for cave in @caves { <li><CaveLink cave={cave}/></li> }
+      </ul>
+    </nav>
+  }
+}
+
+// Work that couldn't be saved is only in this tab, so while there's any, it opens another.
+view CaveLink(cave: CaveNumber) {
+  // The router would only change the address, which is read just as the page loads.
+  fn follow(event: PointerEvent) {
+    if visit.has_save_failed or event.ctrl or event.meta or event.shift or event.alt { return }
+    event.prevent_default()
+    window.location.assign("?cave={cave}")
+  }
+
+  <a
+    href="?cave={cave}"
+    target={if visit.has_save_failed { "_blank" }}
+    rel="noopener"
+    on.click={follow(event)}
+  >
+    "Cave {cave}"
+  </a>
 }
 
 fn summary() -> Text {

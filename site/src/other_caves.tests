@@ -1,7 +1,7 @@
 import json
 import random
 import test_tabs { BrowserTab, css, open_blank_tab, wait }
-import ./playing { Player, arrive, arrive_at, is_within }
+import ./playing { Player, arrive, arrive_at, is_within, journal_with }
 import ./rules/cave { Cave }
 import ./rules/geometry { point }
 import ./rules/journal { CaveNumber, Journal, key_of }
@@ -132,4 +132,30 @@ test "whatever has been saved, no tracing is left without a link, and no link le
 
   // Looking for them has put nothing aside.
   expect not tab.stored_keys(:local).any(key => key.ends_with(".unread"))
+}
+
+test "while she has work that couldn't be saved, a link leaves its tab open" {
+  set_time_limit(120s)
+  player = arrive()
+  player.tab.store(:local, key_of(3), begun(3))
+  player.tab.set_storage_full(true)
+  player.hold_torch_at(point(700, 60))
+  player.trace(Cave(1).animals[0].lines[0][35..55])
+  expect notebook_of(player.tab) == "The animals of cave 1, Your other caves, Cave 3"
+  expect player.tab.attribute("Cave 3", "target") == "_blank"
+}
+
+test "the list follows her when another tab leaves the cave, and the saved file has none" {
+  set_time_limit(120s)
+  player = arrive(journal_with([0]))
+  tab = player.tab
+  for cave in [2, 3] { tab.store(:local, key_of(cave), begun(cave)) }
+  expect notebook_of(tab) == "The animals of cave 1, Your other caves, Cave 2, Cave 3"
+  tab.click("Save the drawings")
+  file = tab.downloads()[0].text()
+  expect file.contains("Galloping horse") and not file.lower_ascii().contains("cave")
+
+  player.leave_in_another_tab(2)
+  wait(1s)
+  expect headings_and_links(tab) == "The animals of cave 2, Your other caves, Cave 3"
 }

@@ -8,7 +8,9 @@ import ./rules/cave { Cave }
 import ./rules/crossings { Crossing, close_up, crossings_in }
 import ./rules/evidence { Evidence, evidence_at }
 import ./rules/geometry { Point }
-import ./rules/journal { CaveNumber, Journal, Stay, journal_key, key_of, last_visited_key }
+import ./rules/journal {
+  CaveNumber, Journal, Stay, cave_of_key, journal_key, key_of, last_visited_key, other_caves,
+}
 import ./rules/layers { Imprint }
 import ./rules/surface { Surface }
 import ./rules/tracing { Contact, Sheet, Stroke }
@@ -33,7 +35,7 @@ live other_tabs = storage.watch(journal_key, on.outside_change: catch_up())
 // The journal runs ahead of what's saved if the browser's storage is full.
 var saved = load(address.linked_cave() else last_visited())
 var journal = @saved
-var has_save_failed = false
+pub var has_save_failed = false
 var last_written = ""
 
 // The page may be closed after any event, so by then all that she has done has to be saved.
@@ -56,17 +58,27 @@ fn note_visit(number: CaveNumber) {
 }
 
 fn load(number: CaveNumber) -> Journal {
+  (found, unreadable) = look_up(number)
+
+  // It may be a later version's, and the next stroke would be saved over it.
+  if unreadable is some(text) { _ = Storage.set(:local, "{key_of(number)}.unread", text) }
+  found
+}
+
+// All that's saved of a cave, and the text of its own journal if that can't be read.
+fn look_up(number: CaveNumber) -> (Journal, Text?) {
   var found = Journal { cave: number }
   found.merge(@sole_journal.value)
-  text = Storage.get(:local, key_of(number)) else return found
-  match json.try_decode<Journal>(text) {
-    some(own) => found.merge(own)
+  text = Storage.get(:local, key_of(number)) else return (found, none)
+  found.merge(json.try_decode<Journal>(text) else return (found, text))
+  (found, none)
+}
 
-    // It may be a later version's, and the next stroke would be saved over it.
-    none => _ = Storage.set(:local, "{key_of(number)}.unread", text)
-  }
-
-  found
+pub fn find_other_caves() -> List<CaveNumber> {
+  @sole_journal.read_again()
+  var numbers = Set.of(Storage.keys(:local).filter_map(key => cave_of_key(key)))
+  numbers.add(@sole_journal.value.cave)
+  other_caves(numbers.keys().map(number => look_up(number).0), @cave_number)
 }
 
 fn store() {

@@ -18,6 +18,13 @@ pub proof fn keys_differ(cave: CaveNumber, other: CaveNumber) {
   claim key_of(cave) != journal_key and key_of(cave) != last_visited_key
 }
 
+// The cave whose journal is kept under a key. Every journal can be found again this way.
+pub fn cave_of_key(key: Str) -> CaveNumber? {
+  claim every cave: CaveNumber { key != key_of(cave) or result == cave }
+
+  CaveNumber.of(try (try key.strip_prefix("{journal_key}/")).to_int())
+}
+
 pub const last_cave = 1_000_000
 
 pub type CaveNumber = Int where 1 <= it <= last_cave
@@ -40,6 +47,18 @@ pub data Stay { cave: CaveNumber, times_left: Int }
 pub fn Journal.stay(self) -> Stay { Stay { cave: @cave, times_left: @times_left } }
 
 fn Journal.is_blank(self) -> Bool { @tracing.spots.size == 0 and @read.size == 0 }
+
+// The caves that the notebook leads back to, from the cave `here`.
+pub fn other_caves(journals: [Journal], here: CaveNumber) -> List<CaveNumber> {
+  claim every cave: CaveNumber {
+    result.has(cave)
+      == (cave != here and any it in journals { it.cave == cave and it.tracing.spots.size > 0 })
+  }
+
+  claim every i in 1..result.size { result[i - 1] <= result[i] }
+
+  journals.filter(it => it.cave != here and it.tracing.spots.size > 0).map(it => it.cave).sorted()
+}
 
 // Wipes the journal and returns the cave that she goes on to, or returns none if she doesn't go.
 // `from` is the stay that she chose to end. Another tab may have ended it while she was deciding,

@@ -64,3 +64,12 @@ test "caves are still the ones that journals were saved for, or else the key is 
   number = each(1, 2, 3, last_cave)
   expect fingerprint(Cave(number)) == fingerprint_under(journal_key, number)
 }
+
+test cave_of_key {
+  "journal/7"        => 7
+  "journal/1000000"  => 1_000_000
+  "journal"          => none
+  "journal/last"     => none
+  "journal/7.unread" => none
+  "journal/0"        => none
+}
