@@ -110,6 +110,9 @@ pub fn Explorer.advance(edit self, seconds: F64) {
   @now.hand.x += step_toward(@now.hand.x, @goal.hand.x, 12.0 * seconds)
   @now.hand.y += step_toward(@now.hand.y, @goal.hand.y, 12.0 * seconds)
   @now.slant += step_toward(@now.slant, @goal.slant, 2.5 * seconds)
+
+  // Her hand is quicker than her feet, and could take the flame off the end of the wall.
+  @now = @within_bounds(@now)
 }
 
 // A move slows as it nears its goal, and then finishes.

@@ -70,6 +70,12 @@ test "the view stays on the wall, and the flame stays in view" (moves: List<Move
   }
 }
 
+test "in a wide view, the flame stays on the wall if she reaches back as she sets off" {
+  var explorer = Explorer()
+  for move in [Move.resize(1, 0), :walk(3098), :reach(-368, 0), :pass(13)] { explorer.make(move) }
+  expect explorer.left() == 0 and explorer.light().at.x.is_near(30.0, 0.01)
+}
+
 test "she can get to every panel, whatever the screen's shape" (width: u8, height: u8) {
   var explorer = Explorer()
   explorer.fit_view(F64(width) / F64(height))
