@@ -1,5 +1,5 @@
 import test_tabs { css, wait }
-import ./playing { arrive }
+import ./playing { all_ten, arrive, journal_with }
 import ./rules/cave { Cave }
 import ./rules/crossings { Crossing, crossings_in }
 import ./rules/geometry { point }
@@ -55,4 +55,38 @@ test "in light that's only half slanting, the hint doesn't deny the grooves that
   player.trace(Cave(1).animals[0].lines[5])
   expect player.captions(1)[0].ends_with("%")
   expect player.hint().starts_with("The light is too straight to show the grooves well.")
+}
+
+test "the hint asks for lower light with the slider at 59, and not at 60" {
+  set_time_limit(120s)
+  player = arrive()
+  player.tab.click("Hold the torch to one side")
+  player.tab.type("Slant of the light", "59")
+  expect player.hint()
+    == "The light is too straight to show the grooves well. Slide it toward Slanting."
+  player.tab.type("Slant of the light", "60")
+  expect player.hint()
+    == "Drag the flame to move the light. Draw along any groove that you can see."
+}
+
+test "with one of a panel's two animals finished, the hint says that there's another" {
+  set_time_limit(120s)
+  var player = arrive(journal_with([1]))
+  player.tab.click("Hold the torch to one side")
+  player.walk_to_panel(2)
+  expect player.captions(2) == ["Grazing mare", "Not found"]
+  expect player.hint() == "Another animal is tangled up in this rock."
+}
+
+test "with every animal finished, the hint speaks of an unread ring only at that ring's panel" {
+  set_time_limit(120s)
+
+  // Ring 9 is that of the bison and the hind.
+  var player = arrive(journal_with(all_ten, crossings: all_ten.filter(ring => ring != 9)))
+  player.tab.click("Hold the torch to one side")
+  player.walk_to_panel(3)
+  expect player.hint() == "You have drawn every animal in the cave. They're all in your notebook."
+  player.walk_to_panel(4)
+  expect player.hint()
+    == "Which groove was cut later? Put the lens to a ring, where two grooves cross."
 }

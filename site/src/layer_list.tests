@@ -58,6 +58,20 @@ test "where the rings leave the order open, either animal may go first" {
   expect player.lift("red deer stag") == "The grazing mare was cut over it."
 }
 
+test "a tangle with no ring needs none read, and either animal may go first" {
+  set_time_limit(120s)
+  var player = arrive(journal_with([1, 2], cave: 327))
+  player.tab.click("Hold the torch to one side")
+  player.walk_to_panel(2)
+  expect player.tab.count(css(".ring")) == 0
+  expect player.hint() == "You have drawn every animal here. Walk along the wall to find more."
+  player.tab.click("Layers")
+  for name in ["red deer stag", "steppe bison"] {
+    expect player.lift(name) == "Lifted"
+    player.put_one_back()
+  }
+}
+
 test "the keyboard alone opens the list, lifts, puts back and closes it, and keeps its place" {
   set_time_limit(120s)
   player = arrive(journal_with([0]))

@@ -81,6 +81,20 @@ test "in the lens, the newer groove's shadow runs through the middle, toward its
   expect offset.normalize_or_zero().dot(newer.heading) > 0.99
 }
 
+test "pointing in the glass turns the light to that side" {
+  set_time_limit(120s)
+  var player = arrive(journal_with([1, 2]))
+  player.tab.click("Hold the torch to one side")
+  player.walk_to_panel(2)
+  player.tab.click("Examine crossing 1")
+  wait(1s)
+  middle = player.tab.bounding_box(css(".glass")).width / 2.0
+  for (across, down, degrees) in [(80.0, 0.0, "0"), (0.0, 80.0, "90"), (0.0, -80.0, "-90")] {
+    player.tab.point_at(css(".glass"), middle + across, middle + down)
+    expect player.tab.value("Turn the light") == degrees
+  }
+}
+
 test "a crossing has no ring while one of its animals is only begun" {
   set_time_limit(120s)
   var journal = json.decode<Journal>(journal_with([1]))

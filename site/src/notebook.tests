@@ -1,6 +1,6 @@
 import test_tabs { BoundingBox, BrowserTab, css, open_blank_tab, wait }
 import ./drawing/outline { path_of }
-import ./playing { arrive, journal_with }
+import ./playing { arrive, fourth_panel, journal_with }
 import ./rules/cave { Cave }
 import ./rules/geometry { point }
 import ./rules/journal { key_of }
@@ -39,6 +39,27 @@ test "a full notebook has every animal, and says which lies over which only wher
   expect player.tab.texts(css(".plates h3")).sorted() == titles.sorted()
   expect player.tab.texts(css("figcaption:has(small)"))
     == ["Watchful hind Cut over the grazing mare"]
+}
+
+test "each drawing's caption names the animal that its own ring shows under it" {
+  set_time_limit(120s)
+  tab = arrive(journal_with(fourth_panel, crossings: fourth_panel, cave: 10)).tab
+  tab.click("Notebook (4)")
+  expect tab.texts(css("figcaption")) == [
+    "Red deer stag Cut over the steppe bison",
+    "Grazing mare Cut over the red deer stag",
+    "Galloping horse Cut over the red deer stag",
+    "Steppe bison",
+  ]
+}
+
+// Panel 2 has a hind and a mare too, and only the ring of panel 4's hind has been read.
+test "a caption goes by its own panel's read rings, even if a journal has that panel unfinished" {
+  set_time_limit(120s)
+  tab = arrive(journal_with([1, 2, 8], crossings: [8])).tab
+  tab.click("Notebook (3)")
+  expect tab.texts(css("figcaption"))
+    == ["Grazing mare", "Watchful hind", "Watchful hind Cut over the walking horse"]
 }
 
 test "leaving asks first, and leads to a different wall that's still there after a reload" {

@@ -69,6 +69,14 @@ test "a plan names the pairs that the rings leave open" {
   ]
 }
 
+test "the plan of a tangle with no ring says only that it isn't settled" {
+  set_time_limit(120s)
+  tab = open_notebook(journal_with([1, 2], cave: 327))
+  note = "Not settled: red deer stag and steppe bison."
+  expect tab.texts(css(".plan p")) == [note] and words_in(saved_file(tab)).last() == note
+  expect tab.downloads().map(file => copy file.name) == ["cave-327.svg"]
+}
+
 test "a plan's animals are whole, lie as on the wall, and are drawn alphabetically in their inks" {
   set_time_limit(120s)
   tab = open_notebook(journal_with(fourth_panel))

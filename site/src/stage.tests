@@ -56,6 +56,24 @@ test "she walks when the flame is held at the edge, or when the wheel turns" {
   expect player.tab.attribute(css("#panel-1"), "aria-current") == "location"
 }
 
+test "a right click doesn't call the flame, and the wheel does nothing while the button is down" {
+  set_time_limit(120s)
+  player = arrive()
+  tab = player.tab
+  tab.click("Hold the torch to one side")
+  tab.right_click(css(".wall"))
+  wait(2s)
+  expect player.is_flame_at(point(440, 130))
+
+  player.point_at(point(250, 560))
+  tab.pointer_down()
+  tab.scroll_by(css(".wall"), 0, 900)
+  expect tab.attribute(css("#panel-1"), "aria-current") == "location"
+  tab.pointer_up()
+  tab.scroll_by(css(".wall"), 0, 900)
+  expect tab.attribute(css("#panel-2"), "aria-current") == "location"
+}
+
 test "a touch that's interrupted moves nothing, and nor does a second finger" {
   set_time_limit(120s)
   player = arrive()

@@ -140,6 +140,19 @@ test "the one journal that an earlier version saved still opens, and stays wiped
   expect tab.is_visible("The animals of cave 2") and player.captions(1) == ["Not found"]
 }
 
+test "an earlier version's journal is joined with its cave's own, and is left as it was" {
+  set_time_limit(120s)
+  (tab, sole) = (open_blank_tab(), journal_with([0], cave: 7))
+  mare = Cave(7).animals.find_where(it => it.panel == 1 and it.kind == :grazing_horse)
+    else panic("panel 2 has one")
+  tab.store(:local, "journal", sole)
+  tab.store(:local, "journal/7", journal_with([mare], cave: 7))
+  player = arrive_at("/", tab)
+  expect player.captions(1) == ["Galloping horse"] and player.captions(2).has("Grazing mare")
+  tab.click("Notebook (2)")
+  expect tab.is_visible("The animals of cave 7") and tab.stored(:local, "journal") == sole
+}
+
 test "an earlier version's journal that's damaged gives a fresh start" {
   set_time_limit(120s)
   player = arrive_with_sole_journal(`{"cave":0}`)
