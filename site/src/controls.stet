@@ -1,6 +1,6 @@
 // The controls that walk along the wall, tilt the light and hide the tracing.
 import icons { Icon }
-import ./visit
+import ./chalk
 import ./walking
 
 pub view WalkButtons() {
@@ -27,8 +27,8 @@ pub view TracingSwitch() {
     <input
       type="checkbox"
       role="switch"
-      checked={visit.shows_tracing}
-      on.change={visit.show_tracing(checked)}
+      checked={chalk.is_shown}
+      on.change={chalk.set_shown(checked)}
     />
     "Tracing"
   </label>

@@ -1,5 +1,6 @@
 // Draws each frame of the wall, and moves the explorer on as time passes.
 import browser
+import ./chalk
 import ./drawing/dripstones { Dripstones }
 import ./drawing/lit_rock { LitRock }
 import ./drawing/marks { draw_cursor, draw_flare, draw_imprint, draw_sheet, draw_trail }
@@ -40,7 +41,7 @@ pub fn animate_overlay(canvas: HTMLCanvasElement) {
     aspect = F64(canvas.client_width) / F64(canvas.client_height)
     walking.advance(seconds, aspect, hands.is_carrying)
     keys.advance(seconds)
-    visit.fade_flare(seconds)
+    chalk.fade_flare(seconds)
     begin_overlay(canvas, pen)
     draw_overlay(pen, dripstones, flame_time(now))
   }
@@ -48,7 +49,7 @@ pub fn animate_overlay(canvas: HTMLCanvasElement) {
 
 fn draw_overlay(pen: CanvasRenderingContext2D, dripstones: Dripstones, seconds: F64) {
   explorer = walking.explorer
-  if visit.shows_tracing {
+  if chalk.is_shown {
     for sheet in visit.sheets {
       if not lifting.is_lifted(sheet.animal) { draw_sheet(pen, sheet) }
     }
@@ -56,8 +57,8 @@ fn draw_overlay(pen: CanvasRenderingContext2D, dripstones: Dripstones, seconds: 
     if visit.imprint is some(imprint) { draw_imprint(pen, imprint) }
   }
 
-  if visit.flare.strength > 0.0 and visit.sheet_of(visit.flare.animal) is some(sheet) {
-    if not lifting.is_lifted(sheet.animal) { draw_flare(pen, sheet, visit.flare.strength) }
+  if chalk.flare.strength > 0.0 and visit.sheet_of(chalk.flare.animal) is some(sheet) {
+    if not lifting.is_lifted(sheet.animal) { draw_flare(pen, sheet, chalk.flare.strength) }
   }
 
   dripstones.draw(pen, explorer.view_middle(explorer.now.place))

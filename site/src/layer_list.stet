@@ -1,6 +1,7 @@
 // The list with which she lifts a finished panel's animals off the wall, and the button that opens
 // it.
 import icons { Icon }
+import ./chalk
 import ./drawing/crayons { crayon_for }
 import ./lifting
 import ./rules/bestiary { Kind }
@@ -62,7 +63,7 @@ pub view LayerList(evidence: Evidence) {
     <p role="status">
       if @standing is some((kind, refusal)) {
         <span key={kind}>{refusal.words()}</span>
-      } else if visit.imprint is not none and visit.shows_tracing {
+      } else if visit.imprint is not none and chalk.is_shown {
         "Dashes mark the rock that it was fitted to."
       } else {
         "Lift one to see what lies under it."

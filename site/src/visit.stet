@@ -3,6 +3,7 @@ import json
 import storage
 import widgets/toasts
 import ./address
+import ./chalk
 import ./lifting
 import ./rules/cave { Cave }
 import ./rules/crossings { Crossing, close_up, crossings_in }
@@ -20,12 +21,6 @@ import ./walking
 // hasn't traced: other files get only the rock, her sheets, the crossings and the imprint of a
 // finished animal.
 var cave: Cave? = none
-pub var shows_tracing = true
-
-// An animal flares as it's finished, with a strength that fades from 1 to 0.
-pub data Flare { animal: Int = 0, strength: F64 = 0.0 }
-
-pub var flare = Flare {}
 
 // Before caves had links, the page kept just this one journal. It's still read, but never written.
 live sole_journal = storage.slot(journal_key, Journal {})
@@ -158,16 +153,14 @@ pub fn sheets_of(panel: Int) -> List<Sheet> { @sheets.filter(sheet => sheet.pane
 
 pub fn sheet_of(animal: Int) -> Sheet? { @sheets.first_where(sheet => sheet.animal == animal) }
 
-pub fn show_tracing(shows: Bool) { @shows_tracing = shows }
-
 pub fn draw(edit stroke: Stroke, to: Point) -> Contact {
-  @shows_tracing = true
+  chalk.set_shown(true)
   unfinished = @sheets.filter(sheet => not sheet.is_finished()).map(sheet => sheet.animal)
   contact =
     @journal.tracing.draw(@cave else return :nothing, walking.explorer.light(), edit stroke, to)
   for sheet in @sheets {
     if sheet.is_finished() and unfinished.has(sheet.animal) {
-      @flare = Flare { animal: sheet.animal, strength: 1.0 }
+      chalk.start_flare(sheet.animal)
       toasts.show("{sheet.kind.title}: you have a clean drawing.", kind: :success, duration: 3s)
     }
   }
@@ -175,8 +168,6 @@ pub fn draw(edit stroke: Stroke, to: Point) -> Contact {
   if @journal != @saved { save() }
   contact
 }
-
-pub fn fade_flare(seconds: F64) { @flare.strength = max(@flare.strength - seconds / 2.5, 0.0) }
 
 pub fn is_ready(crossing: Crossing) -> Bool {
   @sheets.all(sheet => sheet.panel != crossing.panel or sheet.is_finished())
