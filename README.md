@@ -141,7 +141,7 @@ Under "Your other caves", the notebook links to each other cave that has any of 
 - Checked by the compiler: only visit.stet uses the browser's storage, and only the notebook can call its `leave_cave`.
 - Only tested: that her work is saved after every event, unless the storage is full; loading it, with two tabs at once, in one cave or in two; that following a link, or leaving for a cave that she has begun, wipes nothing there; that the one journal which earlier versions saved still opens; and that the page says she has agreed only after she presses Leave.
 - Only tested, in 54 windows with four sizes of notebook: the question's Leave button never overlaps "Leave for a new cave", so pressing that twice in one place loses nothing.
-- Only tested, in four caves: a saved journal still names the same points. It names them by their positions in a cave's list, so a change to how caves are made needs a new `journal_key`. A test in rules/journal.tests holds each key to its caves' fingerprints.
+- Only tested, in four caves: a saved journal still names the same points. It names them by their positions in a cave's list, so a change to how caves are made needs a new `key_prefix`. A test in rules/journal.tests holds each key to its caves' fingerprints.
 - Measured by hand: a finished cave takes about 25 KB until she leaves it, so a browser has room for about 200. She's told the first time that her work can't be saved, and not again until a save has worked. Saving a stroke takes no longer with 190 of them kept, though opening the notebook then takes about a third of a second.
 
 ## What's simplified

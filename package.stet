@@ -10,6 +10,7 @@ limits site
 
   // Only the notebook leaves a cave, and only visit saves, which it does by joining journals.
   only site/src/notebook may use site/src/visit.leave_cave
-  only site/src/visit may use Storage
+  only site/src/visit may use site/src/shelf.stet
+  only site/src/shelf may use Storage
 
 ui site/

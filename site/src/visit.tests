@@ -1,6 +1,7 @@
 import test_tabs { css, open_blank_tab, wait }
 import ./playing { Player, arrive, arrive_at, journal_with }
 import ./rules/geometry { point }
+import ./rules/journal { key_of, last_visited_key }
 
 with test_tabs
 

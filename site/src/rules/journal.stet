@@ -2,27 +2,30 @@
 import json { Json }
 import ./tracing { Tracing }
 
-// A journal names spots by their positions in a cave's list, so each way of making caves needs its
-// own key. A test holds the two together.
-pub const journal_key = "journal"
+// Every key that the page saves under begins with this. A journal names spots by their positions in
+// a cave's list, so each way of making caves needs its own keys. A test holds them together.
+pub const key_prefix = "journal"
+
+// Before caves had links, the page kept just one journal, under this key.
+pub const sole_journal_key = "journal"
 
 // Where the number of the cave that she was last in is kept.
-pub const last_visited_key = "{journal_key}/last"
+pub const last_visited_key = "{key_prefix}/last"
 
 // Each cave's journal is kept by itself, so a stroke takes no longer to save for there being many.
-pub fn key_of(cave: CaveNumber) -> Text { "{journal_key}/{cave}" }
+pub fn key_of(cave: CaveNumber) -> Text { "{key_prefix}/{cave}" }
 
 // Saving one cave's journal never overwrites another's, or anything else that's kept.
 pub proof fn keys_differ(cave: CaveNumber, other: CaveNumber) {
   claim cave == other or key_of(cave) != key_of(other)
-  claim key_of(cave) != journal_key and key_of(cave) != last_visited_key
+  claim key_of(cave) != sole_journal_key and key_of(cave) != last_visited_key
 }
 
 // The cave whose journal is kept under a key. Every journal can be found again this way.
 pub fn cave_of_key(key: Str) -> CaveNumber? {
   claim every cave: CaveNumber { key != key_of(cave) or result == cave }
 
-  CaveNumber.of(try (try key.strip_prefix("{journal_key}/")).to_int())
+  CaveNumber.of(try (try key.strip_prefix("{key_prefix}/")).to_int())
 }
 
 pub const last_cave = 1_000_000

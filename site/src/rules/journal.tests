@@ -50,7 +50,7 @@ fn fingerprint(cave: Cave) -> Text {
 }
 
 // People's browsers hold journals under these keys, so never edit a row. If caves have to change,
-// give `journal_key` a new value, and add rows for that.
+// give `key_prefix` a new value, add rows for that, and stop reading the sole journal.
 table fingerprint_under(key: Str, cave: Int) -> Str {
   "journal" | 1         => "a33d1fe1c13ee2e2"
   "journal" | 2         => "6a41f3c7f70e0969"
@@ -62,8 +62,12 @@ table fingerprint_under(key: Str, cave: Int) -> Str {
 test "caves are still the ones that journals were saved for, or else the key is new" {
   set_time_limit(120s)
   number = each(1, 2, 3, last_cave)
-  expect fingerprint(Cave(number)) == fingerprint_under(journal_key, number)
+  found = fingerprint(Cave(number))
+  for key in [key_prefix, sole_journal_key] { expect found == fingerprint_under(key, number) }
 }
+
+// One watch on the prefix has to hear of them all.
+expect [key_of(7), last_visited_key, sole_journal_key].all(key => key.starts_with(key_prefix))
 
 test cave_of_key {
   "journal/7"        => 7
