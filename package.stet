@@ -8,9 +8,13 @@ limits site
   only site/src/visit may use site/src/rules/cave.Cave.new
   only site/src/rules/ may use site/src/rules/bestiary.sketch_of
 
-  // Only the notebook leaves a cave, and only visit saves, which it does by joining journals.
-  only site/src/notebook may use site/src/visit.leave_cave
-  only site/src/visit may use site/src/shelf.stet
+  // Only the notebook leaves a cave, and only visit adds to its journal.
+  only site/src/notebook may use site/src/saving.leave_cave
+  only site/src/visit may use site/src/saving.change_tracing, site/src/saving.mark_read
+  only site/src/visit may use site/src/saving.save_if_changed
+
+  // Only saving reaches what's stored, and it saves by joining journals.
+  only site/src/saving may use site/src/shelf.stet
   only site/src/shelf may use Storage
 
 ui site/

@@ -7,10 +7,10 @@ import ./layer_list { LayerList, LayersButton, close_list }
 import ./lens { Rings }
 import ./lifting
 import ./notebook { NotebookButton }
+import ./saving
 import ./sharing { BrowserCopier, Copier }
 import ./sheets { SheetRow }
 import ./stage { Wall }
-import ./visit
 import ./walking
 
 const config = site.Config { base: "./", wasm: ["site/src/rules/camera"] }
@@ -25,7 +25,7 @@ view Page() {
       <NotebookButton/>
     </header>
     <div class="scene" class.opened={lifting.is_open}>
-      <div class="stage" key={visit.stay}>
+      <div class="stage" key={saving.stay}>
         <Wall/>
         <div class="rings"><Rings/></div>
         <WalkButtons/>

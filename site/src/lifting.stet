@@ -1,6 +1,7 @@
 // The panel that she's taking apart. None of this is saved.
 import ./rules/bestiary { Kind }
 import ./rules/layers { Layers }
+import ./saving
 import ./visit
 import ./walking
 
@@ -31,7 +32,7 @@ pub fn close() {
 }
 
 task close_on_leaving {
-  restart on @panel, visit.stay
+  restart on @panel, saving.stay
 
   close()
 }

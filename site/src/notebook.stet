@@ -9,6 +9,7 @@ import ./rules/cave { panels }
 import ./rules/journal { CaveNumber, last_cave }
 import ./rules/plan { Plan, plan_of }
 import ./rules/tracing { Sheet }
+import ./saving
 import ./sharing { LinkButton }
 import ./sheets { Drawing }
 import ./visit
@@ -40,10 +41,10 @@ view Notebook(on.close) {
 
   <dialog.Dialog class="notebook light" aria-label="Notebook" on.close={on.close()}>
     <hgroup>
-      <h2 tabindex="-1" autofocus>"The animals of cave {visit.cave_number}"</h2>
+      <h2 tabindex="-1" autofocus>"The animals of cave {saving.cave_number}"</h2>
       <p>{summary()}</p>
     </hgroup>
-    <LinkButton key={visit.cave_number} cave={visit.cave_number}/>
+    <LinkButton key={saving.cave_number} cave={saving.cave_number}/>
     <div class="plates">
       for sheet in @finished { <Plate sheet={sheet}/> }
     </div>
@@ -53,7 +54,7 @@ view Notebook(on.close) {
     <OtherCaves/>
     <footer>
       <button class="ghost" on.click={on.close()}>"Back to the wall"</button>
-      if visit.cave_number < last_cave {
+      if saving.cave_number < last_cave {
         <button class="ghost" on.click={leave()}>"Leave for a new cave"</button>
       }
       <button class="primary" disabled={@finished.is_empty()} on.click={download()}>
@@ -106,10 +107,10 @@ view OtherCaves() {
   var caves: List<CaveNumber> = []
 
   task keep_up {
-    restart on visit.cave_number
+    restart on saving.cave_number
 
     loop {
-      @caves = visit.find_other_caves()
+      @caves = saving.find_other_caves()
       await Window.wait_for(["storage", "visibilitychange", "focus"])
 
       // Another tab saves at each move of a stroke, which is too often to read every journal.
@@ -131,14 +132,14 @@ view OtherCaves() {
 view CaveLink(cave: CaveNumber) {
   // The router would only change the address, which is read just as the page loads.
   fn follow(event: PointerEvent) {
-    if visit.has_save_failed or event.ctrl or event.meta or event.shift or event.alt { return }
+    if saving.has_failed or event.ctrl or event.meta or event.shift or event.alt { return }
     event.prevent_default()
     window.location.assign("?cave={cave}")
   }
 
   <a
     href="?cave={cave}"
-    target={if visit.has_save_failed { "_blank" }}
+    target={if saving.has_failed { "_blank" }}
     rel="noopener"
     on.click={follow(event)}
   >
@@ -158,9 +159,9 @@ fn summary() -> Text {
 
 // Returns false if she stays. The journal refuses to leave unasked if there's anything in it.
 fn leave_or_stay() -> Bool {
-  from = visit.stay
-  visit.leave_cave(from, has_agreed: false)
-  if visit.stay != from { return true }
+  from = saving.stay
+  saving.leave_cave(from, has_agreed: false)
+  if saving.stay != from { return true }
   has_agreed = await dialog.confirm(
     "Leave this cave?",
     detail: "Your work in this cave will be wiped. Save any drawings that you want first.",
@@ -168,12 +169,12 @@ fn leave_or_stay() -> Bool {
     decline: "Stay",
   )
 
-  if has_agreed { visit.leave_cave(from, has_agreed) }
+  if has_agreed { saving.leave_cave(from, has_agreed) }
   has_agreed
 }
 
 fn download() {
   Files.download(
-    File([poster(@finished, @plans)], "cave-{visit.cave_number}.svg", type: "image/svg+xml")
+    File([poster(@finished, @plans)], "cave-{saving.cave_number}.svg", type: "image/svg+xml")
   )
 }

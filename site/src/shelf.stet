@@ -53,7 +53,9 @@ pub fn overwrite(journal: Journal) -> Bool {
 }
 
 // Whether what's saved for a cave is just what this tab wrote last.
-pub fn is_as_written(cave: CaveNumber) -> Bool { Storage.get(:local, key_of(cave)) == @last_written }
+pub fn is_as_written(cave: CaveNumber) -> Bool {
+  Storage.get(:local, key_of(cave)) == @last_written
+}
 
 pub fn last_visited() -> CaveNumber {
   json.try_decode<CaveNumber>(Storage.get(:local, last_visited_key) else "")

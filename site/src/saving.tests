@@ -1,5 +1,6 @@
 import test_tabs { css, open_blank_tab, wait }
 import ./playing { Player, arrive, arrive_at, journal_with }
+import ./rules/cave { Cave }
 import ./rules/geometry { point }
 import ./rules/journal { key_of, last_visited_key }
 
