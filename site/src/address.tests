@@ -30,14 +30,6 @@ fn Player.leave(self, is_asked: Bool = false) {
   wait(1s)
 }
 
-// Traces part of the first animal's back, and returns what its sheet then says.
-fn Player.trace_some(self, cave: Int) -> List<Text> {
-  @hold_torch_at(point(700, 60))
-  @trace(Cave(cave).animals[0].lines[0][35..55])
-  expect @captions(1)[0].ends_with("%")
-  @captions(1)
-}
-
 test "the caves that the ticket links to begin with the animals that it names" {
   set_time_limit(120s)
   firsts = [19, 20, 7, 1_000_000].map(number => copy Cave(number).animals[0])
@@ -109,8 +101,8 @@ test "following links, deeper or back, loses nothing in any cave" {
   set_time_limit(180s)
   tab = open_blank_tab()
   tab.store(:local, each("journal", "journal/7"), journal_with([0], cave: 7))
-  in_19 = arrive_at("/?cave=19", tab).trace_some(19)
-  in_1 = arrive_at("/?cave=1", tab).trace_some(1)
+  in_19 = arrive_at("/?cave=19", tab).trace_some(cave: 19)
+  in_1 = arrive_at("/?cave=1", tab).trace_some(cave: 1)
   expect arrive_at("/", tab).cave() == 1
   expect arrive_at("/?cave=7", tab).captions(1) == ["Galloping horse"]
   expect arrive_at("/?cave=19", tab).captions(1) == in_19
@@ -126,7 +118,7 @@ test "leaving wipes that cave alone, and what she does when a link brings her ba
   expect player.cave() == 20 and player.captions(1) == ["Grazing mare"]
 
   expect arrive_at("/?cave=19", tab).captions(1) == ["Not found"]
-  traced = player.trace_some(19)
+  traced = player.trace_some(cave: 19)
   player.reload()
   expect player.captions(1) == traced
 }
@@ -139,7 +131,7 @@ test "two tabs can work in different caves at once, and neither moves or wipes t
   home.point_at(back[35])
   home.tab.pointer_down()
   home.point_at(back[45])
-  in_19 = linked.trace_some(19)
+  in_19 = linked.trace_some(cave: 19)
   home.point_at(back[55])
   home.tab.pointer_up()
   in_1 = home.captions(1)

@@ -39,7 +39,7 @@ test "the notebook's button is in a small window that's wider than it's tall" {
 
 test "every control is inside the window, in windows of every shape" {
   set_time_limit(240s)
-  tab = arrive(journal_with(List.filled_by(10, i => i))).tab
+  tab = arrive(journal_with(all_ten)).tab
   tab.click("Hold the torch to one side")
   for width in [320, 400, 480, 568, 667, 767, 768, 1280] {
     for height in [320, 511, 512, 700, 1024] {

@@ -8,8 +8,7 @@ with test_tabs
 
 test "the first button lowers the torch to one side, and the hints follow what she does" {
   set_time_limit(120s)
-  player = arrive()
-  player.tab.click("Hold the torch to one side")
+  player = arrive().begin()
   wait(2s)
   expect player.tab.value("Slant of the light") == "100" and player.is_flame_at(point(440, 130))
   expect player.hint().starts_with("Drag the flame") and not player.tab.is_visible(css("#key-help"))
@@ -36,8 +35,7 @@ test "moving the flame without pressing the button lowers it too" {
 
 test "a stroke that turns onto another animal is told so, and traces only the first" {
   set_time_limit(120s)
-  var player = arrive()
-  player.tab.click("Hold the torch to one side")
+  var player = arrive().begin()
   player.walk_to_panel(2)
   Crossing { at, older, newer, .. } = crossings_in(Cave(1))[0]
   player.hold_torch_at(at - point(200, 200))
@@ -59,8 +57,7 @@ test "in light that's only half slanting, the hint doesn't deny the grooves that
 
 test "the hint asks for lower light with the slider at 59, and not at 60" {
   set_time_limit(120s)
-  player = arrive()
-  player.tab.click("Hold the torch to one side")
+  player = arrive().begin()
   player.tab.type("Slant of the light", "59")
   expect player.hint()
     == "The light is too straight to show the grooves well. Slide it toward Slanting."
@@ -71,8 +68,7 @@ test "the hint asks for lower light with the slider at 59, and not at 60" {
 
 test "with one of a panel's two animals finished, the hint says that there's another" {
   set_time_limit(120s)
-  var player = arrive(journal_with([1]))
-  player.tab.click("Hold the torch to one side")
+  var player = arrive(journal_with([1])).begin()
   player.walk_to_panel(2)
   expect player.captions(2) == ["Grazing mare", "Not found"]
   expect player.hint() == "Another animal is tangled up in this rock."
@@ -82,8 +78,7 @@ test "with every animal finished, the hint speaks of an unread ring only at that
   set_time_limit(120s)
 
   // Ring 9 is that of the bison and the hind.
-  var player = arrive(journal_with(all_ten, crossings: all_ten.filter(ring => ring != 9)))
-  player.tab.click("Hold the torch to one side")
+  var player = arrive(journal_with(all_ten, crossings: all_ten.filter(ring => ring != 9))).begin()
   player.walk_to_panel(3)
   expect player.hint() == "You have drawn every animal in the cave. They're all in your notebook."
   player.walk_to_panel(4)

@@ -1,9 +1,8 @@
-import json
-import test_tabs { css, open_blank_tab, wait }
-import ./playing { Player, arrive, arrive_at }
+import test_tabs { css, wait }
+import ./playing { Player, arrive, journal_with_bare_back }
 import ./rules/cave { Cave }
 import ./rules/geometry { Point }
-import ./rules/journal { Journal, key_of }
+import ./rules/journal { key_of }
 
 with test_tabs
 
@@ -65,14 +64,7 @@ test "a stroke that's interrupted keeps what it had traced, and doesn't go on" {
 
 test "the stroke that finishes an animal makes all of it flare, and then that fades" {
   set_time_limit(120s)
-  cave = Cave(1)
-  var journal = Journal {}
-
-  // This leaves it a few spots short, with none of its back traced.
-  count = cave.spots.count(spot => spot.animal == 0)
-  for i in count / 5 + 5..count { journal.tracing.spots.add(i) }
-  player = arrive(json.encode(journal))
-  back = cave.animals[0].lines[0]
+  (player, back) = (arrive(journal_with_bare_back(spots_short: 5)), Cave(1).animals[0].lines[0])
   beside = player.on_screen(back[60] - point(0, 7))
   player.hold_torch_at(point(700, 60))
   player.trace(back[35..50])
@@ -81,14 +73,6 @@ test "the stroke that finishes an animal makes all of it flare, and then that fa
   wait(3s)
   expect player.tab.color_at(css("#overlay"), beside.x, beside.y).a == 0
   expect player.is_marked_at(back[60]) and player.captions(1) == ["Galloping horse"]
-}
-
-// Each has its own browser, so that none takes in what another has traced.
-fn begin_in(browser: Str) -> Player {
-  player = arrive_at("/", open_blank_tab(browser: browser))
-  player.tab.click("Hold the torch to one side")
-  wait(4s)
-  player
 }
 
 fn Player.touch(self, at: Point, finger: Int = 1) {
@@ -110,13 +94,17 @@ test "a mouse traces as usual past a resting finger, which then does nothing" {
   set_time_limit(180s)
   lines = Cave(1).animals[0].lines
   (back, belly) = (lines[0], lines[5])
-  unhindered = begin_in("with no finger down")
+
+  // Each has its own browser, so that neither takes in what the other has traced.
+  unhindered = arrive(browser: "with no finger down").begin()
+  wait(4s)
   unhindered.trace(back)
   traced = unhindered.captions(1)
   expect traced[0].ends_with("%")
   unhindered.tab.close()
 
-  player = begin_in("with a finger down")
+  player = arrive(browser: "with a finger down").begin()
+  wait(4s)
   player.touch(bare_rock)
   player.trace(back)
   expect player.captions(1) == traced
@@ -134,7 +122,8 @@ test "a mouse traces as usual past a resting finger, which then does nothing" {
 
 test "what a finger had traced is kept, and its lifting doesn't end the mouse's stroke" {
   set_time_limit(120s)
-  (player, back) = (begin_in("tab"), Cave(1).animals[0].lines[0])
+  (player, back) = (arrive().begin(), Cave(1).animals[0].lines[0])
+  wait(4s)
   player.touch(back[35])
   player.slide(back[44..45])
   player.point_at(back[55])
@@ -149,7 +138,8 @@ test "what a finger had traced is kept, and its lifting doesn't end the mouse's 
 
 test "more of a palm that lands between the mouse's strokes doesn't move the flame" {
   set_time_limit(120s)
-  (player, back) = (begin_in("tab"), Cave(1).animals[0].lines[0])
+  (player, back) = (arrive().begin(), Cave(1).animals[0].lines[0])
+  wait(4s)
   player.touch(bare_rock)
   player.trace(back[35..55])
   player.touch(bare_rock + point(40, 0), finger: 2)
@@ -167,7 +157,8 @@ test "more of a palm that lands between the mouse's strokes doesn't move the fla
 
 test "fingers that lift while the notebook is open don't shut out the next" {
   set_time_limit(120s)
-  player = begin_in("tab")
+  player = arrive().begin()
+  wait(4s)
   player.touch(bare_rock)
   player.touch(bare_rock + point(40, 0), finger: 2)
   player.drag([to_one_side])

@@ -60,8 +60,7 @@ test "where the rings leave the order open, either animal may go first" {
 
 test "a tangle with no ring needs none read, and either animal may go first" {
   set_time_limit(120s)
-  var player = arrive(journal_with([1, 2], cave: 327))
-  player.tab.click("Hold the torch to one side")
+  var player = arrive(journal_with([1, 2], cave: 327)).begin()
   player.walk_to_panel(2)
   expect player.tab.count(css(".ring")) == 0
   expect player.hint() == "You have drawn every animal here. Walk along the wall to find more."

@@ -2,7 +2,9 @@ import codec
 import json
 import test_tabs { BoundingBox, BrowserTab, css, wait }
 import ./drawing/crayons { crayon_for }
-import ./playing { Player, all_ten, arrive, is_within, journal_with }
+import ./playing {
+  Player, all_ten, arrive, fourth_panel, is_within, journal_with, second_panel, third_panel,
+}
 import ./rules/bestiary { Kind }
 import ./rules/cave { Cave }
 import ./rules/crossings { crossings_in }
@@ -64,8 +66,7 @@ fn red_in_glass(tab: BrowserTab, offset: Point) -> Int {
 
 test "in the lens, the newer groove's shadow runs through the middle, toward its own tag" {
   set_time_limit(120s)
-  var player = arrive(journal_with([1, 2]))
-  player.tab.click("Hold the torch to one side")
+  var player = arrive(journal_with([1, 2])).begin()
   player.walk_to_panel(2)
   (tab, newer) = (player.tab, crossings_in(Cave(1))[0].newer)
   tab.click("Examine crossing 1")
@@ -83,8 +84,7 @@ test "in the lens, the newer groove's shadow runs through the middle, toward its
 
 test "pointing in the glass turns the light to that side" {
   set_time_limit(120s)
-  var player = arrive(journal_with([1, 2]))
-  player.tab.click("Hold the torch to one side")
+  var player = arrive(journal_with([1, 2])).begin()
   player.walk_to_panel(2)
   player.tab.click("Examine crossing 1")
   wait(1s)
@@ -134,16 +134,7 @@ test "each tag in the lens is on a groove of its own animal" {
   }
 }
 
-fn arrive_with_traced(cave: Cave, panels: [Int], has_touch_screen: Bool = false) -> Player {
-  var journal = Journal { cave: cave.number }
-  for i, spot in cave.spots {
-    if panels.has(cave.animals[spot.animal].panel + 1) { journal.tracing.spots.add(i) }
-  }
-
-  player = arrive(json.encode(journal), has_touch_screen)
-  player.tab.click("Hold the torch to one side")
-  player
-}
+const tangles = second_panel.list() + third_panel.list() + fourth_panel.list()
 
 // Rings are numbered from 1, as their labels are.
 fn open_ring(edit player: Player, cave: Cave, ring: Int) {
@@ -181,7 +172,7 @@ const alphabetical = [Kind.galloping_horse, :grazing_horse, :stag, :bison, :hors
 test "at every ring, dots and answers have their animal's letter and color, and A comes first" {
   set_time_limit(240s)
   cave = Cave(each(1, 3))
-  var player = arrive_with_traced(cave, [2, 3, 4])
+  var player = arrive(journal_with(tangles, cave: cave.number)).begin()
   tab = copy player.tab
   var right_answers = Set<Text>()
   for i, crossing in crossings_in(cave) {
@@ -222,7 +213,7 @@ test "at every ring, dots and answers have their animal's letter and color, and 
 test "in a crowded tangle, each glass still has an A and a B, well inside their own grooves" {
   set_time_limit(240s)
   cave = Cave(each(990, 1048, 1374, 999_683))
-  var player = arrive_with_traced(cave, [2, 3, 4])
+  var player = arrive(journal_with(tangles, cave: cave.number)).begin()
   tab = copy player.tab
   for i, crossing in crossings_in(cave) {
     open_ring(edit player, cave, i + 1)
@@ -238,7 +229,7 @@ test "in a crowded tangle, each glass still has an A and a B, well inside their 
 test "cave 3's first ring can be read by its letters, which are the same after a reload" {
   set_time_limit(120s)
   cave = Cave(3)
-  var player = arrive_with_traced(cave, [2])
+  var player = arrive(journal_with(second_panel, cave: cave.number)).begin()
   tab = copy player.tab
   open_ring(edit player, cave, 1)
   expect tab.texts(css(".tag")) == ["A", "A", "B", "B"]
@@ -258,7 +249,7 @@ test "cave 3's first ring can be read by its letters, which are the same after a
 test "the stag is A at both of its rings, though it's the newer at one and the older at the other" {
   set_time_limit(120s)
   cave = Cave(1)
-  var player = arrive_with_traced(cave, [3])
+  var player = arrive(journal_with(third_panel, cave: cave.number)).begin()
   tab = copy player.tab
   for (ring, other, right) in [(2, "B Steppe bison", "B"), (3, "B Walking horse", "A")] {
     open_ring(edit player, cave, ring)
@@ -314,7 +305,7 @@ test "a ring that was read when rings went by age is still the one that's read" 
 
 test "an animal with no clear crossing has no ring" {
   set_time_limit(120s)
-  var player = arrive_with_traced(Cave(19), [4])
+  var player = arrive(journal_with(fourth_panel, cave: 19)).begin()
   player.walk_to_panel(4)
   expect player.captions(4).size == 4 and player.tab.count(css(".ring")) == 2
 }
@@ -346,7 +337,7 @@ fn expect_lens_to_fit(tab: BrowserTab, windows: [(Int, Int)], wrong: Str, right:
 test "on a small phone, either way up, all of the lens is in view" {
   set_time_limit(120s)
   cave = Cave(1)
-  var player = arrive_with_traced(cave, [2])
+  var player = arrive(journal_with(second_panel, cave: cave.number)).begin()
   open_ring(edit player, cave, 1)
   windows = [(568, 320), (667, 375), (800, 390), (320, 568)]
   expect_lens_to_fit(player.tab, windows, "A", "B")
@@ -356,7 +347,8 @@ test "on a small phone, either way up, all of the lens is in view" {
 test "all of the lens is in view in any window that's at least as large as a small phone" {
   set_time_limit(300s)
   cave = Cave(3)
-  var player = arrive_with_traced(cave, [4], has_touch_screen: each(false, true))
+  var player =
+    arrive(journal_with(fourth_panel, cave: 3), has_touch_screen: each(false, true)).begin()
   open_ring(edit player, cave, 5)
   expect player.tab.texts(css(".answers button")) == ["A Galloping horse", "B Grazing mare"]
   windows = [320, 390, 479, 480, 560, 568, 767, 1280]
@@ -372,7 +364,7 @@ test "all of the lens is in view in any window that's at least as large as a sma
 test "wherever the hint sends her to a ring, it asks the question that the lens does" {
   set_time_limit(120s)
   cave = Cave(1)
-  var player = arrive_with_traced(cave, [2, 3, 4])
+  var player = arrive(journal_with(tangles, cave: cave.number)).begin()
   for ring in [1, 2, 4] {
     open_ring(edit player, cave, ring)
     [question] = player.tab.texts(css(".lens h2")) else panic("there should be just one")

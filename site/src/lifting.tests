@@ -1,17 +1,18 @@
-import json
 import math { tau }
 import test_tabs { TestColor, css, open_blank_tab, wait }
 import ./drawing/torch { flickering }
-import ./playing { Player, all_ten, arrive, arrive_at, fourth_panel, journal_with, open_layers }
+import ./playing {
+  Player, all_ten, arrive, arrive_at, fourth_panel, journal_with, journal_with_bare_back,
+  open_layers,
+}
 import ./rules/bestiary { sketch_of }
 import ./rules/cave { Animal, Cave, engrave, wall_height }
 import ./rules/crossings { crossings_in, magnified }
 import ./rules/explorer { Explorer }
 import ./rules/geometry { Point, distance, point }
-import ./rules/journal { Journal, key_of }
+import ./rules/journal { key_of }
 import ./rules/light { picture }
 import ./rules/surface { Side }
-import ./rules/tracing { Tracing }
 
 with test_tabs
 
@@ -222,15 +223,6 @@ test "the sheets, the notebook and the saved file stay as they were while animal
   }
 
   expect seen.all(it => it == seen[0])
-}
-
-// The first horse is finished, though none of its back has been traced.
-fn journal_with_bare_back(spots_short: Int = 0) -> Text {
-  count = Cave(1).spots.count(spot => spot.animal == 0)
-  first = count / 5 + spots_short
-  json.encode(Journal {
-    tracing: Tracing { spots: Set.of(List.filled_by(count - first, i => first + i)) },
-  })
 }
 
 test "while the list is open the flame moves, but a drag along a groove adds no point" {

@@ -1,6 +1,6 @@
 import test_tabs { BoundingBox, BrowserTab, css, open_blank_tab, wait }
 import ./drawing/outline { path_of }
-import ./playing { arrive, fourth_panel, journal_with }
+import ./playing { all_ten, arrive, fourth_panel, journal_with }
 import ./rules/cave { Cave }
 import ./rules/geometry { point }
 import ./rules/journal { key_of }
@@ -32,7 +32,7 @@ test "an animal that's traced goes in the notebook, whole, and in the saved file
 
 test "a full notebook has every animal, and says which lies over which only where she has read it" {
   set_time_limit(120s)
-  player = arrive(journal_with(List.filled_by(10, i => i), crossings: [2]))
+  player = arrive(journal_with(all_ten, crossings: [2]))
   player.tab.click("Notebook (10)")
   expect player.tab.has_text(css(".notebook"), "All 10 are untangled")
   titles: List<Text> = Cave(1).animals.map(animal => "{animal.kind.title}")
@@ -123,8 +123,7 @@ test "leaving asks first and goes on, even when nothing can be saved" {
   set_time_limit(120s)
   player = arrive()
   player.tab.set_storage_full(true)
-  player.hold_torch_at(point(700, 60))
-  player.trace(Cave(1).animals[0].lines[0][35..55])
+  _ = player.trace_some()
   player.tab.click("Notebook (0)")
   player.tab.click("Leave for a new cave")
   player.tab.click("Leave")

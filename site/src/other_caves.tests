@@ -2,8 +2,6 @@ import json
 import random
 import test_tabs { BrowserTab, css, open_blank_tab, wait }
 import ./playing { Player, arrive, arrive_at, is_within, journal_with }
-import ./rules/cave { Cave }
-import ./rules/geometry { point }
 import ./rules/journal { CaveNumber, Journal, key_of }
 import ./rules/tracing { Tracing }
 
@@ -25,14 +23,6 @@ fn follow(tab: BrowserTab, link: Str) {
   wait(1s)
 }
 
-fn trace_in(tab: BrowserTab, cave: CaveNumber) -> List<Text> {
-  player = arrive_at("/?cave={cave}", tab)
-  player.hold_torch_at(point(700, 60))
-  player.trace(Cave(cave).animals[0].lines[0][35..55])
-  expect player.captions(1)[0].ends_with("%")
-  player.captions(1)
-}
-
 fn begun(cave: CaveNumber) -> Text {
   json.encode(Journal { cave, tracing: Tracing { spots: Set.of([7]) } })
 }
@@ -40,7 +30,8 @@ fn begun(cave: CaveNumber) -> Text {
 test "the notebook leads back to each cave that she has traced in, until she leaves it" {
   set_time_limit(300s)
   tab = open_blank_tab()
-  (in_12, in_3) = (trace_in(tab, 12), trace_in(tab, 3))
+  in_12 = arrive_at("/?cave=12", tab).trace_some(cave: 12)
+  in_3 = arrive_at("/?cave=3", tab).trace_some(cave: 3)
   for address in ["/?cave=7", "/?cave=19", "/"] { _ = arrive_at(address, tab) }
   expect notebook_of(tab) == "The animals of cave 19, Your other caves, Cave 3, Cave 12"
 
@@ -139,8 +130,7 @@ test "while she has work that couldn't be saved, a link leaves its tab open" {
   player = arrive()
   player.tab.store(:local, key_of(3), begun(3))
   player.tab.set_storage_full(true)
-  player.hold_torch_at(point(700, 60))
-  player.trace(Cave(1).animals[0].lines[0][35..55])
+  _ = player.trace_some()
   expect notebook_of(player.tab) == "The animals of cave 1, Your other caves, Cave 3"
   expect player.tab.attribute("Cave 3", "target") == "_blank"
 }

@@ -8,8 +8,9 @@ import ./rules/journal { CaveNumber, Journal, key_of, last_visited_key }
 // A tab, and the column of the wall that she should be facing.
 pub data Player { tab: BrowserTab, place: F64 = panels[0].middle.x }
 
-pub fn arrive(saved: Str? = none, has_touch_screen: Bool = false) -> Player {
-  tab = open_blank_tab()
+// Tabs of one browser share what's saved, and take in each other's tracing.
+pub fn arrive(saved: Str? = none, has_touch_screen: Bool = false, browser: Str = "tab") -> Player {
+  tab = open_blank_tab(browser: browser)
   if has_touch_screen { tab.add_touch_screen() }
   if saved is some(text) {
     cave = json.try_decode<Journal>(text)?.cave else 1
@@ -29,9 +30,23 @@ pub fn arrive_at(address: Str, tab: BrowserTab) -> Player {
   Player { tab }
 }
 
+pub fn Player.in_window(self, size: (Int, Int)) -> Player {
+  @tab.resize(size.0, size.1)
+  wait(1s)
+  self
+}
+
+// Presses the welcome's button. The light takes up to 4 seconds to settle.
+pub fn Player.begin(self) -> Player {
+  @tab.click("Hold the torch to one side")
+  self
+}
+
 // A ring goes by its newer animal, so this stands for all of a cave's rings too.
 pub const all_ten = List.filled_by(10, i => i)
 
+pub const second_panel = [1, 2]
+pub const third_panel = [3, 4, 5]
 pub const fourth_panel = [6, 7, 8, 9]
 
 // What's saved once these animals of a cave are traced, and these crossings are read.
@@ -41,6 +56,14 @@ pub fn journal_with(animals: [Int], crossings: [Int] = [], cave: CaveNumber = 1)
     if animals.has(spot.animal) { journal.tracing.spots.add(i) }
   }
 
+  json.encode(journal)
+}
+
+// The first horse is finished, or this many spots short of that, with none of its back traced.
+pub fn journal_with_bare_back(spots_short: Int = 0) -> Text {
+  count = Cave(1).spots.count(spot => spot.animal == 0)
+  var journal = Journal {}
+  for i in count / 5 + spots_short..count { journal.tracing.spots.add(i) }
   json.encode(journal)
 }
 
@@ -103,6 +126,14 @@ pub fn Player.is_marked_at(self, at: Point) -> Bool {
 // Follows a line in one stroke, as roughly as a hand would.
 pub fn Player.trace(self, line: [Point]) {
   @drag(line.chunks(9).list().map(part => part[0]) + [line[line.size - 1]])
+}
+
+// Traces part of the first animal's back, and returns what its sheet then says.
+pub fn Player.trace_some(self, cave: CaveNumber = 1) -> List<Text> {
+  @hold_torch_at(point(700, 60))
+  @trace(Cave(cave).animals[0].lines[0][35..55])
+  expect @captions(1)[0].ends_with("%")
+  @captions(1)
 }
 
 // The words under each of a panel's sheets. Panels are numbered from 1.

@@ -164,8 +164,7 @@ test "an earlier version's journal that's damaged gives a fresh start" {
 test "a journal that can't be read is put aside, and isn't just saved over" {
   set_time_limit(120s)
   player = arrive(`{"cave":0}`)
-  player.hold_torch_at(point(700, 60))
-  player.trace(Cave(1).animals[0].lines[0][35..55])
+  _ = player.trace_some()
   expect player.tab.stored(:local, "journal/1")?.starts_with(`{"cave":1,`) == true
   expect player.tab.stored(:local, "journal/1.unread") == `{"cave":0}`
 }
@@ -174,8 +173,7 @@ test "she's told once if her work can't be saved, and it's saved when there's ro
   set_time_limit(120s)
   (player, back) = (arrive(), Cave(1).animals[0].lines[0])
   player.tab.set_storage_full(true)
-  player.hold_torch_at(point(700, 60))
-  player.trace(back[35..55])
+  _ = player.trace_some()
   expect player.tab.texts(css(".toast span")) == ["Your changes couldn't be saved on this device."]
 
   player.tab.set_storage_full(false)

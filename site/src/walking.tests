@@ -17,19 +17,11 @@ fn Player.is_at_lit_panel(edit self, panel: Int) -> Bool {
     and samples.count(at => @tab.color_at(css("#rock"), at.x, at.y).r < 8) <= 5
 }
 
-fn begin_in(window: (Int, Int), journal: Str? = none) -> Player {
-  player = arrive(journal)
-  player.tab.resize(window.0, window.1)
-  wait(1s)
-  player.tab.click("Hold the torch to one side")
-  player
-}
-
 fn each_wide_window() -> (Int, Int) { each((568, 320), (844, 390), (1366, 650), (1920, 950)) }
 
 test "in a wide window, the arrows bring the flame to each panel, there and back" {
   set_time_limit(300s)
-  var player = begin_in(each_wide_window())
+  var player = arrive().in_window(each_wide_window()).begin()
   expect player.is_at_lit_panel(1)
   for (arrow, stops) in [("Walk on", [2, 3, 4]), ("Walk back", [3, 2, 1])] {
     for panel in stops {
@@ -43,7 +35,7 @@ test "in a wide window, the arrows bring the flame to each panel, there and back
 
 test "in a wide window, the last panel is lit when she goes by its sheets, and all through Layers" {
   set_time_limit(300s)
-  var player = begin_in(each_wide_window(), journal_with(all_ten))
+  var player = arrive(journal_with(all_ten)).in_window(each_wide_window()).begin()
   for button in [css("#panel-4"), "Layers", "Close"] {
     player.tab.click(button)
     expect player.is_at_lit_panel(4)
@@ -52,7 +44,7 @@ test "in a wide window, the last panel is lit when she goes by its sheets, and a
 
 test "a flame that she has sent far across a wide window comes to the panel that she walks to" {
   set_time_limit(120s)
-  var player = begin_in((844, 390), journal_with(all_ten))
+  var player = arrive(journal_with(all_ten)).in_window((844, 390)).begin()
   for (button, panel, far_off) in [
     ("Walk on", 2, 1900.0), (css("#panel-4"), 4, 700.0), ("Layers", 4, 2400.0),
   ] {
