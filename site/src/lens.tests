@@ -14,6 +14,8 @@ import ./rules/journal { Journal, key_of }
 
 with test_tabs
 
+const tangles = second_panel.list() + third_panel.list() + fourth_panel.list()
+
 test "she untangles two animals, and reads which was cut later" {
   set_time_limit(300s)
   var player = arrive()
@@ -66,7 +68,7 @@ fn red_in_glass(tab: BrowserTab, offset: Point) -> Int {
 
 test "in the lens, the newer groove's shadow runs through the middle, toward its own tag" {
   set_time_limit(120s)
-  var player = arrive(journal_with([1, 2])).begin()
+  var player = arrive(journal_with(second_panel)).begin()
   player.walk_to_panel(2)
   (tab, newer) = (player.tab, crossings_in(Cave(1))[0].newer)
   tab.click("Examine crossing 1")
@@ -84,7 +86,7 @@ test "in the lens, the newer groove's shadow runs through the middle, toward its
 
 test "pointing in the glass turns the light to that side" {
   set_time_limit(120s)
-  var player = arrive(journal_with([1, 2])).begin()
+  var player = arrive(journal_with(second_panel)).begin()
   player.walk_to_panel(2)
   player.tab.click("Examine crossing 1")
   wait(1s)
@@ -104,37 +106,10 @@ test "a crossing has no ring while one of its animals is only begun" {
   var player = arrive(json.encode(journal))
   player.walk_to_panel(2)
   expect player.captions(2) == ["Grazing mare", "1%"] and player.tab.count(css(".ring")) == 0
-  player.tab.store(:local, key_of(1), journal_with([1, 2]))
+  player.tab.store(:local, key_of(1), journal_with(second_panel))
   wait(1s)
   expect player.tab.count(css(".ring")) == 1
 }
-
-// Here the bison's groove ends inside the lens, and one of the horse's lies just beyond it.
-test "each tag in the lens is on a groove of its own animal" {
-  set_time_limit(120s)
-  cave = Cave(64)
-  crossing = crossings_in(cave)[0]
-  var journal = Journal { cave: 64 }
-  for i in 0..cave.spots.size { journal.tracing.spots.add(i) }
-  var player = arrive(json.encode(journal))
-  player.walk_to_panel(2)
-  player.tab.click("Examine crossing 1")
-  wait(1s)
-
-  glass = player.tab.bounding_box(css(".glass"))
-  for animal in [crossing.older.animal, crossing.newer.animal] {
-    tags = player.tab.bounding_boxes(css(".tag[title=\"{cave.animals[animal].kind.title}\"]"))
-    expect tags.size == 2
-    for tag in tags {
-      // The glass is 50 of the wall's cells across.
-      offset = point(tag.x - glass.x, tag.y - glass.y) + (tag.width - glass.width) / 2.0
-      at = crossing.at + offset * (50.0 / glass.width)
-      expect cave.spots.any(spot => spot.animal == animal and distance(spot.at, at) < 3.0)
-    }
-  }
-}
-
-const tangles = second_panel.list() + third_panel.list() + fourth_panel.list()
 
 // Rings are numbered from 1, as their labels are.
 fn open_ring(edit player: Player, cave: Cave, ring: Int) {
@@ -157,6 +132,20 @@ fn dots_in_glass(tab: BrowserTab, cave: Cave, crossing: Crossing) -> List<(Text,
   }
 
   dots
+}
+
+// Here the bison's groove ends inside the lens, and one of the horse's lies just beyond it.
+test "each tag in the lens is on a groove of its own animal" {
+  set_time_limit(120s)
+  cave = Cave(64)
+  var player = arrive(journal_with(all_ten, cave: 64))
+  open_ring(edit player, cave, 1)
+  crossing = crossings_in(cave)[0]
+  dots = dots_in_glass(player.tab, cave, crossing)
+  for (dot, kind) in dots { expect player.tab.attribute(dot, "title") == "{kind.title}" }
+  for strand in [crossing.older, crossing.newer] {
+    expect dots.count(dot => dot.1 == cave.animals[strand.animal].kind) == 2
+  }
 }
 
 // The browser gives a style's color back as red, green and blue.

@@ -1,53 +1,16 @@
 import math { tau }
 import test_tabs { TestColor, css, open_blank_tab, wait }
-import ./drawing/torch { flickering }
 import ./playing {
   Player, all_ten, arrive, arrive_at, fourth_panel, journal_with, journal_with_bare_back,
   open_layers,
 }
 import ./rules/bestiary { sketch_of }
-import ./rules/cave { Animal, Cave, engrave, wall_height }
+import ./rules/cave { Animal, Cave }
 import ./rules/crossings { crossings_in, magnified }
-import ./rules/explorer { Explorer }
 import ./rules/geometry { Point, distance, point }
 import ./rules/journal { key_of }
-import ./rules/light { picture }
-import ./rules/surface { Side }
 
 with test_tabs
-
-// Whether the rock's canvas shows a cave in which only these animals were ever cut. It looks along
-// every animal of the panel and round each ring, in the light that `open_layers` leaves.
-fn Player.shows_only(self, cave: Cave, animals: [Int]) -> Bool {
-  wall = engrave(cave.number, cave.rock(), animals.map(i => cave.animals[i])).wall
-  box = @tab.bounding_box(css("#rock"))
-  width = Side(@tab.attribute(css("#rock"), "width")?.to_int() else panic("it has a width"))
-  var explorer = Explorer()
-  explorer.set_slant(1.0)
-  explorer.reach_to(point(440, 130))
-  explorer.fit_view(F64(width) / F64(wall_height))
-  explorer.walk_to(@place)
-  for _ in 0..20 { explorer.advance(1.0) }
-  pixels = picture(wall, flickering(explorer.light(), 0.0), u16(explorer.left()), width)
-
-  spots = cave.spots.filter(spot => cave.animals[spot.animal].panel == explorer.panel())
-  rings = crossings_in(cave).filter(ring => ring.panel == explorer.panel())
-  points = spots.chunks(80).list().map(it => it[0].at + it[0].heading.perpendicular() * 2.0)
-    + rings.flat_map(ring => [-2.0, 2.0].map(step => ring.at + ring.older.heading * step).list())
-  points.all(at => {
-    cell = wall.cell_at(at)
-    (x, y) = (cell % wall.width - explorer.left(), cell / wall.width)
-    on_canvas =
-      (point(F64(x), F64(y)) + 0.5) * point(box.width / F64(width), box.height / F64(wall_height))
-    shown = @tab.color_at(css("#rock"), on_canvas.x, on_canvas.y)
-    [shown.r, shown.g, shown.b] == pixels[(y * width + x) * 4..][..3].map(byte => Int(byte))
-  })
-}
-
-fn Player.chalk_at(self, at: Point) -> TestColor {
-  spot = @on_screen(at + 0.5)
-  @tab.color_at(css("#overlay"), spot.x, spot.y)
-}
 
 // It looks at the legs and belly, which are out of the torch's glow, where no other animal is.
 fn Player.has_chalk_on(self, cave: Cave, animal: Int) -> Bool {
@@ -58,7 +21,7 @@ fn Player.has_chalk_on(self, cave: Cave, animal: Int) -> Bool {
       and cave.spots.all(it => it.animal == animal or distance(it.at, spot.at) > 8.0)
   })
 
-  marked = clear.count(spot => @chalk_at(spot.at).a > 0)
+  marked = clear.count(spot => @overlay_at(spot.at).a > 0)
   expect clear.size >= 2 and (marked == 0 or marked == clear.size)
   marked > 0
 }
@@ -91,7 +54,7 @@ fn Player.tenths_marked(self, cave: Cave, animal: Int) -> List<Int> {
   radius = 7.5 * (pose.figure.size.x + pose.figure.size.y)
   circle = List.filled_by(30, i => shoulder + point(radius, 0).rotate(turn(F64(i) / 30.0)))
   back = List.filled_by(30, i => lines[0][i * lines[0].size / 30])
-  [back, circle].map(points => points.count(at => @chalk_at(at).a > 100) / 3)
+  [back, circle].map(points => points.count(at => @overlay_at(at).a > 100) / 3)
 }
 
 fn turn(share: F64) -> Point { point((tau * share).cos(), (tau * share).sin()) }

@@ -1,9 +1,14 @@
 // Steps that the page tests share. Their points are in the wall's own cells.
 import json
-import test_tabs { BoundingBox, BrowserTab, css, open_blank_tab, wait }
-import ./rules/cave { Animal, Cave, panels, wall_height, wall_width }
+import test_tabs { BoundingBox, BrowserTab, TestColor, css, open_blank_tab, wait }
+import ./drawing/torch { flickering }
+import ./rules/cave { Animal, Cave, engrave, panels, wall_height, wall_width }
+import ./rules/crossings { crossings_in }
+import ./rules/explorer { Explorer }
 import ./rules/geometry { Point, point }
 import ./rules/journal { CaveNumber, Journal, key_of, last_visited_key }
+import ./rules/light { picture }
+import ./rules/surface { Side, Surface }
 
 // A tab, and the column of the wall that she should be facing.
 pub data Player { tab: BrowserTab, place: F64 = panels[0].middle.x }
@@ -110,17 +115,57 @@ pub fn Player.red_of_rock(self, at: Point) -> Int {
   @tab.color_at(css("#rock"), spot.x, spot.y).r
 }
 
+// What's drawn over the rock. A cell's own point is in the middle of its pixel.
+pub fn Player.overlay_at(self, at: Point) -> TestColor {
+  spot = @on_screen(at + 0.5)
+  @tab.color_at(css("#overlay"), spot.x, spot.y)
+}
+
 pub fn Player.is_flame_at(self, at: Point) -> Bool {
-  spot = @on_screen(at)
-  color = @tab.color_at(css("#overlay"), spot.x, spot.y)
+  color = @overlay_at(at)
   color.a == 255 and color.r == 255 and color.g > 190
 }
 
 // Looks for the white chalk of the first cave's first horse.
 pub fn Player.is_marked_at(self, at: Point) -> Bool {
-  spot = @on_screen(at + 0.5)
-  color = @tab.color_at(css("#overlay"), spot.x, spot.y)
+  color = @overlay_at(at)
   color.a > 100 and color.b > 120
+}
+
+// Whether the rock's canvas has exactly the lighting's picture of a wall, at these points. The
+// flame has to be still, and either where `begin` leaves it or, if it's head on, where it starts.
+pub fn Player.shows_rock(self, wall: Surface, points: [Point], is_head_on: Bool = false) -> Bool {
+  box = @tab.bounding_box(css("#rock"))
+  width = Side(@tab.attribute(css("#rock"), "width")?.to_int() else panic("it has a width"))
+  var explorer = Explorer()
+  if not is_head_on {
+    explorer.set_slant(1.0)
+    explorer.reach_to(point(440, 130))
+  }
+
+  explorer.fit_view(F64(width) / F64(wall_height))
+  explorer.walk_to(@place)
+  for _ in 0..20 { explorer.advance(1.0) }
+  pixels = picture(wall, flickering(explorer.light(), 0.0), u16(explorer.left()), width)
+  points.all(at => {
+    cell = wall.cell_at(at)
+    (x, y) = (cell % wall.width - explorer.left(), cell / wall.width)
+    on_canvas =
+      (point(F64(x), F64(y)) + 0.5) * point(box.width / F64(width), box.height / F64(wall_height))
+    shown = @tab.color_at(css("#rock"), on_canvas.x, on_canvas.y)
+    [shown.r, shown.g, shown.b] == pixels[(y * width + x) * 4..][..3].map(byte => Int(byte))
+  })
+}
+
+// Whether the rock is that of a cave in which only these animals were ever cut. It looks along
+// every animal of her panel, and round each ring.
+pub fn Player.shows_only(self, cave: Cave, animals: [Int]) -> Bool {
+  panel = panels.find_where(it => it.middle.x == @place) else panic("she's at a panel")
+  spots = cave.spots.filter(spot => cave.animals[spot.animal].panel == panel)
+  rings = crossings_in(cave).filter(ring => ring.panel == panel)
+  points = spots.chunks(80).list().map(it => it[0].at + it[0].heading.perpendicular() * 2.0)
+    + rings.flat_map(ring => [-2.0, 2.0].map(step => ring.at + ring.older.heading * step).list())
+  @shows_rock(engrave(cave.number, cave.rock(), animals.map(i => cave.animals[i])).wall, points)
 }
 
 // Follows a line in one stroke, as roughly as a hand would.
