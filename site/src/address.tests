@@ -10,14 +10,6 @@ const bad_link = "That link doesn't lead to a cave."
 
 fn open(address: Str) -> Player { arrive_at(address, open_blank_tab()) }
 
-// The cave that the notebook's heading names.
-fn Player.cave(self) -> Int? {
-  @tab.click(css("#notebook"))
-  heading = @tab.texts(css(".notebook h2")).join("")
-  @tab.click("Back to the wall")
-  heading.strip_prefix("The animals of cave ")?.to_int()
-}
-
 fn Player.reload(self) {
   @tab.reload()
   wait(1s)
@@ -30,14 +22,6 @@ fn Player.leave(self, is_asked: Bool = false) {
   wait(1s)
 }
 
-test "the caves that the ticket links to begin with the animals that it names" {
-  set_time_limit(120s)
-  firsts = [19, 20, 7, 1_000_000].map(number => copy Cave(number).animals[0])
-  expect firsts.map(it => "{it.kind.title}")
-    == ["Walking horse", "Grazing mare", "Galloping horse", "Walking horse"]
-  expect not firsts[0].pose.faces_right and not firsts[2].pose.faces_right
-}
-
 test "a link opens its cave at the first panel, and a later visit without one finds her there" {
   set_time_limit(120s)
   player = open("/?cave=19")
@@ -46,6 +30,15 @@ test "a link opens its cave at the first panel, and a later visit without one fi
   expect player.tab.attribute(css("#panel-1"), "aria-current") == "location"
   player.tab.close()
   expect open("/").cave() == 19
+}
+
+test "a linked cave's rock is the same in the browser as when it's made outside one" {
+  set_time_limit(120s)
+  player = open("/?cave=19")
+  player.tab.set_reduced_motion(true)
+  player.tab.click("Hold the torch to one side")
+  wait(4s)
+  expect player.shows_only(Cave(19), [0]) and not player.shows_only(Cave(1), [0])
 }
 
 test "leaving a linked cave goes on to the next, and a reload stays there" {
@@ -160,16 +153,4 @@ test "a linked tab goes along when another leaves its cave, and a reload doesn't
   first.leave()
   second.reload()
   expect second.cave() == 20
-}
-
-test "agreeing to leave doesn't wipe what she has done since in another tab, on a later stay" {
-  set_time_limit(120s)
-  player = arrive(journal_with([0]))
-  player.tab.click("Notebook (1)")
-  player.tab.click("Leave for a new cave")
-  later = `{"cave":1,"tracing":{"spots":[7]},"times_left":1}`
-  player.tab.store(:local, key_of(1), later, is_heard: each(false, true))
-  player.tab.click("Leave")
-  wait(1s)
-  expect player.cave() == 1 and player.captions(1) == ["1%"]
 }

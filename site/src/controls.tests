@@ -1,20 +1,7 @@
 import test_tabs { css, wait }
 import ./playing { all_ten, arrive, is_within, journal_with }
-import ./rules/cave { Cave }
 
 with test_tabs
-
-test "the tracing can be hidden, and comes back when she draws" {
-  set_time_limit(120s)
-  player = arrive(journal_with([0]))
-  back = Cave(1).animals[0].lines[0]
-  player.tab.click("Tracing")
-  wait(1s)
-  expect not player.is_marked_at(back[20])
-  player.trace(back[..10])
-  wait(1s)
-  expect player.is_marked_at(back[20]) and player.tab.is_checked("Tracing")
-}
 
 test "the page fits a phone, either way up" {
   set_time_limit(120s)

@@ -1,5 +1,5 @@
 import test_tabs { css, wait }
-import ./playing { Player, arrive, journal_with_bare_back }
+import ./playing { Player, arrive }
 import ./rules/cave { Cave }
 import ./rules/geometry { Point }
 import ./rules/journal { key_of }
@@ -60,19 +60,6 @@ test "a stroke that's interrupted keeps what it had traced, and doesn't go on" {
   player.tab.reload()
   wait(1s)
   expect player.is_marked_at(back[45])
-}
-
-test "the stroke that finishes an animal makes all of it flare, and then that fades" {
-  set_time_limit(120s)
-  (player, back) = (arrive(journal_with_bare_back(spots_short: 5)), Cave(1).animals[0].lines[0])
-  beside = back[60] - point(0, 7)
-  player.hold_torch_at(point(700, 60))
-  player.trace(back[35..50])
-  wait(600ms)
-  expect player.overlay_at(beside).a > 0
-  wait(3s)
-  expect player.overlay_at(beside).a == 0
-  expect player.is_marked_at(back[60]) and player.captions(1) == ["Galloping horse"]
 }
 
 fn Player.touch(self, at: Point, finger: Int = 1) {

@@ -1,8 +1,8 @@
 import math { tau }
-import test_tabs { TestColor, css, open_blank_tab, wait }
+import test_tabs { TestColor, css, wait }
 import ./playing {
-  Player, all_ten, arrive, arrive_at, fourth_panel, journal_with, journal_with_bare_back,
-  open_layers,
+  Player, all_ten, arrive, fourth_panel, journal_with, journal_with_bare_back, open_layers,
+  saved_file,
 }
 import ./rules/bestiary { sketch_of }
 import ./rules/cave { Animal, Cave }
@@ -147,15 +147,6 @@ test "closing the list, walking away or reloading puts everything back, and noth
   expect tab.is_visible("Lift the steppe bison")
 }
 
-test "a linked cave's rock is the same in the browser as when it's made outside one" {
-  set_time_limit(120s)
-  player = arrive_at("/?cave=19", open_blank_tab())
-  player.tab.set_reduced_motion(true)
-  player.tab.click("Hold the torch to one side")
-  wait(4s)
-  expect player.shows_only(Cave(19), [0]) and not player.shows_only(Cave(1), [0])
-}
-
 test "when another tab goes on to the next cave, the list closes and that cave is whole" {
   set_time_limit(120s)
   player = open_layers(journal_with([0]), 1)
@@ -177,8 +168,7 @@ test "the sheets, the notebook and the saved file stay as they were while animal
   for lifted in [none, some("watchful hind"), some("grazing mare")] {
     if lifted is some(name) { expect player.lift(name) == "Lifted" }
     player.tab.click("Notebook (2)")
-    player.tab.click("Save the drawings")
-    file = player.tab.downloads().last()?.text() else panic("nothing was saved")
+    file = saved_file(player.tab)
     seen.push(
       (player.tab.texts(css(".panels, .notebook")), player.tab.count(css(".drawing path")), file)
     )

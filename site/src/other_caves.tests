@@ -1,7 +1,7 @@
 import json
 import random
 import test_tabs { BrowserTab, css, open_blank_tab, wait }
-import ./playing { Player, arrive, arrive_at, is_within, journal_with }
+import ./playing { Player, arrive, arrive_at, is_within, journal_with, saved_file }
 import ./rules/journal { CaveNumber, Journal, key_of }
 import ./rules/tracing { Tracing }
 
@@ -141,8 +141,7 @@ test "the list follows her when another tab leaves the cave, and the saved file 
   tab = player.tab
   for cave in [2, 3] { tab.store(:local, key_of(cave), begun(cave)) }
   expect notebook_of(tab) == "The animals of cave 1, Your other caves, Cave 2, Cave 3"
-  tab.click("Save the drawings")
-  file = tab.downloads()[0].text()
+  file = saved_file(tab)
   expect file.contains("Galloping horse") and not file.lower_ascii().contains("cave")
 
   player.leave_in_another_tab(2)

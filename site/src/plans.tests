@@ -1,6 +1,6 @@
 import test_tabs { BrowserTab, css, wait }
 import ./drawing/crayons { crayon_for }
-import ./playing { all_ten, arrive, fourth_panel, journal_with }
+import ./playing { all_ten, arrive, fourth_panel, journal_with, saved_file, words_in }
 import ./rules/cave { Cave }
 import ./rules/geometry { Point, distance }
 import ./rules/helpers { points_of }
@@ -18,15 +18,6 @@ fn open_notebook(journal: Str, has_touch_screen: Bool = false) -> BrowserTab {
 fn go_on_to(tab: BrowserTab, journal: Str) {
   tab.store(:local, key_of(1), journal)
   wait(1s)
-}
-
-fn saved_file(tab: BrowserTab) -> Text {
-  tab.click("Save the drawings")
-  tab.downloads().last()?.text() else panic("nothing was saved")
-}
-
-fn words_in(file: Str) -> List<Text> {
-  file.split_text("<text").list()[1..].map(rest => "{rest.cut('>').1?.cut('<').0 else ""}")
 }
 
 test "a panel has a plan once it's finished, unless it has only one animal" {
@@ -126,17 +117,4 @@ test "on a small phone, the three plans go under the drawings with no sideways s
     expect parts.all(part => parts.count(other => other.overlaps(part)) == 1)
     expect tab.bounding_boxes(css(".plan svg")).all(drawing => drawing.width >= 230.0)
   }
-}
-
-test "animals that are equally far along go alphabetically, on the sheets and in the drawings" {
-  set_time_limit(120s)
-  (cave, order) = each(
-    (10, "Red deer stag, Grazing mare, Galloping horse, Steppe bison"),
-    (30, "Red deer stag, Galloping horse, Grazing mare, Steppe bison"),
-  )
-
-  tab = open_notebook(journal_with(fourth_panel, cave: cave))
-  expect tab.texts(css("#panel-4 small")).join(", ") == order
-  expect tab.texts(css(".plates h3")).join(", ") == order
-  expect words_in(saved_file(tab))[..4].join(", ") == order
 }

@@ -184,6 +184,14 @@ pub fn Player.trace_some(self, cave: CaveNumber = 1) -> List<Text> {
 // The words under each of a panel's sheets. Panels are numbered from 1.
 pub fn Player.captions(self, panel: Int) -> List<Text> { @tab.texts(css("#panel-{panel} small")) }
 
+// The cave that the notebook's heading names.
+pub fn Player.cave(self) -> Int? {
+  @tab.click(css("#notebook"))
+  heading = @tab.texts(css(".notebook h2")).join("")
+  @tab.click("Back to the wall")
+  heading.strip_prefix("The animals of cave ")?.to_int()
+}
+
 pub fn Player.hint(self) -> Text { @tab.texts(css(".hint")).join("") }
 
 pub fn Player.walk_to_panel(edit self, panel: Int) {
@@ -232,6 +240,15 @@ pub fn Player.lift(self, name: Str) -> Text {
 pub fn Player.put_one_back(self) {
   @tab.click("Put one back")
   wait(1s)
+}
+
+pub fn saved_file(tab: BrowserTab) -> Text {
+  tab.click("Save the drawings")
+  tab.downloads().last()?.text() else panic("nothing was saved")
+}
+
+pub fn words_in(file: Str) -> List<Text> {
+  file.split_text("<text").list()[1..].map(rest => "{rest.cut('>').1?.cut('<').0 else ""}")
 }
 
 pub fn is_within(inner: BoundingBox, outer: BoundingBox) -> Bool {

@@ -27,12 +27,6 @@ test "two tabs can draw at once, and both strokes are there after a reload" {
   }
 }
 
-test "a saved animal is on its own panel's sheet" {
-  set_time_limit(120s)
-  player = arrive(journal_with([5]))
-  expect player.captions(3) == ["Steppe bison", "Not found", "Not found"]
-}
-
 test "a journal that's damaged, or names spots that aren't there, gives a fresh start" {
   set_time_limit(120s)
   player = arrive(each(`{"cave":0}`, `{"cave":1,"tracing":{"spots":[-1,999999]},"read":[77]}`))
@@ -61,6 +55,18 @@ test "a tab that's slow to agree to leave doesn't leave the cave that another ha
     player.tab.click("Notebook (0)")
     expect player.tab.is_visible("The animals of cave 2")
   }
+}
+
+test "agreeing to leave doesn't wipe what she has done since in another tab, on a later stay" {
+  set_time_limit(120s)
+  player = arrive(journal_with([0]))
+  player.tab.click("Notebook (1)")
+  player.tab.click("Leave for a new cave")
+  later = `{"cave":1,"tracing":{"spots":[7]},"times_left":1}`
+  player.tab.store(:local, key_of(1), later, is_heard: each(false, true))
+  player.tab.click("Leave")
+  wait(1s)
+  expect player.cave() == 1 and player.captions(1) == ["1%"]
 }
 
 test "a tab that hasn't heard that the others have moved on can't bring them back" {

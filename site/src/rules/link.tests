@@ -39,3 +39,11 @@ test "a link still leads to the wall that it did" {
   (number, fingerprint) = each((19, "b27766951422891e"), (1_000_000, "3d528c5a1051051b"))
   expect fingerprint_of_wall(number) == fingerprint
 }
+
+test "a link still leads to the first animal that it did" {
+  set_time_limit(120s)
+  firsts = [19, 20, 7, 1_000_000].map(number => copy Cave(number).animals[0])
+  expect firsts.map(it => "{it.kind.title}")
+    == ["Walking horse", "Grazing mare", "Galloping horse", "Walking horse"]
+  expect not firsts[0].pose.faces_right and not firsts[2].pose.faces_right
+}
