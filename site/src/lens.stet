@@ -22,7 +22,7 @@ pub view Rings() {
   live width = F64(walking.explorer.view_width)
 
   for i, crossing in visit.crossings key i {
-    is_there = visit.is_ready(crossing) and not lifting.is_lifted(crossing.newer.animal)
+    is_there = visit.has_finished(crossing.panel) and not lifting.is_lifted(crossing.newer.animal)
     if is_there and @left < crossing.at.x < @left + @width {
       is_read = visit.is_read(crossing)
       <button

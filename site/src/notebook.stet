@@ -70,10 +70,8 @@ view Plate(sheet: Sheet) {
     <Drawing sheet={sheet} color={crayon_for(sheet.kind).ink}/>
     <figcaption>
       <h3>{sheet.kind.title}</h3>
-      for i, crossing in visit.crossings key i {
-        if crossing.newer.animal == sheet.animal and visit.is_read(crossing) {
-          <small>"Cut over the {visit.name_of(crossing.older.animal)}"</small>
-        }
+      for i, overlap in visit.overlaps(sheet.panel) key i {
+        if overlap.over == sheet.kind { <small>"Cut over the {overlap.under.noun()}"</small> }
       }
     </figcaption>
   </figure>

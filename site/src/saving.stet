@@ -26,8 +26,8 @@ pub fn save_if_changed() {
   if @journal != @saved { merge_and_save() }
 }
 
-pub fn mark_read(ring: Int) {
-  @journal.read.add(ring)
+pub fn mark_read(id: Int) {
+  @journal.read.add(id)
   merge_and_save()
 }
 

@@ -4,7 +4,7 @@ import ./chalk
 import ./lifting
 import ./rules/cave { Cave }
 import ./rules/crossings { Crossing, close_up, crossings_in }
-import ./rules/evidence { Evidence, evidence_at }
+import ./rules/evidence { Evidence, Overlap, evidence_at, is_panel_finished, overlaps_at }
 import ./rules/geometry { Point }
 import ./rules/layers { Imprint }
 import ./rules/surface { Surface }
@@ -67,16 +67,16 @@ pub fn draw(edit stroke: Stroke, to: Point) -> Contact {
   contact
 }
 
-pub fn is_ready(crossing: Crossing) -> Bool {
-  @sheets.all(sheet => sheet.panel != crossing.panel or sheet.is_finished())
-}
+pub fn has_finished(panel: Int) -> Bool { is_panel_finished(panel, @sheets) }
 
-pub fn is_read(crossing: Crossing) -> Bool { saving.journal.read.has(crossing.newer.animal) }
+pub fn is_read(crossing: Crossing) -> Bool { saving.journal.read.has(crossing.id()) }
+
+pub fn mark_read(crossing: Crossing) { saving.mark_read(crossing.id()) }
 
 pub fn evidence(panel: Int) -> Evidence? {
   evidence_at(panel, @sheets, @crossings, saving.journal.read)
 }
 
-pub fn mark_read(crossing: Crossing) { saving.mark_read(crossing.newer.animal) }
-
-pub fn name_of(animal: Int) -> Text { sheet_of(animal)?.kind.title.lower_ascii() else "animal" }
+pub fn overlaps(panel: Int) -> List<Overlap> {
+  overlaps_at(panel, @sheets, @crossings, saving.journal.read)
+}

@@ -15,6 +15,9 @@ pub data Strand { animal: Int, heading: Point, tags: List<Point> }
 
 pub data Crossing { panel: Int, at: Point, older: Strand, newer: Strand }
 
+// The number by which a journal knows a ring. It's that of its newer animal, which has no other.
+pub fn Crossing.id(self) -> Int { @newer.animal }
+
 // Lines have a point every five cells or so, so two that cross have points as near as this.
 const meeting_distance = 4.5
 
@@ -43,7 +46,7 @@ pub fn crossings_in(cave: Cave) -> List<Crossing> {
     is_plainly_tagged(cave, crossing.older) and is_plainly_tagged(cave, crossing.newer)
   }
 
-  // A journal names a crossing by its newer animal, so no two may have the same one.
+  // No two have the same newer animal, and so the same id.
   claim every later in 0..result.size {
     every earlier in 0..later { result[earlier].newer.animal != result[later].newer.animal }
   }

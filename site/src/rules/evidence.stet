@@ -1,6 +1,6 @@
 // What the rings that she has read show about the order of a panel's animals. An animal's number is
-// its age, so here it goes by its kind, which no panel has twice. Layers and the plans are worked
-// out from this, and so have no way to tell more.
+// its age, so here it goes by its kind, which no panel has twice. Layers, the plans and the
+// captions are worked out from this, and so have no way to tell more.
 import ./bestiary { Kind }
 import ./crossings { Crossing }
 import ./tracing { Sheet }
@@ -49,17 +49,32 @@ pub fn evidence_at(
     }
   }
 
+  if not is_panel_finished(panel, sheets) { return none }
   here = sheets.filter(sheet => sheet.panel == panel)
-  if here.is_empty() or not here.all(sheet => sheet.is_finished()) { return none }
   Evidence {
     panel,
     kinds: here.map(sheet => sheet.kind).sorted_by(kind => kind.title),
-    overlaps: crossings
-      .filter(ring => ring.panel == panel and read.has(ring.newer.animal))
-      .map(ring => overlap_at(ring, sheets))
-      .sorted_by(overlap => overlap.titles()),
-    unread: crossings.count(ring => ring.panel == panel and not read.has(ring.newer.animal)),
+    overlaps: overlaps_at(panel, sheets, crossings, read),
+    unread: crossings.count(ring => ring.panel == panel and not read.has(ring.id())),
   }
+}
+
+pub fn is_panel_finished(panel: Int, sheets: [Sheet]) -> Bool {
+  sheets.any(sheet => sheet.panel == panel)
+    and sheets.all(sheet => sheet.panel != panel or sheet.is_finished())
+}
+
+// What the rings that she has read on a panel show, in alphabetical order.
+pub fn overlaps_at(
+  panel: Int,
+  sheets: [Sheet],
+  crossings: [Crossing],
+  read: Set<Int>,
+) -> List<Overlap> {
+  crossings
+    .filter(ring => ring.panel == panel and read.has(ring.id()))
+    .map(ring => overlap_at(ring, sheets))
+    .sorted_by(overlap => overlap.titles())
 }
 
 fn overlap_at(ring: Crossing, sheets: [Sheet]) -> Overlap {

@@ -32,7 +32,7 @@ pub const last_cave = 1_000_000
 
 pub type CaveNumber = Int where 1 <= it <= last_cave
 
-// Her work in one cave. `read` has the crossings that she has worked out, each by its newer animal.
+// Her work in one cave. `read` has the id of each crossing that she has worked out.
 // A link can bring her back to a cave that she has left, so `times_left` tells the work that she
 // gave up, which another tab may still hold, from what she has done since.
 pub data Journal {

@@ -66,4 +66,4 @@ pub fn Lettering.verdict(self) -> Text {
   "The {@newer.mention()} was cut over the {@older.mention()}."
 }
 
-fn Label.mention(self) -> Text { "{@sheet.kind.title.lower_ascii()} ({@letter.text})" }
+fn Label.mention(self) -> Text { "{@sheet.kind.noun()} ({@letter.text})" }
