@@ -6,7 +6,8 @@ import ./drawing/crayons { crayon_for }
 import ./drawing/lit_rock { LitRock }
 import ./lifting
 import ./rules/cave { wall_height }
-import ./rules/crossings { Crossing, close_up_size, magnified }
+import ./rules/close_up { close_up_size, magnified }
+import ./rules/crossings { Crossing }
 import ./rules/geometry { Point, point }
 import ./rules/lettering { Label, lettering_of }
 import ./rules/light { Light }

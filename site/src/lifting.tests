@@ -6,7 +6,8 @@ import ./playing {
 }
 import ./rules/bestiary { sketch_of }
 import ./rules/cave { Animal, Cave }
-import ./rules/crossings { crossings_in, magnified }
+import ./rules/close_up { magnified }
+import ./rules/crossings { crossings_in }
 import ./rules/geometry { Point, distance, point }
 import ./rules/journal { key_of }
 

@@ -3,7 +3,8 @@ import widgets/toasts
 import ./chalk
 import ./lifting
 import ./rules/cave { Cave }
-import ./rules/crossings { Crossing, close_up, crossings_in }
+import ./rules/close_up { close_up }
+import ./rules/crossings { Crossing, crossings_in }
 import ./rules/evidence { Evidence, Overlap, evidence_at, is_panel_finished, overlaps_at }
 import ./rules/geometry { Point }
 import ./rules/layers { Imprint }

@@ -32,6 +32,9 @@ pub data Animal { kind: Kind, panel: Int, pose: Pose, lines: List<Line> }
 // A point of an animal's line that no later groove has cut away. It's `lines[line][index]`.
 pub data Spot { animal: Int, line: Int, index: Int, at: Point, heading: Point }
 
+// Lines have a point every five cells or so, so two that cross have points as near as this.
+pub const meeting_distance = 4.5
+
 // The animals go from oldest to newest.
 pub data Cave {
   number: Int,

@@ -1,6 +1,7 @@
 import ./bestiary { Kind }
 import ./cave { Animal, Cave, engrave }
-import ./crossings { Crossing, Strand, crossings_in }
+import ./crossings { Crossing, crossings_in }
+import ./dots { Strand }
 import ./evidence { Evidence, evidence_at }
 import ./fitting { Figure, Pose }
 import ./geometry { Point, curve_through, distance, point }

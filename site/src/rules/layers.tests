@@ -1,6 +1,7 @@
 import random
 import ./cave { engrave, wall_height, wall_width }
-import ./crossings { close_up, crossings_in }
+import ./close_up { close_up }
+import ./crossings { crossings_in }
 import ./helpers { Tangle, evidence_in, four_kinds, orders_of, tangles_of }
 import ./rock { bare_rock }
 

@@ -1,6 +1,7 @@
 // The letters by which the lens tells a crossing's two animals apart. They go by the animals'
 // names, so they give nothing away about which was cut later.
-import ./crossings { Crossing, Strand }
+import ./crossings { Crossing }
+import ./dots { Strand }
 import ./geometry { Point }
 import ./tracing { Sheet }
 
