@@ -253,7 +253,7 @@ dialog.lens[open] {
   font: 700 0.875rem/1 var(--font-sans);
 }
 
-.tag { position: absolute; translate: -50% -50% }
+.dot { position: absolute; translate: -50% -50% }
 
 .answers { display: grid; grid-template-columns: 1fr 1fr; gap: 0.6rem; width: 100% }
 .answers button { height: auto; padding: 0.3rem 0.5rem; white-space: normal }

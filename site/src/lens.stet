@@ -106,7 +106,7 @@ view CloseUp(crossing: Crossing, labels: [Label]) {
     }
   >
     <canvas role="img" aria-label="Two grooves that cross" on.mount={await show(element)}></canvas>
-    for label in labels { <Tags label={label} middle={crossing.at}/> }
+    for label in labels { <Dots label={label} middle={crossing.at}/> }
   </div>
   <label class="slant">
     <span>"Turn the light"</span>
@@ -115,13 +115,13 @@ view CloseUp(crossing: Crossing, labels: [Label]) {
 }
 
 // A dot with the animal's letter and color at each end of its groove.
-view Tags(label: Label, middle: Point) {
-  for i, tag in magnified(label.tags, middle) key i {
+view Dots(label: Label, middle: Point) {
+  for i, dot in magnified(label.dots, middle) key i {
     <span
-      class="tag letter"
+      class="dot letter"
       title={label.sheet.kind.title}
-      style.left="{tag.x / F64(close_up_size) * 100.0}%"
-      style.top="{tag.y / F64(close_up_size) * 100.0}%"
+      style.left="{dot.x / F64(close_up_size) * 100.0}%"
+      style.top="{dot.y / F64(close_up_size) * 100.0}%"
       style.background-color={crayon_for(label.sheet.kind).chalk}
     >
       {label.letter.text}

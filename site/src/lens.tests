@@ -38,8 +38,8 @@ test "she untangles two animals, and reads which was cut later" {
   tab.click("Examine crossing 1")
   expect tab.texts(css(".answers button")) == ["A Grazing mare", "B Watchful hind"]
   (lilac, green) = ("rgb(230, 179, 255)", "rgb(159, 240, 184)")
-  expect tab.texts(css(".tag[style*='{lilac}']")) == ["A", "A"]
-  expect tab.texts(css(".tag[style*='{green}']")) == ["B", "B"]
+  expect tab.texts(css(".dot[style*='{lilac}']")) == ["A", "A"]
+  expect tab.texts(css(".dot[style*='{green}']")) == ["B", "B"]
   tab.click(css(".answers button", text: "A Grazing mare"))
   expect tab.texts(css(".lens p"))
     == ["Look again. That groove stops where the other goes through it."]
@@ -66,7 +66,7 @@ fn red_in_glass(tab: BrowserTab, offset: Point) -> Int {
   tab.color_at(css(".glass canvas"), at.x, at.y).r
 }
 
-test "in the lens, the newer groove's shadow runs through the middle, toward its own tag" {
+test "in the lens, the newer groove's shadow runs through the middle, toward its own dot" {
   set_time_limit(120s)
   var player = arrive(journal_with(second_panel)).begin()
   player.walk_to_panel(2)
@@ -79,8 +79,8 @@ test "in the lens, the newer groove's shadow runs through the middle, toward its
   }
 
   glass = tab.bounding_box(css(".glass"))
-  tag = tab.bounding_boxes(css(`.tag[title="Watchful hind"]`))[0]
-  offset = point(tag.x - glass.x, tag.y - glass.y) + (tag.width - glass.width) / 2.0
+  dot = tab.bounding_boxes(css(`.dot[title="Watchful hind"]`))[0]
+  offset = point(dot.x - glass.x, dot.y - glass.y) + (dot.width - glass.width) / 2.0
   expect offset.normalize_or_zero().dot(newer.heading) > 0.99
 }
 
@@ -122,20 +122,20 @@ fn open_ring(edit player: Player, cave: Cave, ring: Int) {
 fn dots_in_glass(tab: BrowserTab, cave: Cave, crossing: Crossing) -> List<(Text, Kind)> {
   glass = tab.bounding_box(css(".glass"))
   var dots = List<(Text, Kind)>()
-  for i, dot in tab.bounding_boxes(css(".tag")) {
+  for i, dot in tab.bounding_boxes(css(".dot")) {
     // The glass is 50 of the wall's cells across.
     offset = point(dot.x - glass.x, dot.y - glass.y) + (dot.width - glass.width) / 2.0
     at = crossing.at + offset * (50.0 / glass.width)
     spot = cave.spots.min_by(spot => distance(spot.at, at)) else panic("it has spots")
     expect distance(spot.at, at) < 1.0 and is_well_inside(cave, spot.animal, spot.at)
-    dots.push((css(".tag:nth-of-type({i + 1})"), cave.animals[spot.animal].kind))
+    dots.push((css(".dot:nth-of-type({i + 1})"), cave.animals[spot.animal].kind))
   }
 
   dots
 }
 
 // Here the bison's groove ends inside the lens, and one of the horse's lies just beyond it.
-test "each tag in the lens is on a groove of its own animal" {
+test "each dot in the lens is on a groove of its own animal" {
   set_time_limit(120s)
   cave = Cave(64)
   var player = arrive(journal_with(all_ten, cave: 64))
@@ -176,7 +176,7 @@ test "at every ring, dots and answers have their animal's letter and color, and 
     }
 
     // A screen reader goes through the dots in this order, so it mustn't follow their ages either.
-    expect tab.texts(css(".tag")) == tab.texts(css(".tag")).sorted()
+    expect tab.texts(css(".dot")) == tab.texts(css(".dot")).sorted()
 
     expect tab.texts(css(".answers button")) == ["A {a.title}", "B {b.title}"]
     for (answer, kind) in [(".answers > :first-child", a), (".answers > :last-child", b)] {
@@ -221,7 +221,7 @@ test "cave 3's first ring can be read by its letters, which are the same after a
   var player = arrive(journal_with(second_panel, cave: cave.number)).begin()
   tab = copy player.tab
   open_ring(edit player, cave, 1)
-  expect tab.texts(css(".tag")) == ["A", "A", "B", "B"]
+  expect tab.texts(css(".dot")) == ["A", "A", "B", "B"]
   expect tab.texts(css(".answers button")) == ["A Grazing mare", "B Red deer stag"]
   tab.click(css(".answers button", text: "A Grazing mare"))
   verdict = "Yes. The grazing mare (A) was cut over the red deer stag (B)."
@@ -230,8 +230,8 @@ test "cave 3's first ring can be read by its letters, which are the same after a
   tab.reload()
   wait(1s)
   open_ring(edit player, cave, 1)
-  expect tab.texts(css(`.tag[title="Grazing mare"]`)) == ["A", "A"]
-  expect tab.texts(css(`.tag[title="Red deer stag"]`)) == ["B", "B"]
+  expect tab.texts(css(`.dot[title="Grazing mare"]`)) == ["A", "A"]
+  expect tab.texts(css(`.dot[title="Red deer stag"]`)) == ["B", "B"]
   expect tab.texts(css(".lens p")) == [verdict]
 }
 

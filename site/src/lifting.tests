@@ -99,7 +99,7 @@ fn Player.look_in_ring(self, ring: Int, points: [Point]) -> (List<TestColor>, Li
   wait(1s)
   scale = @tab.bounding_box(css(".glass")).width / 400.0
   colors = points.map(at => @tab.color_at(css(".glass canvas"), at.x * scale, at.y * scale))
-  words = @tab.texts(css(".lens :is(.tag, p)"))
+  words = @tab.texts(css(".lens :is(.dot, p)"))
   @tab.click("Back to the wall")
   (colors, words)
 }

@@ -26,19 +26,19 @@ test "close up, the newer groove's floor is unbroken, and the older's is blocked
   }
 }
 
-test "close up, both grooves are tagged, and each tag is in the glass and in its own animal's cut" {
+test "close up, both grooves are dotted, and each dot is in the glass and in its own animal's cut" {
   set_time_limit(120s)
   cave = Cave(each(1..=20))
   for crossing in crossings_in(cave) {
     surface = patch_at(cave.wall, crossing.at)
     carving = layer(cave.animals.map(animal => magnified_grooves(animal, crossing.at)))
     for strand in [crossing.older, crossing.newer] {
-      expect strand.tags.size > 0
-      for tag in magnified(strand.tags, crossing.at) {
-        expect carving.get(surface.cell_at(tag))?.animal == strand.animal
+      expect strand.dots.size > 0
+      for dot in magnified(strand.dots, crossing.at) {
+        expect carving.get(surface.cell_at(dot))?.animal == strand.animal
 
         // In the middle, where the grooves cross, it would hide what she's looking for.
-        expect 40.0 < distance(tag, point(200, 200)) < 180.0
+        expect 40.0 < distance(dot, point(200, 200)) < 180.0
       }
     }
   }

@@ -2,7 +2,7 @@
 // came first.
 import ./cave { Cave, Spot, flint, meeting_distance }
 import ./close_up { lens_radius }
-import ./dots { Strand, is_plainly_tagged, is_truly_tagged, strand_through }
+import ./dots { Strand, has_dots_beyond_later_cuts, has_dots_on_own_spots, strand_through }
 import ./geometry { Point, distance, heading_at }
 
 pub data Crossing { panel: Int, at: Point, older: Strand, newer: Strand }
@@ -11,7 +11,7 @@ pub data Crossing { panel: Int, at: Point, older: Strand, newer: Strand }
 pub fn Crossing.id(self) -> Int { @newer.animal }
 
 // Each animal's clearest crossing with the latest animal that it crosses, of those that can carry a
-// tag on both grooves. If none can, it has no ring. One with a still older animal won't do, since a
+// dot on both grooves. If none can, it has no ring. One with a still older animal won't do, since a
 // journal that has this animal's ring as read would then tell her something that she never read.
 pub fn crossings_in(cave: Cave) -> List<Crossing> {
   // The one that it calls newer really was cut later, and both are on the crossing's panel.
@@ -23,16 +23,17 @@ pub fn crossings_in(cave: Cave) -> List<Crossing> {
 
   // No groove is given another animal's color.
   claim every crossing in result {
-    is_truly_tagged(cave, crossing.older) and is_truly_tagged(cave, crossing.newer)
+    has_dots_on_own_spots(cave, crossing.older) and has_dots_on_own_spots(cave, crossing.newer)
   }
 
   // She can always tell which two grooves she's asked about.
   claim every crossing in result {
-    crossing.older.tags.size > 0 and crossing.newer.tags.size > 0
+    crossing.older.dots.size > 0 and crossing.newer.dots.size > 0
   }
 
   claim every crossing in result {
-    is_plainly_tagged(cave, crossing.older) and is_plainly_tagged(cave, crossing.newer)
+    has_dots_beyond_later_cuts(cave, crossing.older)
+      and has_dots_beyond_later_cuts(cave, crossing.newer)
   }
 
   // No two have the same newer animal, and so the same id.
@@ -62,8 +63,8 @@ pub fn crossings_in(cave: Cave) -> List<Crossing> {
       if cave.animals[older].panel != cave.animals[newer].panel { break }
       found = crossings_of(cave, older, newer)
       if found.is_empty() { continue }
-      tagged = found.filter(it => not it.older.tags.is_empty() and not it.newer.tags.is_empty())
-      if tagged.max_by(it => clarity(cave, it)) is some(clearest) { crossings.push(clearest) }
+      dotted = found.filter(it => not it.older.dots.is_empty() and not it.newer.dots.is_empty())
+      if dotted.max_by(it => clarity(cave, it)) is some(clearest) { crossings.push(clearest) }
       break
     }
   }
@@ -107,10 +108,10 @@ spec fn are_between(crossings: [Crossing], cave: Cave, older: Int, newer: Int) -
     crossing.older.animal == older
       and crossing.newer.animal == newer
       and crossing.panel == cave.animals[newer].panel
-      and is_truly_tagged(cave, crossing.older)
-      and is_truly_tagged(cave, crossing.newer)
-      and is_plainly_tagged(cave, crossing.older)
-      and is_plainly_tagged(cave, crossing.newer)
+      and has_dots_on_own_spots(cave, crossing.older)
+      and has_dots_on_own_spots(cave, crossing.newer)
+      and has_dots_beyond_later_cuts(cave, crossing.older)
+      and has_dots_beyond_later_cuts(cave, crossing.newer)
   }
 }
 

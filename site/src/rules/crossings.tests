@@ -16,7 +16,7 @@ test "lines that miss each other, or barely lean across, have no crossing to rea
 }
 
 // Real caves seldom crowd a crossing, so this draws grooves that pass close by one.
-test "however a crossing is crowded, its ring has a tag well inside each groove" (seed: u32) {
+test "however a crossing is crowded, its ring has a dot well inside each groove" (seed: u32) {
   set_time_limit(120s)
   var rng = random.new(seed)
   for _ in 0..10 {
@@ -28,8 +28,8 @@ test "however a crossing is crowded, its ring has a tag well inside each groove"
 
     cave = cave_of_lines(lines)
     for strand in crossings_in(cave).flat_map(it => [it.older, it.newer].list()) {
-      expect strand.tags.size > 0
-      expect strand.tags.all(tag => is_well_inside(cave, strand.animal, tag))
+      expect strand.dots.size > 0
+      expect strand.dots.all(dot => is_well_inside(cave, strand.animal, dot))
     }
   }
 }
@@ -41,7 +41,7 @@ fn rings_of(number: Int) -> List<(Int, Int, Text)> {
     .sorted_by(ring => ring.1)
 }
 
-test "a ring that can't carry both tags gives way to another of the same two animals, or to none" {
+test "a ring that can't carry both dots gives way to another of the same two animals, or to none" {
   set_time_limit(120s)
   expect rings_of(990) == [
     (1, 2, "1715.3,462.6"),
@@ -67,7 +67,7 @@ test "a ring that can't carry both tags gives way to another of the same two ani
   ]
 }
 
-test "a ring stays where it is if its tag can be moved off another animal's cut" {
+test "a ring stays where it is if its dot can be moved off another animal's cut" {
   set_time_limit(120s)
   expect rings_of(1374) == [
     (1, 2, "1505.9,374.7"),
@@ -79,7 +79,7 @@ test "a ring stays where it is if its tag can be moved off another animal's cut"
   ]
 }
 
-test "a ring stays where it is if its one tag only just clears another animal's cut" {
+test "a ring stays where it is if its one dot only just clears another animal's cut" {
   set_time_limit(120s)
   expect rings_of(2419).has((6, 7, "3463.4,377.5"))
 }

@@ -65,8 +65,8 @@ pub fn Tangle.evidence(self, read: [Int] = [0, 1, 2, 3]) -> Evidence {
   crossings = @rings.map(((newer, older)) => Crossing {
     panel: 0,
     at: point(0, 0),
-    older: Strand { animal: older, heading: point(1, 0), tags: [] },
-    newer: Strand { animal: newer, heading: point(0, 1), tags: [] },
+    older: Strand { animal: older, heading: point(1, 0), dots: [] },
+    newer: Strand { animal: newer, heading: point(0, 1), dots: [] },
   })
 
   evidence_at(0, sheets, crossings, Set.of(read)) else panic("it's finished")

@@ -10,9 +10,9 @@ pub table Letter | text: Str {
   b              | "B"
 }
 
-// All that the lens shows of one animal. Its dots, at `tags`, and its answer are both drawn from
+// All that the lens shows of one animal. Its dots, at `dots`, and its answer are both drawn from
 // this, so they can't disagree.
-pub data Label { key letter: Letter, sheet: Sheet, tags: List<Point> }
+pub data Label { key letter: Letter, sheet: Sheet, dots: List<Point> }
 
 pub type Lettering { older: Label, newer: Label }
   // One is A and the other is B, in the alphabetical order of their names.
@@ -33,14 +33,14 @@ pub fn lettering_of(crossing: Crossing, sheets: [Sheet]) -> Lettering? {
   newer = try sheets.first_where(sheet => sheet.animal == crossing.newer.animal)
   letters = if older.kind.title < newer.kind.title { (Letter.a, Letter.b) } else { (:b, :a) }
   Lettering {
-    older: Label { letter: letters.0, sheet: older, tags: crossing.older.tags },
-    newer: Label { letter: letters.1, sheet: newer, tags: crossing.newer.tags },
+    older: Label { letter: letters.0, sheet: older, dots: crossing.older.dots },
+    newer: Label { letter: letters.1, sheet: newer, dots: crossing.newer.dots },
   }
 }
 
 // It has the dots of that groove, and the sheet of the animal whose groove it is.
 spec fn is_label_of(label: Label, strand: Strand, sheets: [Sheet]) -> Bool {
-  identical(label.tags, strand.tags)
+  identical(label.dots, strand.dots)
     and label.sheet.animal == strand.animal
     and any sheet in sheets { identical(sheet, label.sheet) }
 }

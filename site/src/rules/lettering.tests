@@ -2,7 +2,7 @@ import ./bestiary { Kind }
 import ./geometry { point }
 
 fn lettering_between(older: Kind, newer: Kind) -> Lettering {
-  strands = [0, 1].map(animal => Strand { animal, heading: point(1, 0), tags: [] })
+  strands = [0, 1].map(animal => Strand { animal, heading: point(1, 0), dots: [] })
   crossing = Crossing { panel: 0, at: point(0, 0), older: strands[0], newer: strands[1] }
   sheets = [(1, newer), (0, older)].map(((animal, kind)) => Sheet {
     animal,
