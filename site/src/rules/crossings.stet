@@ -10,9 +10,7 @@ pub data Crossing { panel: Int, at: Point, older: Strand, newer: Strand }
 // The number by which a journal knows a ring. It's that of its newer animal, which has no other.
 pub fn Crossing.id(self) -> Int { @newer.animal }
 
-// Each animal's clearest crossing with the latest animal that it crosses, of those that can carry a
-// dot on both grooves. If none can, it has no ring. One with a still older animal won't do, since a
-// journal that has this animal's ring as read would then tell her something that she never read.
+// The crossings that have rings.
 pub fn crossings_in(cave: Cave) -> List<Crossing> {
   // The one that it calls newer really was cut later, and both are on the crossing's panel.
   claim every crossing in result {
@@ -59,17 +57,31 @@ pub fn crossings_in(cave: Cave) -> List<Crossing> {
       }
     }
 
-    for older in reverse 0..newer {
-      if cave.animals[older].panel != cave.animals[newer].panel { break }
-      found = crossings_of(cave, older, newer)
-      if found.is_empty() { continue }
-      dotted = found.filter(it => not it.older.dots.is_empty() and not it.newer.dots.is_empty())
-      if dotted.max_by(it => clarity(cave, it)) is some(clearest) { crossings.push(clearest) }
-      break
-    }
+    if ring_of(cave, newer) is some(ring) { crossings.push(ring) }
   }
 
   crossings.sorted_by(it => (it.panel, it.at.x.ordered_bits(), it.at.y.ordered_bits()))
+}
+
+// An animal's clearest crossing with its partner, of those that can carry a dot on both grooves. If
+// none can, it has no ring. One with a still older animal won't do, since a journal that has this
+// animal's ring as read would then tell her something that she never read.
+fn ring_of(cave: Cave, newer: Int) -> Crossing? {
+  crossings_with_partner(cave, newer)
+    .filter(it => not it.older.dots.is_empty() and not it.newer.dots.is_empty())
+    .max_by(it => clarity(cave, it))
+}
+
+// An animal's partner is the latest of the older ones on its panel that it readably crosses.
+fn crossings_with_partner(cave: Cave, newer: Int) -> List<Crossing> {
+  for older in reverse 0..newer {
+    if cave.animals[older].panel == cave.animals[newer].panel {
+      found = crossings_of(cave, older, newer)
+      if not found.is_empty() { return found }
+    }
+  }
+
+  []
 }
 
 fn crossings_of(cave: Cave, older: Int, newer: Int) -> List<Crossing> {
