@@ -16,7 +16,7 @@ view WalkButton(label: Str, direction: F64) {
     class.onward={direction > 0.0}
     aria-label={label}
     disabled={@stop is none}
-    on.click={walking.walk_to(@stop else return)}
+    on.click={walking.walk_and_draw_flame_in(@stop else return)}
   >
     <Icon name={if direction > 0.0 { icons.chevron_right } else { icons.chevron_left }}/>
   </button>

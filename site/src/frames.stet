@@ -24,7 +24,7 @@ pub fn animate_rock(canvas: HTMLCanvasElement) {
     }
 
     light = flickering(walking.explorer.light(), flame_time(now))
-    rock.show(light, walking.explorer.left(), walking.explorer.view_width)
+    rock.show(light, walking.explorer.view_left(), walking.explorer.view_width)
   }
 }
 
@@ -61,14 +61,10 @@ fn draw_overlay(pen: CanvasRenderingContext2D, dripstones: Dripstones, seconds: 
     if not lifting.is_lifted(sheet.animal) { draw_flare(pen, sheet, chalk.flare.strength) }
   }
 
-  dripstones.draw(pen, explorer.view_middle(explorer.now.place))
+  dripstones.draw(pen, explorer.view_middle())
   draw_trail(pen, hands.trail)
   if keys.cursor is some(cursor) { draw_cursor(pen, cursor, keys.reach) }
-
-  // The flame trails behind her hand.
-  lag = explorer.light().at.x - explorer.goal.hand.x - explorer.goal.place
-  lean = (lag / 200.0).clamp(-0.5, 0.5)
-  draw_torch(pen, explorer.light().at, explorer.torch_size(), lean, seconds)
+  draw_torch(pen, explorer.light().at, explorer.torch_size(), explorer.flame_lean(), seconds)
 }
 
 // Wipes the canvas, and sets its pen to draw in the wall's own cells.
@@ -84,7 +80,7 @@ fn begin_overlay(canvas: HTMLCanvasElement, pen: CanvasRenderingContext2D) {
   pen.scale(scale, scale)
 
   // A cell's own point is in the middle of its pixel.
-  pen.translate(0.5 - F64(walking.explorer.left()), 0.5)
+  pen.translate(0.5 - F64(walking.explorer.view_left()), 0.5)
 }
 
 // The flame moves 30 times a second, or stands still for someone who has asked for less motion.

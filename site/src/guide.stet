@@ -3,6 +3,9 @@ import ./hands
 import ./visit
 import ./walking
 
+// With the light any straighter than this, the hint asks her to lower it.
+const least_good_slant = 0.6
+
 pub view Welcome() {
   <section class="welcome">
     <h2>"Seen head on, the wall looks blank."</h2>
@@ -28,7 +31,7 @@ pub view Hint() {
 fn advice() -> Str {
   panel = walking.explorer.panel()
   here = visit.sheets_of(panel)
-  if walking.explorer.goal.slant < 0.6 {
+  if walking.explorer.goal.slant < least_good_slant {
     "The light is too straight to show the grooves well. Slide it toward Slanting."
   } else if hands.mishap == :nothing {
     "No groove shows there. Move the flame so that its light falls across the line."

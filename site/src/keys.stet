@@ -15,7 +15,7 @@ var held = Set<Text>()
 var in_view: Point? = none
 
 // Where the cursor is on the wall. It's none until a key is used.
-pub live cursor = @in_view.map(at => at + point(F64(walking.explorer.left()), 0))
+pub live cursor = @in_view.map(at => at + point(F64(walking.explorer.view_left()), 0))
 
 table direction_of(key: Str) -> Point? {
   "ArrowLeft"  => point(-1, 0)

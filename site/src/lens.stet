@@ -19,7 +19,7 @@ import ./walking
 // ring goes with its newer animal, which is always lifted before its older one.
 pub view Rings() {
   var examined: Crossing? = none
-  live left = F64(walking.explorer.left())
+  live left = F64(walking.explorer.view_left())
   live width = F64(walking.explorer.view_width)
 
   for i, crossing in visit.crossings key i {

@@ -144,12 +144,12 @@ pub fn Player.shows_rock(self, wall: Surface, points: [Point], is_head_on: Bool 
   }
 
   explorer.fit_view(F64(width) / F64(wall_height))
-  explorer.walk_to(@place)
+  explorer.walk_and_draw_flame_in(@place)
   for _ in 0..20 { explorer.advance(1.0) }
-  pixels = picture(wall, flickering(explorer.light(), 0.0), u16(explorer.left()), width)
+  pixels = picture(wall, flickering(explorer.light(), 0.0), u16(explorer.view_left()), width)
   points.all(at => {
     cell = wall.cell_at(at)
-    (x, y) = (cell % wall.width - explorer.left(), cell / wall.width)
+    (x, y) = (cell % wall.width - explorer.view_left(), cell / wall.width)
     on_canvas =
       (point(F64(x), F64(y)) + 0.5) * point(box.width / F64(width), box.height / F64(wall_height))
     shown = @tab.color_at(css("#rock"), on_canvas.x, on_canvas.y)

@@ -50,7 +50,7 @@ pub view Wall() {
       // With Ctrl, the wheel is the browser's, for zooming.
       if event.ctrl { return }
       event.prevent_default()
-      if @pointers.active is none { walking.walk_by(event.dx + event.dy) }
+      if @pointers.active is none { walking.carry_flame_by(event.dx + event.dy) }
     }
   >
     <canvas id="rock" aria-hidden="true" on.mount={await animate_rock(element)}></canvas>
@@ -64,5 +64,5 @@ pub view Wall() {
 fn cells_per_pixel(event: PointerEvent) -> F64 { F64(wall_height) / event.height }
 
 fn on_wall(event: PointerEvent) -> Point {
-  point(event.x, event.y) * cells_per_pixel(event) + point(F64(walking.explorer.left()), 0)
+  point(event.x, event.y) * cells_per_pixel(event) + point(F64(walking.explorer.view_left()), 0)
 }

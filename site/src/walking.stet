@@ -31,8 +31,8 @@ pub fn set_slant(slant: F64) {
   @explorer.set_slant(slant)
 }
 
-pub fn walk_to(place: F64) { @explorer.walk_to(place) }
+pub fn walk_and_draw_flame_in(place: F64) { @explorer.walk_and_draw_flame_in(place) }
 
-pub fn walk_by(cells: F64) { @explorer.walk_by(cells) }
+pub fn carry_flame_by(cells: F64) { @explorer.carry_flame_by(cells) }
 
-pub fn walk_to_panel(panel: Int) { @explorer.walk_to(panels[panel].middle.x) }
+pub fn walk_to_panel(panel: Int) { walk_and_draw_flame_in(panels[panel].middle.x) }

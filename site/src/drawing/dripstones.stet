@@ -37,12 +37,15 @@ fn fringe(seed: Int, longest: F64, girth: F64, sharpness: F64) -> Line {
   outline + [point(x, -10)]
 }
 
-// `place` is the column of the wall that's in the middle of the view.
-pub fn Dripstones.draw(self, pen: CanvasRenderingContext2D, place: F64) {
+// `view_middle` is the column of the wall that's in the middle of the view.
+pub fn Dripstones.draw(self, pen: CanvasRenderingContext2D, view_middle: F64) {
   pen.fill_style = "black"
   for outline in [@roof[..], @floor[..]] {
     pen.begin_path()
-    for at in outline { pen.line_to(place + (at.x - place) * nearness, at.y) }
+    for at in outline {
+      pen.line_to(view_middle + (at.x - view_middle) * nearness, at.y)
+    }
+
     pen.fill()
   }
 }

@@ -1,4 +1,5 @@
-// Where the explorer stands, and how she holds her torch.
+// Where the explorer stands, how she holds her torch, and what's in view. The view is centered on
+// her place, except where that would take it past an end of the wall.
 import ./cave { panels, wall_height, wall_width }
 import ./geometry { Point, point }
 import ./light { Light }
@@ -18,8 +19,22 @@ const hand_margin = 30.0
 const widest_panel = 860
 const walking_speed = 1100.0
 
+// A flame at the edge of the view keeps her goal this far ahead of her.
+const flame_lead = 90.0
+
+// A panel that's too wide for the view has another stop this far to each side of its middle.
+const side_stop_offset = 180.0
+
+// A stop that's no further off than this is the one that she's at.
+const stop_slack = 40.0
+
 // A flame that's no further than this from a panel's middle lights the panel.
 const lighting_distance = 420.0
+
+// The flame leans by its whole height for this many cells that it trails behind her hand, up to a
+// limit.
+const lag_per_lean = 200.0
+const furthest_lean = 0.5
 
 // The style sheet keeps the wall's shape within this.
 const widest_view = wall_height * 3
@@ -44,8 +59,8 @@ pub fn Explorer.fit_view(edit self, aspect: F64) {
 
 // Walks to one of a panel's stops. She holds the flame as before, but draws it in toward the panel
 // if it would be too far off to light it.
-pub fn Explorer.walk_to(edit self, place: F64) {
-  @head_for(place)
+pub fn Explorer.walk_and_draw_flame_in(edit self, place: F64) {
+  @carry_flame_to(place)
   middle = panels[@panel()].middle - point(@goal.place, 0)
   away = @goal.hand - middle
   if away.length() > lighting_distance {
@@ -54,15 +69,20 @@ pub fn Explorer.walk_to(edit self, place: F64) {
   }
 }
 
-pub fn Explorer.walk_by(edit self, cells: F64) { @head_for(@goal.place + cells) }
+pub fn Explorer.carry_flame_by(edit self, cells: F64) { @carry_flame_to(@goal.place + cells) }
 
 // Carrying the flame to the very edge of the view leads her that way.
 pub fn Explorer.follow_flame(edit self) {
   (leftmost, rightmost) = @hand_range(@goal.place)
-  if not leftmost < @goal.hand.x < rightmost { @head_for(@now.place + 90.0 * @goal.hand.x.sign()) }
+  if not leftmost < @goal.hand.x < rightmost {
+    @carry_flame_to(@now.place + flame_lead * @goal.hand.x.sign())
+  }
 }
 
-fn Explorer.head_for(edit self, place: F64) { @goal = @within_bounds(Stance { ..@goal, place }) }
+// She walks with her hand as it is, however far out that holds the flame.
+fn Explorer.carry_flame_to(edit self, place: F64) {
+  @goal = @within_bounds(Stance { ..@goal, place })
+}
 
 pub fn Explorer.set_slant(edit self, slant: F64) {
   @goal = @within_bounds(Stance { ..@goal, slant })
@@ -94,14 +114,22 @@ fn Explorer.within_bounds(self, stance: Stance) -> Stance {
 
 // How far across she can hold the flame from a place, and still have it in view.
 fn Explorer.hand_range(self, place: F64) -> (F64, F64) {
-  (off_center, reach) = (@view_middle(place) - place, F64(@view_width) / 2.0 - hand_margin)
+  (off_center, reach) = (@view_middle_from(place) - place, F64(@view_width) / 2.0 - hand_margin)
   (off_center - reach, off_center + reach)
 }
 
-// The column of the wall that's in the middle of the view when she's at a place.
-pub fn Explorer.view_middle(self, place: F64) -> F64 {
+// The column of the wall that would be in the middle of the view if she stood at a place.
+fn Explorer.view_middle_from(self, place: F64) -> F64 {
   half = F64(@view_width) / 2.0
   place.clamp(half, F64(wall_width) - half)
+}
+
+// The column of the wall that's in the middle of the view now.
+pub fn Explorer.view_middle(self) -> F64 { @view_middle_from(@now.place) }
+
+// The first column of the wall that's in view.
+pub fn Explorer.view_left(self) -> Int {
+  (@view_middle() - F64(@view_width) / 2.0).round().to_int_clamped()
 }
 
 pub fn Explorer.advance(edit self, seconds: F64) {
@@ -120,17 +148,18 @@ fn step_toward(from: F64, to: F64, haste: F64) -> F64 {
   if from.is_near(to, 0.002) { to - from } else { (to - from) * (1.0 - (-haste).exp()) }
 }
 
-// The first column of the wall that's in view.
-pub fn Explorer.left(self) -> Int {
-  (@now.place - F64(@view_width) / 2.0).round().to_int_clamped(0, wall_width - @view_width)
-}
-
 pub fn Explorer.light(self) -> Light {
   Light {
     at: @now.hand + point(@now.place, 0),
     lift: head_on_lift * (slanting_lift / head_on_lift).pow(@now.slant),
     reach: torch_reach,
   }
+}
+
+// The flame trails behind her hand. It leans to the right when this is positive.
+pub fn Explorer.flame_lean(self) -> F64 {
+  lag = @light().at.x - @goal.hand.x - @goal.place
+  (lag / lag_per_lean).clamp(-furthest_lean, furthest_lean)
 }
 
 // The torch looks larger when it's near her eyes.
@@ -145,10 +174,15 @@ pub fn Explorer.panel(self) -> Int {
 // Where she would next stop, going right for a direction of 1 and left for -1. If a panel is wider
 // than her view, she stops at each side of it as well as in the middle.
 pub fn Explorer.next_stop(self, direction: F64) -> F64? {
-  offsets: List<F64> = if @view_width < widest_panel { [-180, 0, 180] } else { [0] }
+  offsets: List<F64> = if @view_width < widest_panel {
+    [-side_stop_offset, 0, side_stop_offset]
+  } else {
+    [0]
+  }
+
   panels
     .flat_map(panel => offsets.map(offset => panel.middle.x + offset))
     .map(place => @within_bounds(Stance { ..@goal, place }).place)
-    .filter(place => (place - @goal.place) * direction > 40.0)
+    .filter(place => (place - @goal.place) * direction > stop_slack)
     .min_by(place => place * direction)
 }

@@ -10,7 +10,7 @@ fn light_at(panel: Int, offset: Point, slant: F64) -> Light {
   var explorer = Explorer()
   explorer.fit_view(0.6)
   explorer.reach_to(point(explorer.now.place, panels[panel].middle.y) + offset)
-  explorer.walk_to(panels[panel].middle.x)
+  explorer.walk_and_draw_flame_in(panels[panel].middle.x)
   explorer.set_slant(slant)
   for _ in 0..10 { explorer.advance(1.0) }
   explorer.light()
