@@ -167,6 +167,18 @@ h1, h2, h3 { font-family: var(--font-heading); font-weight: 400; letter-spacing:
 .welcome h2 { color: var(--ember); font-size: 1.7rem; line-height: 1.15 }
 .welcome p { margin: 0.6rem 0 1.1rem; color: #e3d3bd; font-size: 1rem }
 
+@media (width < 48rem) and (orientation: portrait) {
+  .welcome { bottom: 0.5rem; z-index: 4; padding: 1rem }
+  .welcome h2 { font-size: 1.35rem }
+}
+
+/* The welcome is as tall as the wall here, so it keeps to the side of the Layers button. */
+@media (height < 32rem) and (width >= 35rem) {
+  .welcome { inset-inline: 7.25rem; padding: 0.6rem 0.6rem 0.8rem }
+  .welcome h2 { font-size: 1.25rem }
+  .welcome p { margin: 0.3rem 0 0.6rem; font-size: 0.9rem; line-height: 1.3 }
+}
+
 .hint {
   padding: 0.3rem 1rem;
   border-radius: 1rem;
@@ -350,9 +362,7 @@ dialog.notebook {
 .notebook hgroup p, .notebook small, .sharing p { color: #6b5742; font: italic 1.05rem var(--font-heading) }
 
 .notebook .sharing { margin-top: 0.5rem }
-
-/* In a short window it has to be scrolled clear of the footer, which may have three rows. */
-.sharing p { min-height: 1.3em; margin: 0.2rem 0 0; line-height: 1.3; scroll-margin-bottom: 12rem }
+.sharing p { min-height: 1.3em; margin: 0.2rem 0 0; line-height: 1.3 }
 
 .sharing .address {
   display: block;
@@ -393,15 +403,7 @@ dialog.notebook {
 .other-caves { padding: 1rem 0; border-top: 1px solid #d8c8a8 }
 .other-caves ul { display: flex; flex-wrap: wrap; justify-content: center; margin: 0; padding: 0; list-style: none }
 .other-caves li { margin: 0 }
-
-/* One that gets the focus has to be scrolled clear of the footer too. */
-.other-caves a {
-  display: block;
-  padding: 0 0.7rem;
-  color: #7a3d0c;
-  font: 1.05rem/2.75rem var(--font-heading);
-  scroll-margin-bottom: 12rem;
-}
+.other-caves a { display: block; padding: 0 0.7rem; color: #7a3d0c; font: 1.05rem/2.75rem var(--font-heading) }
 
 .notebook footer {
   position: sticky;
@@ -415,13 +417,21 @@ dialog.notebook {
   background: var(--paper);
 }
 
+/* The link's answer, and a link that gets the focus, have to be scrolled clear of the footer, which
+   may have three rows. */
+.sharing p, .other-caves a { scroll-margin-bottom: 12rem }
+
 /* A second press of "Leave for a new cave" mustn't land on Leave. The notebook is centered and ends
    with that button, so the question keeps to the upper half of the window. */
 dialog.confirm { inset-block: 0 50%; max-height: calc(50% - 0.5rem) }
 
-/* Half of a short window is too little. There the question's buttons go at the very top, where the
-   notebook's never reach. */
 @media (height < 32rem) {
+  /* This leaves room for the link's button above the footer. */
+  dialog.notebook { padding-top: 0.6rem }
+  .notebook h2 { font-size: 1.5rem }
+
+  /* Half of a short window is too little for the question. Its buttons go at the very top, where
+     the notebook's never reach. */
   dialog.confirm { inset-block: 0.2rem auto; max-height: calc(100% - 0.4rem); padding: 0.5rem 1rem }
   dialog.confirm[open] { display: grid; grid-template-columns: 1fr auto; gap: 0.4rem }
   .confirm > * { grid-column: 1 / -1; margin: 0 }
@@ -429,7 +439,8 @@ dialog.confirm { inset-block: 0 50%; max-height: calc(50% - 0.5rem) }
   .confirm .confirm-buttons { grid-area: 1 / 2; align-self: start }
 }
 
-/* Small screens */
+/* The frame in a small window. The header, the wall, its hint and the sheets give way to one
+   another here. Every other part has its own rules for small windows, in its own section. */
 
 @media (width < 48rem) and ((orientation: portrait) or (height >= 32rem)) {
   .cave > header { column-gap: 0.5rem; padding-inline: 0.8rem }
@@ -448,8 +459,6 @@ dialog.confirm { inset-block: 0 50%; max-height: calc(50% - 0.5rem) }
   .opened :is(.wall, .rings) { bottom: 0 }
   .walk { top: auto; bottom: 0.6rem }
   .hint { inset-inline: 3.5rem; padding-inline: 0.3rem; font-size: 0.95rem }
-  .welcome { bottom: 0.5rem; z-index: 4; padding: 1rem }
-  .welcome h2 { font-size: 1.35rem }
 }
 
 @media (width < 48rem), (height < 32rem) {
@@ -465,24 +474,11 @@ dialog.confirm { inset-block: 0 50%; max-height: calc(50% - 0.5rem) }
   .cave h1 { font-size: 1.05rem }
   .slant input { width: 12vw }
   .hint { bottom: 0; padding-block: 0; font-size: 0.9rem }
-
-  /* This leaves room for the link's button above the footer. */
-  dialog.notebook { padding-top: 0.6rem }
-  .notebook h2 { font-size: 1.5rem }
 }
 
 /* The title goes before the header takes another row from the wall. */
-@media (height < 32rem) {
-  @media (width < 22rem),
-    (orientation: landscape) and (width < 43rem),
-    (orientation: landscape) and (width < 46rem) and (pointer: coarse) {
-    .cave h1 { display: none }
-  }
-}
-
-/* The welcome is as tall as the wall here, so it keeps to the side of the Layers button. */
-@media (height < 32rem) and (width >= 35rem) {
-  .welcome { inset-inline: 7.25rem; padding: 0.6rem 0.6rem 0.8rem }
-  .welcome h2 { font-size: 1.25rem }
-  .welcome p { margin: 0.3rem 0 0.6rem; font-size: 0.9rem; line-height: 1.3 }
+@media (height < 32rem) and (width < 22rem),
+  (height < 32rem) and (orientation: landscape) and (width < 43rem),
+  (height < 32rem) and (orientation: landscape) and (width < 46rem) and (pointer: coarse) {
+  .cave h1 { display: none }
 }
