@@ -1,157 +1,190 @@
 # Horses by Torchlight
 
-Carry a flame along a cave wall where shallow engravings appear only in slanting light, and untangle the horses, deer and bison that are scratched over one another. Each cave has ten animals on four panels, and each panel is more tangled than the last.
+This is a web page on which you explore an invented cave. Its wall looks blank head on, but slanting light picks out horses, deer and bison that are scratched over one another. You carry a flame along the wall, trace the grooves that you can see, and leave with a clean drawing of each animal. There are a million caves, and each has ten animals on four panels. Below, as in the code, the explorer is "she".
 
-It's a web page that draws on 2D canvases, written in Stet. Stet's pages are experimental, and this one has only been tried in Chromium.
+## Run it, and trace a first animal
 
-    stet run --watch                  # serves it at http://127.0.0.1:8080
+The page is written in Stet, whose pages are experimental. It has only been tried in Chromium.
+
+    stet run --watch
+
+1. Open http://127.0.0.1:8080/?cave=1, and press "Hold the torch to one side". A galloping horse appears in the middle of the wall.
+2. Hold the mouse's button down and draw along its back. Chalk stays on the groove, and the first sheet under the wall shows a percentage.
+3. Draw along its other lines. A groove hides when the light runs along it, so click the bare rock above and to the right of the horse to send the flame there, and go over the lines that you missed.
+4. Once you have four fifths of it, its sheet says "Galloping horse". Press "Notebook (1)" and then "Save the drawings" to get cave-1.svg.
+
+There's more to do after that.
+
+- **Move the light** by dragging the flame, and lower it with the slider. The Tracing switch hides your chalk.
+- **Walk** with the arrows, the wheel or the sheets, or by holding the flame at the edge of the view.
+- **Look closer** once a panel is finished. Rings then mark its clearest crossings, and each opens a lens that asks which groove was cut later.
+- **Take a finished panel apart** with its Layers button, to see what lies under each animal.
+- **Share a cave, or leave it,** from the notebook.
+- **Use the keyboard** if you prefer. With the focus on the wall, the arrow keys move a cursor and Space is its button.
+
+These commands check the project. The page tests need Chromium.
+
     stet prove --thorough
-    stet test --thorough --scripts    # the page tests need Chromium
+    stet test --thorough --scripts
 
-## How to use it
+## The rules, and how each is checked
 
-- **Light.** Drag the flame, or click the rock to send it there. The slider takes the light from head on to slanting. A groove hides when the light runs along it, so try several sides.
-- **Trace.** Draw along any groove that you can see. A stroke keeps to one animal, and each animal's lines gather on its own sheet under the wall. Trace four fifths of one, and you get its whole, clean drawing.
-- **Walk.** Use the arrows at the sides, the wheel or the sheets, or hold the flame at the edge of the view. The flame comes with you.
-- **Look closer.** Once a panel is traced, rings mark its clearest crossings. Open one, and work out which groove was cut later. The two animals are lettered A and B, on their grooves' dots and on the answers.
-- **Take it apart.** A finished panel has a Layers button. Once its rings are read, lift its animals off one by one, to see what lies under each and the rock that it was fitted to.
-- **Leave.** The notebook has your drawings and a plan of each finished tangle, saves them as an SVG file, and leads on to a new cave, or back to any other that you have traced in. The browser keeps your tracing as you draw, and between visits.
-- **Share.** Open the notebook, press "Copy a link to this cave", and send that to a friend. If the browser won't copy, the link is shown for you to select. It's the page's address with a query such as `?cave=19`, and any number from 1 to 1000000 leads to a cave.
+What's proved holds for every cave and every tracing, though the proofs don't rule out a panic. The proofs are about site/src/rules, so how the page calls that code, and what it draws, are only tested. So is the fact that no panel has two animals of one kind, on which the lens, Layers, the captions and the plans rely.
 
-With the keyboard's focus on the wall, the arrow keys move a cursor and Space is its button.
+### Each animal is placed where the rock best fits its back and shoulder
 
-## The rules that it keeps
+The rock is made first. Each animal is then tried all over its panel on a grid, at five tilts and facing both ways, wherever it keeps clear of older animals' backs.
 
-What's proved holds for every cave and every tracing, though the proofs don't rule out a panic. They're about the code in site/src/rules. How the page calls that code, and what it draws, are only tested. So is the fact that no panel has two animals of one kind, which the lens, Layers and the plans all rely on.
+It's **proved** that the panels have one, two, three and four animals, and that each is its kind's sketch, in the open pose that scores highest on the bare rock.
 
-**Grooves show only through the way light meets the carved surface.** The wall is a grid of heights and stone colors, and that's all that the lighting is given. Your tracing is on a second canvas, which you can hide.
+It's **only tested** which poses are open, how a pose lays out a sketch, and that the score finds a boss for a shoulder and a ledge for a back. That some pose is open is checked whenever a cave is made.
 
-A groove can be traced only where it counts as showing, so a faint one may need lower light first, even when it can be made out. With the slider at 59, most of the first horse can be seen, and about a quarter of it can be traced.
+### Every groove belongs to one animal, and later grooves cut through earlier ones
 
-- Proved: a cave's wall has its bare rock's colors. It's lower only where an animal dug, by the depth of the groove there.
-- Proved: a stroke adds just the points of its own animal that it passes and that count as showing in that light. It takes up an animal as soon as it passes such a point, and keeps to it.
-- Checked by the compiler: only visit.stet can make a cave, and no file outside the rules can fetch a sketch. visit.stet gives the code that draws just the rock, your sheets, the crossings and a lifted animal's back and shoulder, but nothing stops it from giving more.
-- Only tested: the lighting, what counts as passing and as showing, and which animal a stroke takes in a tangle. In eight caves, with the flame in five places at each panel, no groove shows head on, and at least 97% of each animal shows in low light. In two caves, a picture taken head on is within 3 levels in 255 of the bare rock's, and what counts as showing stands out in the picture.
-- Only tested, at sample points in the first cave: the rock's canvas has exactly the lighting's picture, and nothing is drawn over a groove that hasn't been traced.
+It's **proved** that the wall has its bare rock's colors, and is lower only where an animal dug. Each cell of a groove has the depth that the latest animal there gave it, on the wall and in the lens, so no groove is lost except to a later one. The flint digs no further from its lines than half its width.
 
-**The panel that she walks to is lit, in any window.** The arrows, the sheets and Layers bring the flame to the panel. She holds it as she did before, but draws it in if it would be more than 420 cells from the panel's middle. The wheel, and a flame at the edge of the view, only carry it along. A wide view stops at each end of the wall, and she goes on to the panel that's there.
+It's **only tested** that the flint digs all along a line, and how deeply.
 
-- Only tested: at most 5% of the 500 by 420 cells in the middle of the panel is black. That's on flat stone after moves and windows that are drawn at random, on three caves' rock with the flame left in each corner, and on the page in four wide windows.
+### Grooves show only through the way light meets the carved surface
 
-**One pointer works the wall at a time, and a resting hand never shuts out a pen.** A pen or a mouse that presses takes over from a finger, whose tracing is kept. A finger that lands while anything else is down on the wall is ignored, even if that's a palm which no longer counts.
+The lighting is given nothing but the wall's heights and colors, and her tracing is on a second canvas. The compiler checks that only visit.stet can make a cave, and that only the rules can fetch a sketch. visit.stet hands out just the rock, her sheets, the crossings and a lifted animal's back and shoulder, though nothing stops it from giving more.
 
-- Proved: a pen or a mouse counts unless another pen or mouse does, and a finger counts just when nothing else is down. The moves and the lifting of one that was ignored or taken over from don't count.
-- Only tested, with a mouse and fingers: that the wall goes by this, and keeps what the finger traced. A simulated pen was tried by hand in Chromium.
+It's **only tested** that the canvas has exactly the lighting's picture, and that nothing is drawn over an untraced groove. Head on, no groove shows, and the picture is within 3 levels in 255 of the bare rock's. In low light, at least 97% of each tested animal shows.
 
-**Each animal is placed where the rock best fits its back and shoulder.** The rock is made first. Each animal is given a panel and a build, and is tried all over that panel on a grid, at five tilts and facing both ways.
+### She traces what shows, and leaves with a clean drawing of each animal
 
-"Best fits" means the best place that keeps clear of older animals' backs. Now and then that's a poor fit: in 300 caves, 7 of the 3,000 animals fit no better than on flat rock.
+It's **proved** that:
 
-- Proved: a cave's panels have one, two, three and four animals. Each is its kind's sketch, in one of the poses that the older ones on its panel left open, and none of the others scores higher on that cave's bare rock.
-- Only tested: which poses are open, how a pose lays a sketch on the wall, and that the score finds a boss for a shoulder and a ledge for a back.
-- Checked at run time, and tested: that some pose is always open. If none were, making the cave would panic.
+- The points that can be traced are just those of an animal's lines where it was the last to dig.
+- A stroke takes up an animal as soon as it passes one of its points that counts as showing. It keeps to that animal, and adds just such points.
+- Each animal has one sheet, which has the whole drawing once four fifths of its traceable points are traced, and no sooner. Until then it has all that was traced, and bridges no gap. It adds only a tick at the start of each piece, so that a single point leaves a mark.
 
-**Every groove belongs to one animal, and later grooves always cut through earlier ones.**
+It's **only tested** what counts as passing and as showing, which animal a stroke takes in a tangle, and that the tick is short.
 
-A ring is offered only where the crossing is clear enough to read, and can carry a letter on both grooves, so some newer animals have none. That happens in about one cave in eight, and then she can't learn what that animal was cut over. A crossing that can't carry both letters gives way only to another of the same two animals, so that a ring which she read in an earlier version never tells her of a different pair.
+### The panel that she walks to is lit, in any window
 
-- Proved: each cell of a groove has the depth that the latest animal to dig there gave it, both on a cave's wall and in the lens. No groove is lost except to a later one.
-- Proved: the points that can be traced are just those points of each animal's lines where it was the last to dig.
-- Proved: the flint digs no further from its lines than half its width.
-- Proved: the animal that a crossing calls newer really was cut later than the other, and both are on its panel.
-- Proved: each dot is on a point of its own animal's line that no later one has cut away, and its middle is more than a cell beyond the edge of every later animal's cut. In a small glass its rim can still reach one.
-- Only tested: that the flint digs all along a line, and how deeply; that crossings are found, and are where two grooves meet; and that the lens shows that place, with the dots where they belong.
+The arrows, the sheets and Layers draw the flame in if it would be more than 420 cells from the panel's middle. The wheel, and a flame at the edge of the view, only carry it along. A wide view stops at each end of the wall, and she goes on to the panel that's there.
 
-**The lens can be read without seeing color, and its letters give nothing away.** Its two animals are A and B, in the alphabetical order of their names, and A's answer comes first. A right answer names both letters. The notebook and the saved file have none.
+This is **only tested**. "Lit" means that at most 5% of the panel's middle 500 by 420 cells is black.
 
-- Proved: the two animals are lettered A and then B, in the order of their names. Each letter goes with its own animal's drawing, and with its own groove's dots.
-- Proved: the letters and their order would be just the same had the other animal been cut later.
-- Proved: at every ring, both grooves have at least one dot to carry their letter.
-- Only tested: the words of a right answer.
-- Only tested, at every ring of two caves: that each dot shows the letter and color of the animal whose groove it's on, that so does that animal's answer, and that the answers are drawn in that order.
-- Only tested, at every ring of four crowded caves: that the glass shows both letters, each well inside its own animal's cut.
-- Only tested, in 63 windows from 568 by 320 and 320 by 568 upward: all of the lens is in view without scrolling, before and after an answer, and the glass is at least 176 pixels wide. A smaller window may have to be scrolled.
+### One pointer works the wall at a time, and a resting hand never shuts out a pen
 
-**No numbering or order on the page gives away which animal is older, until her read rings show it.** Rings are numbered, and reached by Tab, panel by panel from left to right, with the higher first on a tie. Sheets go from left to right, and alphabetically on a tie, and so do the drawings in the notebook and the saved file.
+It's **proved** that a pen or a mouse counts unless another pen or mouse does, so it takes over from a finger. A finger counts just when nothing else is down, not even a palm that no longer counts. The moves and the lifting of a pointer that was ignored or taken over from do nothing.
 
-- Proved: the rules give the rings and the sheets in those orders.
-- Only tested: that the page and the saved file keep to them, that they're the same whichever animals are older, and that a ring which was read under its old number is still read.
+It's **only tested**, with a mouse and fingers, that the wall goes by this and keeps what the finger had traced.
 
-**Layers and the plans tell all that her read rings show about the order, and nothing more.** Whatever they list goes alphabetically, apart from "Oldest first".
+### A ring marks a crossing that can be read, even without seeing color
 
-Lift is refused while the panel has an unread ring, and then while a ring shows an animal that's still on the wall cut over this one. Where the rings leave two animals' order open, either may go first. "Put one back" restores the one that was lifted last.
+An animal has at most one ring, where it crosses the latest older animal that it crosses readably. The crossing has to carry a dot on both grooves. If it can't, it gives way only to another of the same two animals, because a saved journal knows a ring just by its newer animal. A right answer names both letters, and the notebook and the saved file have none.
 
-Each finished panel of two or more animals has a plan, in the notebook and in the saved file. Under it is a sentence for each ring that she has read. Then comes the number of rings still to read, or else the whole order, or else each pair that the rings leave open. Where two inks cross they mix, so that neither seems to lie on top.
+It's **proved** that:
 
-- Proved: what they know of a panel's order is just its kinds of animal, what each read ring there shows, and how many rings are unread. They get that once the panel is finished, and no sooner, in alphabetical order.
-- Proved: Lift is refused in just those two cases, and names the first in the alphabet of the animals that cover this one. Otherwise it lifts that animal alone. Putting one back undoes the latest lift. Neither leaves an animal lifted from under one that a read ring shows over it.
-- Proved: the pairs that are left open are just those that no chain of read rings connects, and what's inferred from a chain holds in any order that fits the rings.
-- Proved: a finished panel has a plan if it has two animals or more, and the plan has that panel's drawings, in alphabetical order.
-- Only tested, for every order of up to four animals and every set of rings that they could have: the words under a plan, including "Oldest first", against a model that tries every order. A panel can be cleared in just the orders that its rings allow.
-- Only tested: that a plan's animals lie as on the wall, and that the notebook's plans fit a small phone. In 20 caves nothing in the saved file overlaps or is cut off, going by a generous guess at the width of its words. That inks mix was only judged from pictures.
+- The animal that a crossing calls newer really was cut later, and both are on its panel.
+- Both grooves have a dot. Each dot is on a surviving point of its own animal, and its middle is more than a cell beyond every later cut.
+- The two animals are A and then B in the order of their names, whichever was cut later. Each letter goes with its own animal's drawing and dots.
 
-**Whatever is lifted, the rock is as if only the remaining animals had been cut, in their true order.** That goes for the lens too. A lifted animal's chalk and rings go with it, and the one lifted last leaves dashes along its back and round its shoulder, which the Tracing switch hides.
+It's **only tested** that crossings are found where two grooves meet, that the lens shows that place, and that its dots and answers have the right letters, colors, order and words.
 
-- Proved: the wall with animals lifted is the cave's bare rock, with just the others cut into it, oldest first. The lens has just those others too.
-- Only tested: that the page shows that wall and that lens, lit like any other rock, and the chalk, rings and dashes.
-- Measured by hand: a lift takes about a tenth of a second, and under half a second with the processor slowed four times.
+### Nothing gives away an animal's age until her read rings show it
 
-**Lifting and putting back never change her saved work.** Nothing is traced while the list is open. Closing it, walking to another panel, reloading or changing caves puts everything back.
+Rings are numbered, and reached by Tab, panel by panel from left to right, with the higher first on a tie. Sheets go from left to right, and alphabetically on a tie, as do the drawings in the notebook and the saved file. Whatever Layers and the plans list is alphabetical, apart from "Oldest first".
 
-The list goes beside the wall, or under it in an upright window, so that it hides no ring. The wall keeps at least half of its room, and she steps to the middle of the panel. The hint and the Layers button go while it's open, and opening it lowers the torch if she hasn't yet. Escape closes it.
+In the notebook, a drawing's caption names the animal that its read ring shows under it. Each finished panel of two or more animals has a plan, there and in the saved file. Under it is a sentence for each read ring. Then comes the number of rings still to read, or else the whole order, or else each pair that the rings leave open. Inks mix where they cross, so that neither seems to lie on top.
 
-- Checked by the compiler: opening, lifting, putting back and closing never use the browser's storage.
-- Only tested: that nothing is traced, that everything goes back, and that the sheets, the notebook and the saved file stay as they were.
-- Only tested, in 51 windows from 568 by 320 and 320 by 568 upward, with and without a touch screen: all of the list is in view, and the wall keeps half of its room.
+It's **proved** that:
 
-**She leaves with a clean drawing of each animal.**
+- The rules give the rings, the sheets, and a panel's animals and read rings in those orders.
+- Layers and the plans know just a panel's kinds of animal, what its read rings show and how many are unread. They get that once it's finished, and no sooner.
+- The open pairs are just those that no chain of read rings connects, and what's inferred from a chain holds in any order that fits the rings.
+- A finished panel has a plan just when it has two animals or more, and the plan has its own drawings.
 
-- Proved: there's one sheet for each animal. It has the whole drawing once four fifths of that animal's traceable points are traced, and no sooner.
-- Proved: until then it has all that was traced of its own animal, and never bridges a gap. It adds only a tick at the start of each piece, so that a single point leaves a mark.
-- Only tested: that the tick is short, and drawing the sheets on the page, in the notebook and in the saved file.
+The captions and the words under a plan are **only tested**, the latter against a model that tries every order. So is the fact that a plan's animals lie as on the wall, and that nothing in the saved file overlaps or is cut off. That inks mix was only judged from pictures.
 
-**A cave's link leads to the same rock and the same animals in every browser, and carries nothing of what its sender has traced or read.**
+### Layers lifts animals as far as the rings allow, and never changes her saved work
 
-A link opens its cave at the first panel. Its number is in the digits 0 to 9 alone, with any leading zeros. With any other value the page opens as it would without the link, and says so. The rest of the query is ignored, and so is a second `cave`. A copied link has no fragment.
+It's **proved** that:
 
-If the address has a `cave`, it follows her when she leaves, so that a reload stays in the new cave. A plain address stays plain, so that a bookmark of it finds her wherever she was last. That's the cave of the tab that she last opened, returned to or worked in.
+- Lift is refused just while the panel has an unread ring, or a ring shows an animal that's still on the wall cut over this one. It names the first such animal in the alphabet. Otherwise it lifts that animal alone, so either of an open pair may go first.
+- "Put one back" undoes the latest lift. No animal is ever left lifted from under one that a read ring shows over it.
+- The wall and the lens are as if only the remaining animals had been cut, in their true order.
 
-- Proved: the value of `cave` is accepted just when it's all digits and is from 1 to 1000000, and it then gives that number.
-- Proved: a link is the address that the page supplies, then `?cave=` and a number that's read back as the same cave, and nothing more.
-- Only tested: reading the query, the message, which cave she was last in, and that the address supplied has no query or fragment. A browser that won't copy is played by a fake in the tests, and was tried by hand in Chromium.
-- Only tested: that a cave is the same wherever it's made. Cave 19's first horse, and its rock at sample points, are the same in Chromium as outside a browser. A test in rules/link.tests holds two caves' walls to their fingerprints, since changing how caves are made would break every link that has been sent.
-- Checked by hand: the built page calls none of the browser's sines, powers or logarithms, whose last digits differ between browsers.
-- Only tested, at 568 by 320 and 320 by 568: the link's button and its answer are in view, and the notebook doesn't scroll sideways.
-- Only tested, in 46 windows from those sizes upward, with and without a touch screen: the title is whole or absent, Layers is clear of the welcome's words, and "Tracing" ends at least 8 pixels inside the window. The title goes only in a window that's short and narrow.
+The compiler checks that opening, lifting, putting back and closing never use the browser's storage. The rest is **only tested**:
 
-**Her work is kept until she chooses to leave its cave.**
+- A lifted animal's chalk and rings go with it. The one lifted last leaves dashes along its back and round its shoulder, which the Tracing switch hides.
+- Opening the list takes her to the panel's middle, and lowers the torch if she hasn't yet. While it's open, the hint and the Layers button go, nothing is traced, and the sheets, the notebook and the saved file stay as they were.
+- Closing the list by its button or Escape, walking to another panel, reloading or changing caves puts everything back.
 
-Following a link isn't leaving. Each cave has its own journal, so what she did in one is still there when a link brings her back, and two tabs can be in different caves.
+### A link leads to the same cave in every browser, and carries none of her work
 
-Under "Your other caves", the notebook links to each other cave that has any of her tracing saved, lowest number first. That includes other tabs' work and earlier versions', but not a journal that can't be read. With no such cave there's no heading, and the saved file has no such list. While a tab has work that couldn't be saved, these links open another tab, so that it isn't lost.
+A link such as `?cave=19` opens its cave at the first panel. With a value that isn't a cave's, the page opens as it would without the link, and says so. The rest of the query is ignored, and so is a second `cave`. If the browser won't copy a link, it's shown for her to select.
 
-"Leave for a new cave" asks first if there's anything to lose, and wipes the journal of that cave alone. She goes on to the next number, and finds whatever she has already done there. Other tabs in the cave that she left go with her. Cave 1000000 has no such button.
+An address that has a `cave` follows her when she leaves, so that a reload stays in the new cave. A plain address stays plain, and opens the cave of the tab that she last opened, returned to or worked in.
 
-- Proved: no two caves' journals are saved under the same key, and one cave's journal takes in nothing from another's.
-- Proved: joining two tabs' journals of a cave keeps every point that either traced and every crossing that either read, and adds none. If she has left that cave in between, just the later journal is kept.
-- Proved: leaving loses no traced point and no crossing that was read, unless the page says that she has agreed.
-- Proved: if she has agreed, or has nothing to lose, leaving wipes that cave's journal and gives the next number. It does nothing in cave 1000000, or if the journal shows that another tab left the cave while she was deciding.
-- Proved: a journal's key gives its cave's number back. Of the journals that are found, "Your other caves" has just those with tracing, apart from the cave that she's in, and in order.
-- Only tested: finding those journals, keeping up with other tabs, and following a link. With 40 links on a small phone, each can be reached, and the notebook doesn't scroll sideways.
-- Checked by the compiler: only visit.stet uses the browser's storage, and only the notebook can call its `leave_cave`.
-- Only tested: that her work is saved after every event, unless the storage is full; loading it, with two tabs at once, in one cave or in two; that following a link, or leaving for a cave that she has begun, wipes nothing there; that the one journal which earlier versions saved still opens; and that the page says she has agreed only after she presses Leave.
-- Only tested, in 54 windows with four sizes of notebook: the question's Leave button never overlaps "Leave for a new cave", so pressing that twice in one place loses nothing.
-- Only tested, in four caves: a saved journal still names the same points. It names them by their positions in a cave's list, so a change to how caves are made needs a new `key_prefix`. A test in rules/journal.tests holds each key to its caves' fingerprints.
-- Measured by hand: a finished cave takes about 25 KB until she leaves it, so a browser has room for about 200. She's told the first time that her work can't be saved, and not again until a save has worked. Saving a stroke takes no longer with 190 of them kept, though opening the notebook then takes about a third of a second.
+It's **proved** that a value is accepted just when it's all digits from 0 to 9, with any leading zeros, and is from 1 to 1000000. A copied link is the page's address, then `?cave=` and a number that's read back as the same cave, and nothing more.
 
-## What's simplified
+The rest is **only tested**, including that the page's address has no query or fragment, and that a cave is the same in Chromium as outside a browser. It was checked by hand that the built page calls none of the browser's sines, powers or logarithms, whose last digits differ between browsers.
 
-The light goes by each cell's slope, so a bulge darkens its own far side but throws no shadow on the rock beyond. There are six sketches, which are stretched, tilted and mirrored.
+### Her work is kept until she chooses to leave its cave
+
+Each cave has its own journal, so following a link loses nothing that's saved, and two tabs can be in different caves. Her work is saved after every event. If it can't be, she's told once, and not again until a save has worked.
+
+"Leave for a new cave" asks first if there's anything to lose, and wipes that cave's journal alone. She goes on to the next number and finds whatever she has done there, and other tabs in the cave that she left go with her. Cave 1000000 has no such button.
+
+Under "Your other caves", the notebook links to each other cave that has tracing saved, by any tab or earlier version, lowest number first. With no such cave there's no heading, and the saved file has no such list. While a tab has unsaved work, these links open another tab. A journal that can't be read isn't listed, and is put aside when its cave is opened.
+
+It's **proved** that:
+
+- Each cave's journal has its own key, which gives its number back, and takes in nothing from another cave's.
+- Joining two tabs' journals keeps every traced point and read ring, and adds none. If she left the cave in between, just the later journal is kept.
+- Leaving loses nothing unless the page says that she has agreed. If she has, or has nothing to lose, it wipes the journal and gives the next number. It does nothing in the last cave, or if another tab left while she was deciding.
+- Of the journals that are found, the list has just the other caves with tracing, in order.
+
+The compiler checks that only shelf.stet uses the browser's storage, that only saving.stet uses shelf.stet, and that only the notebook calls `leave_cave`. Saving, loading, finding journals, keeping up with other tabs, and that she has agreed only once she presses Leave, are **only tested**.
+
+### Old saved work and sent links keep their meaning
+
+Earlier versions kept a single journal, under the key `journal`. It's joined with its cave's own journal and is never written.
+
+A journal names points by their positions in a cave's list. So changing how caves are made needs a new `key_prefix`, and would break every link that has been sent. This is **only tested**, by the fingerprints in rules/journal.tests and rules/link.tests.
+
+### The page fits windows from 568 by 320 and 320 by 568 upward
+
+These rules are **only tested**.
+
+- The title is whole or absent, and goes only in a window that's short and narrow. Layers is clear of the welcome's words, and "Tracing" ends at least 8 pixels inside the window.
+- All of the lens is in view, before and after an answer, and its glass is at least 176 pixels wide.
+- All of the Layers list is in view, beside the wall or under it in an upright window. It hides no ring, and the wall keeps at least half of its room.
+- The notebook doesn't scroll sideways. The link's button and its answer are in view, and each other cave's link can be reached.
+- Even in smaller windows, the question's Leave button never overlaps "Leave for a new cave", so pressing twice in one place loses nothing.
+
+## Limits and open gaps
+
+- The light goes by each cell's slope, so a bulge throws no shadow on the rock beyond it. There are just six sketches, which are stretched, tilted and mirrored.
+- A faint groove may need lower light before it can be traced, even when it can be made out. With the slider at 60, the hint speaks only of moving the flame, and not of lowering the light.
+- In a dense tangle, a stroke along one animal sometimes takes up another.
+- About one animal in 400 fits its best place no better than it would fit flat rock.
+- In about one cave in eight, some newer animal has no ring, and she can't learn what it was cut over. A whole tangle can have none, and then its plan says "Not settled" for good.
+- In a small glass, a dot's rim can touch a later cut.
+- With forced colors, the galloping horse can barely be seen, and the plans' keys lose their colors.
+- In a window smaller than those above, the lens may have to be scrolled. At 320 by 256, the notebook's footer hides most of its drawings.
+- A finished cave takes about 25 KB, so a browser has room for about 200. Saving a stroke takes no longer with that many, but the notebook takes about a third of a second to open.
+- With the storage full, opening a friend's link in that tab loses what's unsaved. Once she has dismissed the warning, nothing else shows that her work is unsaved, and a failure to note the cave that she's in isn't reported.
+- A lift takes about a tenth of a second, or up to half a second on a slow processor.
+- No real phone, pen or screen reader has been tried.
 
 ## The code
 
-- site/src/rules has the rules, with no vars or views. Start at cave.stet, and then read light.stet and tracing.stet. evidence.stet has what the rings show, and layers.stet takes a panel apart. The lighting runs as Wasm.
-- site/src/drawing paints the canvases and writes SVG.
-- site/src has the state (visit, address, walking, lifting, hands and keys), the frame loops and the views.
+**site/src/rules** has the rules, with no vars or views. Start at cave.stet, and then read light.stet, which runs as Wasm, and tracing.stet. crossings.stet chooses the rings, dots.stet places their dots, and close_up.stet carves what the lens shows. evidence.stet has what read rings show, layers.stet takes a panel apart, explorer.stet has her place, view and torch, and journal.stet has what's saved.
 
-It uses Stet's look, icons, dialogs and toasts. It leaves extra/zoomable and extra/gestures, because a drag here traces or carries the torch and never pans, and the lens carves the rock afresh instead of enlarging a picture. It leaves widgets/shortcuts, because its keys are held, and aren't commands. The Layers list isn't a dialog's Sheet or a menu's Popover, because one would shut her off from the wall and the other would close when she touched it.
+**site/src/drawing** paints the canvases and writes SVG.
+
+**site/src** has the state and the views, which app.stet puts together and site/style.css styles.
+
+- visit.stet makes the cave and traces it.
+- saving.stet holds this tab's journal and keeps it in step with other tabs. shelf.stet reads and writes the browser's storage for it, and address.stet has the link.
+- chalk.stet holds the Tracing switch and the flare, walking.stet the explorer, and lifting.stet what's lifted.
+- hands.stet and keys.stet take the pointer and the keyboard, and frames.stet draws each frame.
+
+package.stet says which file may use what. Tests lie beside what they test, and share the helpers in playing.tests and rules/helpers.tests.
+
+The page uses Stet's look, icons, dialogs and toasts. It leaves extra/zoomable and extra/gestures, because a drag here never pans, and the lens carves the rock afresh instead of enlarging a picture. It leaves widgets/shortcuts, because its keys are held and aren't commands. The Layers list isn't a dialog's Sheet or a menu's Popover, because one would shut her off from the wall and the other would close when she touched it.
